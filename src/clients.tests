@@ -1,0 +1,11 @@
+// Helpers for the tests that run the real server on a simulated network, disk and clock. Each
+// begins on Monday 2027-03-01, just after 09:00 UTC.
+import server/scenarios { TestClient, anonymous, as_user }
+
+pub fn sign_up(name: Str) -> TestClient { enter("/join", name) }
+
+pub fn log_in(name: Str) -> TestClient { enter("/login", name) }
+
+fn enter(path: Str, name: Str) -> TestClient {
+  as_user(name).with_login(anonymous().post(path, "name={name}&password={name}+password", :form))
+}
