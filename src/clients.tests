@@ -1,6 +1,7 @@
 // Helpers for the tests that run the real server on a simulated network, disk and clock. Each
 // begins on Monday 2027-03-01, just after 09:00 UTC.
-import server/scenarios { TestClient, anonymous, as_user }
+import json
+import server/scenarios { Reply, TestClient, anonymous, as_user }
 
 pub fn sign_up(name: Str) -> TestClient { enter("/join", name) }
 
@@ -8,4 +9,23 @@ pub fn log_in(name: Str) -> TestClient { enter("/login", name) }
 
 fn enter(path: Str, name: Str) -> TestClient {
   as_user(name).with_login(anonymous().post(path, "name={name}&password={name}+password", :form))
+}
+
+pub data TestTeam { path: Text, lead: TestClient, manager: TestClient, manager_id: Text }
+
+pub fn new_team(name: Str = "north", time_zone: Str = "UTC") -> TestTeam {
+  (lead, manager) = (sign_up("{name}-lead"), sign_up("{name}-manager"))
+  team = lead.post("/teams", json.object().put("name", name).put("time_zone", time_zone).finish())
+  path = "/teams/{team.text_at("id")}"
+  expect accept(manager, invite(lead, path)).status() == 200
+  manager_id = lead.get("{path}/members").text_at("items.1.id")
+  TestTeam { path, lead, manager, manager_id }
+}
+
+pub fn invite(lead: TestClient, path: Str, role: Str = "manager") -> Text {
+  lead.post("{path}/invitations", json.object().put("role", role).finish()).text_at("code")
+}
+
+pub fn accept(client: TestClient, code: Str) -> Reply {
+  client.post("/invitations/accept", json.object().put("code", code).finish())
 }

@@ -14,6 +14,11 @@ fn is_allowed(user_id: Str, make_edit: fn(edit State)) -> Bool {
 fn add_team(edit state: State, id: Str, time_zone: ZoneName = "UTC") {
   team = Team { name: "Sales", time_zone, longest_snooze_days: 365, founder: "ann" }
   state.teams.put(id, Private(id, team))
+  add_seat(edit state, id, "ann", :lead)
+}
+
+fn add_seat(edit state: State, team: Str, name: Str, role: Role) {
+  state.seats.put((team, name), Private(team, Seat { name, role }))
 }
 
 test "a team's time zone is fixed" {
@@ -23,4 +28,20 @@ test "a team's time zone is fixed" {
 test "a member founds at most 20 teams" {
   expect is_allowed("ann", state => for i in 1..20 { add_team(edit state, "{i}") })
   expect not is_allowed("ann", state => for i in 1..21 { add_team(edit state, "{i}") })
+}
+
+test "a team has a lead, and at most 1,000 members" {
+  expect not is_allowed("ann", state => state.seats.remove(("north", "ann")))
+  count = each(1_000, 1_001)
+  expect is_allowed(
+    "ann",
+    state => for i in 1..count { add_seat(edit state, "north", "{i}", :manager) },
+  ) == (count == 1_000)
+}
+
+test "a lead has at most 1,000 unused invitations to a team" {
+  count = each(1_000, 1_001)
+  row = Invitation { team: "north", role: :manager, invited_by: "ann", expires_at: Moment.epoch() }
+  expect is_allowed("ann", state => for i in 0..count { state.invitations.put("{i}", row) })
+    == (count == 1_000)
 }

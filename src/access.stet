@@ -1,0 +1,52 @@
+// Who may do what. Everyone in a team sees its work, and only its leads manage the team.
+import error
+import server/http
+import server/private_rows { Private, Reader }
+import ./state { Role, State, Team }
+
+// The right to read one team's rows.
+pub check Scope { reader: Reader, pub readonly team: Team }
+
+fn open_scope(state: State, take reader: Reader) -> Scope {
+  stored = state.teams.get(reader.owner) else panic("a team is never removed")
+  team = stored.read(reader) else panic("a team owns its own row")
+  Scope { team: copy team, reader }
+}
+
+pub fn Scope.id(self) -> Str { @reader.owner }
+
+pub fn Scope.key(self, id: Str) -> (Text, Text) { (@id(), id) }
+
+// Looks inside a row that was found under this team's id.
+pub fn Scope.open<T>(self, stored: Private<T>) -> read T {
+  stored.read(@reader) else panic("a row is owned by the team in its key")
+}
+
+// A member of a team. The role is private, so that every test of it is in this module.
+pub check Viewer { pub readonly scope: Scope, pub readonly id: Text, role: Role }
+
+// Someone else's team gets 404, as if it didn't exist.
+pub fn viewer_for(state: State, caller: http.SignedIn<Text>, team: Str) -> Viewer {
+  claim if succeeds {
+    result.scope.id() == team and state.seats.row((team, caller.id)) is not none
+  }
+
+  seat = error.found(state.seats.get((team, caller.id)))
+  scope = open_scope(state, private_rows.read_as(team))
+  Viewer { role: scope.open(seat).role, scope, id: caller.id }
+}
+
+pub fn Viewer.must_lead(self) {
+  claim succeeds == (@role is :lead)
+
+  if @role is not :lead {
+    fail error.forbidden("only a team lead may do that", code: "not_a_lead")
+  }
+}
+
+// Managers act for themselves, and leads for anyone in the team.
+pub fn Viewer.must_act_for(self, member: Str) {
+  claim succeeds == (member == @id or @role is :lead)
+
+  if member != @id { @must_lead() }
+}
