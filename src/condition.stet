@@ -1,0 +1,37 @@
+// What a snooze waits for, as clients write it in JSON.
+import json { Json }
+import time { Date }
+import ./calendar { Days }
+
+// A kind of event, such as "sample_arrived". It has one spelling, so "Reply" can't miss "reply".
+pub type Kind = Text where is_kind(it), "must be 1 to 64 lower-case letters, digits or underscores"
+
+fn is_kind(text: Str) -> Bool {
+  1 <= text.size <= 64 and text.bytes.all(byte => byte is 'a'..='z' | '0'..='9' | '_')
+}
+
+pub type Condition =
+  | date(Date)   // That day begins.
+  | event(Kind)  // Such an event happens on the follow-up's account.
+  | done(Text)   // The follow-up with that id is done.
+  | delay(Delay)
+  | all(List<Condition>)
+  | any(List<Condition>)
+  | unless(Unless)
+
+pub data Delay { days: Days, after: Condition }
+
+// Comes true with `wait_for`, and makes the wait unnecessary if `cancel_if` comes true first.
+pub data Unless { wait_for: Condition, cancel_if: Condition }
+
+pub Condition is Json
+
+// This condition and all those inside it, at any depth.
+pub fn Condition.parts(self) -> List<Condition> {
+  [self] + match self {
+    :date(_) | :event(_) | :done(_) => []
+    :delay(delay) => delay.after.parts()
+    :all(group) | :any(group) => group.flat_map(part => part.parts())
+    :unless(unless) => unless.wait_for.parts() + unless.cancel_if.parts()
+  }
+}

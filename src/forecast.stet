@@ -1,0 +1,101 @@
+// Works out how and when a condition settles, if nothing happens beyond the facts known so far.
+// That may be in the past or the future, so nothing here needs the time of day, and a server that
+// was down reaches the same answer as one that wasn't.
+import time { Date }
+import ./calendar { Days, TeamTime }
+import ./condition { Condition, Kind }
+
+pub type Happening = event(Kind) | done(Text) | canceled(Text)
+pub data Fact { what: Happening, at: TeamTime }
+
+pub type Verdict =
+  | met
+  | impossible   // It needs a follow-up that was canceled.
+  | unnecessary  // An `unless` ruled it out.
+
+pub type Cause =
+  | date(Date)
+  | fact(Fact)
+  | delay(Days)
+  | without(Condition)  // This `cancel_if` hadn't come true.
+
+pub data Outcome { verdict: Verdict, at: TeamTime, causes: List<Cause> }
+
+// Returns none if it can't settle until something else happens.
+pub fn forecast(condition: Condition, facts: [Fact]) -> Outcome? {
+  match condition {
+    :date(date) => Outcome { verdict: :met, at: calendar.start_of(date), causes: [:date(date)] }
+    :event(kind) => from_fact(facts, :event(kind), :met)
+    :done(id) => from_fact(facts, :done(id), :met) else from_fact(facts, :canceled(id), :impossible)
+    :delay(delay) => delayed(try forecast(delay.after, facts), delay.days)
+    :all(group) => all_of(group.map(part => forecast(part, facts)))
+    :any(group) => any_of(group.map(part => forecast(part, facts)))
+    :unless(unless) => {
+      unless_first(
+        forecast(unless.wait_for, facts),
+        forecast(unless.cancel_if, facts),
+        unless.cancel_if,
+      )
+    }
+  }
+}
+
+fn from_fact(facts: [Fact], what: Happening, verdict: Verdict) -> Outcome? {
+  fact = try facts.first_where(known => known.what == what)
+  Outcome { verdict, at: fact.at, causes: [:fact(fact)] }
+}
+
+fn delayed(outcome: Outcome, days: Days) -> Outcome {
+  if outcome.verdict is not :met { return outcome }
+  Outcome {
+    verdict: :met,
+    at: outcome.at.days_later(days),
+    causes: outcome.causes + [:delay(days)],
+  }
+}
+
+// Fails with the first part that fails, and otherwise is met with the last.
+fn all_of(parts: [Outcome?]) -> Outcome? {
+  settled = parts.filter_map(part => part)
+  if first_of(earliest(settled, :impossible), earliest(settled, :unnecessary)) is some(failure) {
+    return failure
+  }
+
+  if parts.has(none) { none } else { together(settled, :met) }
+}
+
+// Is met with the first part that's met, and otherwise fails with the last.
+fn any_of(parts: [Outcome?]) -> Outcome? {
+  settled = parts.filter_map(part => part)
+  if earliest(settled, :met) is some(first) { return first }
+  if parts.has(none) { return none }
+  is_unnecessary = settled.all(part => part.verdict is :unnecessary)
+  together(settled, if is_unnecessary { :unnecessary } else { :impossible })
+}
+
+fn unless_first(wanted: Outcome?, objection: Outcome?, cancel_if: Condition) -> Outcome? {
+  ruled_out: Outcome? = if objection is some(raised) and raised.verdict is :met {
+    Outcome { ..raised, verdict: :unnecessary }
+  } else {
+    none
+  }
+
+  var outcome = try first_of(wanted, ruled_out)
+  if outcome.verdict is :met { outcome.causes.push(:without(cancel_if)) }
+  outcome
+}
+
+// A tie goes to `preferred`, which callers use to let waking win over canceling.
+fn first_of(preferred: Outcome?, other: Outcome?) -> Outcome? {
+  if preferred is some(one) and other is some(two) and two.at < one.at { return other }
+  preferred else other
+}
+
+fn earliest(outcomes: [Outcome], verdict: Verdict) -> Outcome? {
+  outcomes.filter(outcome => outcome.verdict == verdict).min_by(outcome => outcome.at)
+}
+
+fn together(outcomes: [Outcome], verdict: Verdict) -> Outcome? {
+  last = try outcomes.max_by(outcome => outcome.at)
+  Outcome { verdict, at: last.at, causes: outcomes.flat_map(outcome => outcome.causes) }
+}
