@@ -22,18 +22,18 @@ pub type Cause =
 pub data Outcome { verdict: Verdict, at: TeamTime, causes: List<Cause> }
 
 // Returns none if it can't settle until something else happens.
-pub fn forecast(condition: Condition, facts: [Fact]) -> Outcome? {
+pub fn outcome_of(condition: Condition, facts: [Fact]) -> Outcome? {
   match condition {
     :date(date) => Outcome { verdict: :met, at: calendar.start_of(date), causes: [:date(date)] }
     :event(kind) => from_fact(facts, :event(kind), :met)
     :done(id) => from_fact(facts, :done(id), :met) else from_fact(facts, :canceled(id), :impossible)
-    :delay(delay) => delayed(try forecast(delay.after, facts), delay.days)
-    :all(group) => all_of(group.map(part => forecast(part, facts)))
-    :any(group) => any_of(group.map(part => forecast(part, facts)))
+    :delay(delay) => delayed(try outcome_of(delay.after, facts), delay.days)
+    :all(group) => all_of(group.map(part => outcome_of(part, facts)))
+    :any(group) => any_of(group.map(part => outcome_of(part, facts)))
     :unless(unless) => {
       unless_first(
-        forecast(unless.wait_for, facts),
-        forecast(unless.cancel_if, facts),
+        outcome_of(unless.wait_for, facts),
+        outcome_of(unless.cancel_if, facts),
         unless.cancel_if,
       )
     }

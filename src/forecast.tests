@@ -13,7 +13,7 @@ fn unless_reply(wait_for: Condition) -> Condition {
 fn event(kind: Kind, day: Int) -> Fact { Fact { what: :event(kind), at: noon(day) } }
 
 fn settles(condition: Condition, facts: [Fact]) -> (Verdict, TeamTime)? {
-  forecast(condition, facts).map(outcome => (outcome.verdict, outcome.at))
+  outcome_of(condition, facts).map(outcome => (outcome.verdict, outcome.at))
 }
 
 test "three days after the sample arrives" {

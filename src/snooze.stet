@@ -1,0 +1,57 @@
+// One snooze: its condition, its last waking date, and what has happened since it was set.
+import time { Date }
+import ./calendar { Days, TeamTime, start_of }
+import ./condition { Condition }
+import ./forecast { Cause, Fact, Outcome, outcome_of }
+
+pub const max_parts = 50
+
+pub type Snooze {
+  pub readonly until: Condition,
+  pub readonly wake_by: Date,
+  pub readonly set_at: TeamTime,
+  pub readonly facts: List<Fact>,
+}
+
+pub type Refusal = last_date_has_begun | too_long | too_many_parts | empty_group | date_has_begun
+
+pub fn Snooze.new(take until: Condition, wake_by: Date, now: TeamTime, longest: Days) -> Snooze {
+  days = wake_by.day_number() - now.day
+  if days < 1 { fail Refusal.last_date_has_begun }
+  if days > longest { fail Refusal.too_long }
+
+  parts = until.parts()
+  if parts.size > max_parts { fail Refusal.too_many_parts }
+  for part in parts {
+    if part is :all([]) | :any([]) { fail Refusal.empty_group }
+    if part is :date(date) and date.day_number() <= now.day { fail Refusal.date_has_begun }
+  }
+
+  Snooze { until, wake_by, set_at: now, facts: [] }
+}
+
+// Keeps the first time that each thing happened since the snooze was set. Events can be logged out
+// of order, so that needn't be the first that it hears of.
+pub fn Snooze.hear(edit self, fact: Fact) {
+  if fact.at < @set_at { return }
+  if @facts.any(known => known.what == fact.what and known.at <= fact.at) { return }
+  @facts.retain(known => known.what != fact.what)
+  @facts.push(fact)
+}
+
+pub type Why = condition_met | condition_impossible | last_date | unnecessary
+
+pub data Ending { why: Why, at: TeamTime, causes: List<Cause> }
+
+// How the snooze ends if it hears nothing more. It wakes, unless that's `:unnecessary`.
+pub fn Snooze.ending(self) -> Ending {
+  deadline = start_of(@wake_by)
+  at_deadline = Ending { why: :last_date, at: deadline, causes: [] }
+  Outcome { verdict, at, causes } = outcome_of(@until, @facts) else return at_deadline
+  match verdict {
+    :met if at <= deadline => Ending { why: :condition_met, at, causes }
+    :impossible if at <= deadline => Ending { why: :condition_impossible, at, causes }
+    :unnecessary if at < deadline => Ending { why: :unnecessary, at, causes }
+    else => at_deadline
+  }
+}
