@@ -2,7 +2,8 @@
 import error
 import server/http
 import server/private_rows { Private, Reader }
-import ./state { Role, State, Team }
+import ./follow_up { FollowUp }
+import ./state { Role, Seat, State, Team }
 
 // The right to read one team's rows.
 pub check Scope { reader: Reader, pub readonly team: Team }
@@ -22,8 +23,26 @@ pub fn Scope.open<T>(self, stored: Private<T>) -> read T {
   stored.read(@reader) else panic("a row is owned by the team in its key")
 }
 
+pub fn Scope.find(self, state: State, id: Str) -> FollowUp? {
+  state.follow_ups.read(@key(id), stored => copy @open(stored))
+}
+
+// For an id that the server saved itself.
+pub fn Scope.follow_up(self, state: State, id: Str) -> FollowUp {
+  @find(state, id) else panic("a follow-up is never removed")
+}
+
+pub fn Scope.save(self, edit state: State, id: Str, take item: FollowUp) {
+  state.follow_ups.put(@key(id), Private(@id(), item))
+}
+
 // A member of a team. The role is private, so that every test of it is in this module.
-pub check Viewer { pub readonly scope: Scope, pub readonly id: Text, role: Role }
+pub check Viewer {
+  pub readonly scope: Scope,
+  pub readonly id: Text,
+  pub readonly name: Text,
+  role: Role,
+}
 
 // Someone else's team gets 404, as if it didn't exist.
 pub fn viewer_for(state: State, caller: http.SignedIn<Text>, team: Str) -> Viewer {
@@ -33,7 +52,8 @@ pub fn viewer_for(state: State, caller: http.SignedIn<Text>, team: Str) -> Viewe
 
   seat = error.found(state.seats.get((team, caller.id)))
   scope = open_scope(state, private_rows.read_as(team))
-  Viewer { role: scope.open(seat).role, scope, id: caller.id }
+  Seat { name, role } = copy scope.open(seat)
+  Viewer { scope, id: caller.id, name, role }
 }
 
 pub fn Viewer.must_lead(self) {

@@ -29,3 +29,21 @@ pub fn invite(lead: TestClient, path: Str, role: Str = "manager") -> Text {
 pub fn accept(client: TestClient, code: Str) -> Reply {
   client.post("/invitations/accept", json.object().put("code", code).finish())
 }
+
+// Gives the manager a follow-up for Acme, and returns its id.
+pub fn TestTeam.add(self, title: Str) -> Text {
+  body = json.object().put("title", title).put("account", "Acme").finish()
+  @manager.post("{@path}/follow-ups", body).text_at("id")
+}
+
+pub fn TestTeam.act(self, id: Str, action: Str, body: Str = "") -> Reply {
+  @manager.post("{@path}/follow-ups/{id}/{action}", body)
+}
+
+pub fn TestTeam.show(self, id: Str) -> Reply { @manager.get("{@path}/follow-ups/{id}") }
+
+pub fn TestTeam.status(self, id: Str) -> Text { @show(id).text_at("status") }
+
+pub fn ids(reply: Reply, list: Str = "items") -> List<Text> {
+  List.filled_by(reply.int_at("{list}.size"), i => reply.text_at("{list}.{i}.id"))
+}

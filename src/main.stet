@@ -12,14 +12,16 @@ import server/saved_state
 import ./access
 import ./accounts
 import ./teams
+import ./follow_up_routes
 import ./state { database }
 
-// A team's rows can only be read for one of its members.
-claim never uses private_rows.read_as except [access.viewer_for]
+// A team's rows can only be read for one of its members, or by the rules.
+claim never uses private_rows.read_as except [access.viewer_for, state.State.rules]
 
 fn add_routes(edit router: http.Router<Text>) {
   accounts.add_routes(edit router)
   teams.add_routes(edit router)
+  follow_up_routes.add_routes(edit router)
   router.health("/healthz", () => true)
 }
 

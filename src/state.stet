@@ -1,8 +1,10 @@
-// The stored data, and the rules that every change to it has to pass.
+// The stored data. Every change to it has to pass the rules in rules.stet.
 import unicode
 import server/private_rows { Private }
 import server/saved_state { Tx }
 import server/store
+import ./follow_up { FollowUp }
+import ./rules
 import ./calendar { Days, ZoneName }
 
 pub type Name = Text
@@ -46,11 +48,29 @@ pub InvitationIndexes is store.Indexes<Text, Invitation> {
   }
 }
 
+pub data FollowUpIndexes {
+  open: store.Index<Text>,           // by team
+  owner: store.Index<(Text, Text)>,  // open ones, by team and owner
+}
+
+pub FollowUpIndexes is store.Indexes<(Text, Text), Private<FollowUp>> {
+  fn add_keys(edit self, key: (Text, Text), stored: Private<FollowUp>) {
+    team = key.0
+    item = stored.read_for_index(@open)
+    if item.is_open() {
+      @open.add(team)
+      @owner.add((team, item.owner))
+    }
+  }
+}
+
 // Each `Private` row is owned by its team, whose id begins its key.
 pub type State {
   pub teams: store.Table<Text, Private<Team>, store.InMemory, TeamIndexes> = store.Table(),
   pub seats: store.Table<(Text, Text), Private<Seat>, store.InMemory, SeatIndexes> = store.Table(),
   pub invitations: store.Table<Text, Invitation, store.InMemory, InvitationIndexes> = store.Table(),
+  pub follow_ups: store.Table<(Text, Text), Private<FollowUp>, store.InMemory, FollowUpIndexes> =
+    store.Table(),
 }
 
 pub State is store.Tables
@@ -62,42 +82,11 @@ pub State is saved_state.Stored {
 
   fn rules(before: State, after: State, edit tx: Tx) {
     // A new table won't compile until it's listed here.
-    State { teams, seats, invitations } = after
+    State { teams: _, seats: _, invitations: _, follow_ups: _ } = after
 
-    tx.guard_rule(
-      "a team's settings are fixed, since its snoozes rely on its time zone",
-      teams.all_old_rows(before.teams, _ => false),
-    )
-
-    tx.guard_rule(
-      "a member founds at most 20 teams",
-      teams.count_by(it => it.founder, tx.user_id) <= 20,
-      message: "You have founded too many teams.",
-    )
-
-    tx.guard_rule(
-      "a team has a lead",
-      seats.all_changes(
-        before.seats,
-        ((team, _), _, _) => seats.count_by(it => it.leads, team) > 0,
-      ),
-      message: "A team needs a lead.",
-    )
-
-    tx.guard_rule(
-      "a team has at most 1,000 members",
-      seats.all_changes(before.seats, ((team, _), _, _) => seats.count_under(team) <= 1_000),
-      message: "The team has too many members.",
-    )
-
-    tx.guard_rule(
-      "a lead has at most 1,000 unused invitations to a team",
-      invitations.all_new_values(
-        before.invitations,
-        row => (row.team, row.invited_by),
-        sender => invitations.count_by(it => it.sender, sender) <= 1_000,
-      ),
-      message: "You have too many unused invitations.",
-    )
+    rules.guard_teams(before, after, edit tx)
+    rules.guard_follow_ups(before, after, edit tx, stored => {
+      copy (stored.read(private_rows.read_as(stored.owner)) else panic("an owner can read its row"))
+    })
   }
 }

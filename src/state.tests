@@ -1,10 +1,16 @@
-// These tests break each rule in `State.rules` on purpose. The routes never do, so nothing else
+// These tests break each rule in rules.stet on purpose. The routes never do, so nothing else
 // would notice if a rule were weakened or removed.
+import ./follow_up { Change, Status }
 
-// Returns whether the rules let `user_id` make this edit to a State in which Ann has a team.
+const created = Change { at: Moment.epoch(), reason: :created }
+
+// Returns whether the rules let `user_id` make this edit to a State in which Ann leads Bo.
 fn is_allowed(user_id: Str, make_edit: fn(edit State)) -> Bool {
   var before = State {}
   add_team(edit before, "north")
+  add_seat(edit before, "north", "bo", :manager)
+  put_follow_up(edit before, "open", :awake(created))
+  put_follow_up(edit before, "closed", :done(created))
   var after = copy before, tx = saved_state.fake_tx(user_id, Moment.epoch())
   make_edit(edit after)
   saved_state.run_rules(before, after, edit tx)
@@ -35,7 +41,7 @@ test "a team has a lead, and at most 1,000 members" {
   count = each(1_000, 1_001)
   expect is_allowed(
     "ann",
-    state => for i in 1..count { add_seat(edit state, "north", "{i}", :manager) },
+    state => for i in 2..count { add_seat(edit state, "north", "{i}", :manager) },
   ) == (count == 1_000)
 }
 
@@ -44,4 +50,28 @@ test "a lead has at most 1,000 unused invitations to a team" {
   row = Invitation { team: "north", role: :manager, invited_by: "ann", expires_at: Moment.epoch() }
   expect is_allowed("ann", state => for i in 0..count { state.invitations.put("{i}", row) })
     == (count == 1_000)
+}
+
+fn put_follow_up(edit state: State, id: Str, take status: Status, owner: Str = "bo") {
+  item = FollowUp { title: "Call", account: "Acme", owner, created_at: Moment.epoch(), status }
+  state.follow_ups.put(("north", id), Private("north", item))
+}
+
+test "a follow-up is never removed or reopened" {
+  expect is_allowed("bo", state => put_follow_up(edit state, "open", :done(created)))
+  expect not is_allowed("bo", state => put_follow_up(edit state, "closed", :awake(created)))
+  expect not is_allowed("bo", state => state.follow_ups.remove(("north", "open")))
+}
+
+test "an open follow-up belongs to someone in the team" {
+  expect not is_allowed("bo", state => put_follow_up(edit state, "open", :awake(created), "cy"))
+  expect not is_allowed("bo", state => state.seats.remove(("north", "bo")))
+}
+
+test "a team has at most 10,000 open follow-ups" {
+  count = each(10_000, 10_001)
+  expect is_allowed(
+    "bo",
+    state => for i in 1..count { put_follow_up(edit state, "{i}", :awake(created)) },
+  ) == (count == 10_000)
 }

@@ -1,0 +1,33 @@
+import server/scenarios
+import ./clients { new_team }
+import ./main { with_server }
+
+with scenarios
+
+test "a follow-up starts awake, and closes once" {
+  with_server(() => {
+    team = new_team()
+    (call, quote) = (team.add("Call"), team.add("Quote"))
+    expect team.status(call) == "awake"
+    expect team.act(call, "done").text_at("reasons.0") == "Done by north-manager."
+    expect team.act(call, "cancel").text_at("error") == "closed"
+    expect team.act(quote, "cancel").text_at("status") == "canceled"
+
+    done = team.lead.get("{team.path}/follow-ups?status=done&owner={team.manager_id}")
+    expect clients.ids(done) == [call]
+  })
+}
+
+test "only its owner or a lead changes a follow-up" {
+  with_server(() => {
+    team = new_team()
+    id = team.lead.post("{team.path}/follow-ups", `{"title":"Call","account":"Acme"}`).text_at("id")
+    (owner, to_manager) =
+      ("{team.path}/follow-ups/{id}/owner", json.object().put("owner", team.manager_id).finish())
+    expect team.act(id, "done").status() == 403
+    expect team.manager.put(owner, to_manager).status() == 403
+    expect team.lead.put(owner, `{"owner":"a stranger"}`).text_at("error") == "not_a_member"
+    expect team.lead.put(owner, to_manager).status() == 200
+    expect team.act(id, "done").status() == 200
+  })
+}
