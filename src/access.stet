@@ -2,16 +2,22 @@
 import error
 import server/http
 import server/private_rows { Private, Reader }
+import ./calendar { Calendar }
 import ./follow_up { FollowUp }
 import ./state { Role, Seat, State, Team }
 
 // The right to read one team's rows.
-pub check Scope { reader: Reader, pub readonly team: Team }
+pub check Scope { reader: Reader, pub readonly team: Team, pub readonly calendar: Calendar }
 
 fn open_scope(state: State, take reader: Reader) -> Scope {
   stored = state.teams.get(reader.owner) else panic("a team is never removed")
   team = stored.read(reader) else panic("a team owns its own row")
-  Scope { team: copy team, reader }
+  Scope { team: copy team, calendar: Calendar(team.time_zone), reader }
+}
+
+// The timer works for no caller. A claim in main.stet keeps routes from using this.
+pub fn scope_for_timer(state: State, team: Str) -> Scope {
+  open_scope(state, private_rows.read_as(team))
 }
 
 pub fn Scope.id(self) -> Str { @reader.owner }

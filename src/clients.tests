@@ -47,3 +47,19 @@ pub fn TestTeam.status(self, id: Str) -> Text { @show(id).text_at("status") }
 pub fn ids(reply: Reply, list: Str = "items") -> List<Text> {
   List.filled_by(reply.int_at("{list}.size"), i => reply.text_at("{list}.{i}.id"))
 }
+
+// Snoozes it until a condition, given as JSON, or Monday the 15th at the latest.
+pub fn TestTeam.snooze(self, id: Str, until: Str) -> Reply {
+  @act(id, "snooze", `{"wake_by":"2027-03-15","until":` + until + "}")
+}
+
+pub fn TestTeam.reasons(self, id: Str) -> List<Text> {
+  reply = @show(id)
+  List.filled_by(reply.int_at("reasons.size"), i => reply.text_at("reasons.{i}"))
+}
+
+// How each of its past snoozes ended.
+pub fn TestTeam.ends(self, id: Str) -> List<Text> {
+  reply = @manager.get("{@path}/follow-ups/{id}/history")
+  List.filled_by(reply.int_at("items.size"), i => reply.text_at("items.{i}.end"))
+}

@@ -1,10 +1,14 @@
-// The routes that make, show and close follow-ups.
+// The routes that make, show, snooze and close follow-ups.
 import error
 import json { Json }
+import time { Date }
 import server/http { Created, Reply, Request, Response, SignedIn }
 import server/verbs { Verbs }
 import ./access { Viewer }
 import ./follow_up { Change, FollowUp, Stage, Status }
+import ./condition { Condition }
+import ./snooze { Snooze }
+import ./waking
 import ./pages { Page, Wanted }
 import ./state { database, Name, State }
 import ./views { FollowUpView, follow_up_view }
@@ -14,6 +18,9 @@ pub fn add_routes(edit router: http.Router<Text>) {
   router.read("GET /teams/:team/follow-ups", list)
   router.read("GET /teams/:team/follow-ups/:id", show)
   router.write("PUT /teams/:team/follow-ups/:id/owner", reassign)
+  router.write("POST /teams/:team/follow-ups/:id/snooze", set_snooze)
+  router.read("GET /teams/:team/follow-ups/:id/history", history)
+  router.write("POST /teams/:team/follow-ups/:id/wake", wake)
   router.write("POST /teams/:team/follow-ups/:id/done", finish)
   router.write("POST /teams/:team/follow-ups/:id/cancel", cancel)
 }
@@ -33,7 +40,7 @@ fn create(caller: SignedIn<Text>, request: Request, team: Str, new: NewFollowUp)
     }
 
     viewer.scope.save(edit state, id, item)
-    Created(follow_up_view(id, item)).respond()
+    Created(follow_up_view(state, viewer.scope, id)).respond()
   })
 }
 
@@ -55,7 +62,7 @@ fn list(
     rows = state.follow_ups.all().under(team)
     pages.of(rows.page(wanted.from, wanted.limit, ((_, id), stored) => {
       item = viewer.scope.open(stored)
-      if filter.keeps(item) { some(follow_up_view(id, item)) } else { none }
+      if filter.keeps(item) { some(follow_up_view(state, viewer.scope, id)) } else { none }
     }))
   })
 }
@@ -63,7 +70,8 @@ fn list(
 fn show(caller: SignedIn<Text>, request: Request, team: Str, id: Str) -> FollowUpView {
   database.read(request, state => {
     viewer = access.viewer_for(state, caller, team)
-    follow_up_view(id, error.found(viewer.scope.find(state, id)))
+    _ = error.found(viewer.scope.find(state, id))
+    follow_up_view(state, viewer.scope, id)
   })
 }
 
@@ -77,6 +85,7 @@ fn change_open(
 ) -> Response {
   database.write(request, caller, (state, tx) => {
     viewer = access.viewer_for(state, caller, team)
+    waking.catch_up(edit state, viewer.scope, tx.now)
     item = error.found(viewer.scope.find(state, id))
     viewer.must_act_for(item.owner)
     if not item.is_open() {
@@ -84,7 +93,7 @@ fn change_open(
     }
 
     change(edit state, viewer, tx.now)
-    http.json_of(200, follow_up_view(id, viewer.scope.follow_up(state, id)))
+    http.json_of(200, follow_up_view(state, viewer.scope, id))
   })
 }
 
@@ -114,18 +123,69 @@ fn by_hand(viewer: Viewer, now: Moment) -> Change {
   Change { at: now, reason: :by_hand(viewer.name) }
 }
 
-fn set_status(edit state: State, viewer: Viewer, id: Str, take status: Status) {
-  viewer.scope.save(edit state, id, FollowUp { ..viewer.scope.follow_up(state, id), status })
+// With no condition, it sleeps until its last date.
+data NewSnooze is Json { wake_by: Date, until: Condition? }
+
+fn set_snooze(
+  caller: SignedIn<Text>,
+  request: Request,
+  team: Str,
+  id: Str,
+  new: NewSnooze,
+) -> Response {
+  change_open(caller, request, team, id, (state, viewer, now) => {
+    scope = viewer.scope
+    until = new.until else :date(new.wake_by)
+    longest = scope.team.longest_snooze_days
+    snooze = Snooze(until, new.wake_by, scope.calendar.time(now), longest) catch refusal {
+      fail error.bad_request(refusal.message, code: "{refusal}")
+    }
+
+    for part in until.parts() {
+      if part is :done(other) and scope.find(state, other) is none {
+        fail error.bad_request("the team has no such follow-up", code: "unknown_follow_up")
+      }
+    }
+
+    waking.put_to_sleep(edit state, scope, id, snooze, by_hand(viewer, now))
+  })
+}
+
+fn history(
+  caller: SignedIn<Text>,
+  request: Request,
+  team: Str,
+  id: Str,
+  wanted: Wanted,
+) -> Page<views.PastSnoozeView> {
+  database.read(request, state => {
+    viewer = access.viewer_for(state, caller, team)
+    _ = error.found(viewer.scope.find(state, id))
+    rows = state.past_snoozes.all().under((team, id))
+    pages.of(rows.page(wanted.from, wanted.limit, (_, stored) => {
+      views.past_snooze_view(state, viewer.scope, viewer.scope.open(stored))
+    }))
+  })
+}
+
+fn wake(caller: SignedIn<Text>, request: Request, team: Str, id: Str) -> Response {
+  change_open(caller, request, team, id, (state, viewer, now) => {
+    if viewer.scope.follow_up(state, id).status is not :asleep(_) {
+      fail error.conflict("it's already awake", code: "not_asleep")
+    }
+
+    waking.apply(edit state, viewer.scope, id, :wake, by_hand(viewer, now))
+  })
 }
 
 fn finish(caller: SignedIn<Text>, request: Request, team: Str, id: Str) -> Response {
   change_open(caller, request, team, id, (state, viewer, now) => {
-    set_status(edit state, viewer, id, :done(by_hand(viewer, now)))
+    waking.apply(edit state, viewer.scope, id, :finish, by_hand(viewer, now))
   })
 }
 
 fn cancel(caller: SignedIn<Text>, request: Request, team: Str, id: Str) -> Response {
   change_open(caller, request, team, id, (state, viewer, now) => {
-    set_status(edit state, viewer, id, :canceled(by_hand(viewer, now)))
+    waking.apply(edit state, viewer.scope, id, :cancel, by_hand(viewer, now))
   })
 }

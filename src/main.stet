@@ -6,22 +6,27 @@ import system
 import server/auth
 import server/config
 import server/http
+import server/jobs
 import server/members
 import server/private_rows
 import server/saved_state
 import ./access
 import ./accounts
 import ./teams
+import ./waking
 import ./follow_up_routes
 import ./state { database }
 
-// A team's rows can only be read for one of its members, or by the rules.
-claim never uses private_rows.read_as except [access.viewer_for, state.State.rules]
+// A team's rows can only be read for one of its members, or by the timer or the rules.
+claim never uses private_rows.read_as except [access.viewer_for, waking.on_due, state.State.rules]
 
 fn add_routes(edit router: http.Router<Text>) {
   accounts.add_routes(edit router)
   teams.add_routes(edit router)
   follow_up_routes.add_routes(edit router)
+  router.background(
+    () => jobs.when_due(database, s => s.follow_ups.times(it => it.due), waking.on_due)
+  )
   router.health("/healthz", () => true)
 }
 

@@ -8,6 +8,14 @@ pub fn with_server(scenario: fn()) { scenarios.run(main, scenario) }
 
 fn set_up_customer(name: Str) -> Customer {
   team = new_team(name)
+  call = team.add("Call {name}")
+  _ = team.snooze(call, `{"date":"2027-03-02"}`)
+  _ = team.act(call, "wake")
+  _ = team.snooze(
+    call,
+    `{"unless":{"wait_for":{"date":"2027-03-05"},"cancel_if":{"event":"reply"}}}`,
+  )
+
   spare = log_in("{name}-lead")
   Customer {
     people: [team.lead, team.manager],

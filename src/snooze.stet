@@ -1,5 +1,7 @@
 // One snooze: its condition, its last waking date, and what has happened since it was set.
+import error
 import time { Date }
+import server/store
 import ./calendar { Days, TeamTime, start_of }
 import ./condition { Condition }
 import ./forecast { Cause, Fact, Outcome, outcome_of }
@@ -13,7 +15,15 @@ pub type Snooze {
   pub readonly facts: List<Fact>,
 }
 
-pub type Refusal = last_date_has_begun | too_long | too_many_parts | empty_group | date_has_begun
+pub Snooze is store.Row
+
+pub table Refusal     | message: error.Sentence {
+  last_date_has_begun | "wake_by must be after today"
+  too_long            | "wake_by is past the team's longest snooze"
+  too_many_parts      | "a condition may have at most 50 parts"
+  empty_group         | "an all or an any needs at least one part"
+  date_has_begun      | "a date in a condition must be after today"
+}
 
 pub fn Snooze.new(take until: Condition, wake_by: Date, now: TeamTime, longest: Days) -> Snooze {
   days = wake_by.day_number() - now.day

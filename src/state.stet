@@ -3,7 +3,7 @@ import unicode
 import server/private_rows { Private }
 import server/saved_state { Tx }
 import server/store
-import ./follow_up { FollowUp }
+import ./follow_up { FollowUp, PastSnooze }
 import ./rules
 import ./calendar { Days, ZoneName }
 
@@ -49,8 +49,10 @@ pub InvitationIndexes is store.Indexes<Text, Invitation> {
 }
 
 pub data FollowUpIndexes {
-  open: store.Index<Text>,           // by team
-  owner: store.Index<(Text, Text)>,  // open ones, by team and owner
+  open: store.Index<Text>,               // by team
+  owner: store.Index<(Text, Text)>,      // open ones, by team and owner
+  ends_at: store.Index<(Text, Moment)>,  // sleepers, by team
+  due: store.Due,
 }
 
 pub FollowUpIndexes is store.Indexes<(Text, Text), Private<FollowUp>> {
@@ -60,6 +62,11 @@ pub FollowUpIndexes is store.Indexes<(Text, Text), Private<FollowUp>> {
     if item.is_open() {
       @open.add(team)
       @owner.add((team, item.owner))
+    }
+
+    if item.status is :asleep(sleep) {
+      @ends_at.add((team, sleep.ends_at))
+      @due.add(sleep.ends_at)
     }
   }
 }
@@ -71,6 +78,9 @@ pub type State {
   pub invitations: store.Table<Text, Invitation, store.InMemory, InvitationIndexes> = store.Table(),
   pub follow_ups: store.Table<(Text, Text), Private<FollowUp>, store.InMemory, FollowUpIndexes> =
     store.Table(),
+
+  // By team, follow-up and the snooze's number.
+  pub past_snoozes: store.Table<(Text, Text, Int), Private<PastSnooze>> = store.Table(),
 }
 
 pub State is store.Tables
@@ -82,7 +92,7 @@ pub State is saved_state.Stored {
 
   fn rules(before: State, after: State, edit tx: Tx) {
     // A new table won't compile until it's listed here.
-    State { teams: _, seats: _, invitations: _, follow_ups: _ } = after
+    State { teams: _, seats: _, invitations: _, follow_ups: _, past_snoozes: _ } = after
 
     rules.guard_teams(before, after, edit tx)
     rules.guard_follow_ups(before, after, edit tx, stored => {

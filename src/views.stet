@@ -1,41 +1,70 @@
-// Follow-ups as clients see them.
+// Follow-ups and snoozes as clients see them.
 import json { Json }
-import ./follow_up { FollowUp, Stage }
+import time { Date }
+import ./access { Scope }
+import ./follow_up { End, FollowUp, PastSnooze, Stage }
+import ./reasons { explain }
+import ./snooze { Snooze }
+import ./state { State }
 
-pub data FollowUpView is Json {
+pub data SnoozeView { until: json.RawJson, wake_by: Date, set_at: Moment }
+
+fn snooze_view(scope: Scope, snooze: Snooze) -> SnoozeView {
+  until = json.encode_deep(snooze.until) catch _ {
+    panic("a snooze has too few parts to be that deep")
+  }
+
+  SnoozeView {
+    until: json.RawJson.read_json(until) else panic("it was just written as JSON"),
+    wake_by: snooze.wake_by,
+    set_at: scope.calendar.moment(snooze.set_at),
+  }
+}
+
+pub data FollowUpView {
   id: Text,
   title: Text,
   account: Text,
   owner: Text,
   created_at: Moment,
+  times_snoozed: Int,
   status: Stage,
-  since: Moment,
-  reasons: List<Text>,
+  since: Moment? = none,
+  reasons: List<Text> = [],
+  snooze: SnoozeView? = none,
+  ends_at: Moment? = none,  // When the snooze will end, if nothing more happens.
 }
 
-pub fn follow_up_view(id: Str, item: FollowUp) -> FollowUpView {
-  FollowUp { title, account, owner, created_at, .. } = item
-  reasons = match item.status {
-    :awake(change) => explain(change.reason, "Woken")
-    :done(change) => explain(change.reason, "Done")
-    :canceled(change) => explain(change.reason, "Canceled")
+pub FollowUpView is Json
+
+pub fn follow_up_view(state: State, scope: Scope, id: Str) -> FollowUpView {
+  item = scope.follow_up(state, id)
+  FollowUp { title, account, owner, created_at, times_snoozed, status } = item
+  view = FollowUpView { id, title, account, owner, created_at, times_snoozed, status: item.stage() }
+  (end, latest) = match status {
+    :awake(change) => (End.woken, change)
+    :done(change) => (End.done, change)
+    :canceled(change) => (End.canceled, change)
+    :asleep(sleep) => {
+      return FollowUpView {
+        ..view,
+        snooze: snooze_view(scope, sleep.snooze),
+        ends_at: sleep.ends_at,
+      }
+    }
   }
 
-  FollowUpView {
-    id,
-    title,
-    account,
-    owner,
-    created_at,
-    status: item.stage(),
-    since: item.since(),
-    reasons,
-  }
+  FollowUpView { ..view, since: latest.at, reasons: explain(state, scope, end, latest.reason) }
 }
 
-fn explain(reason: follow_up.Reason, action: Str) -> List<Text> {
-  match reason {
-    :created => ["New, and not snoozed yet."]
-    :by_hand(name) => ["{action} by {name}."]
+pub data PastSnoozeView { snooze: SnoozeView, end: End, ended_at: Moment, reasons: List<Text> }
+pub PastSnoozeView is Json
+
+pub fn past_snooze_view(state: State, scope: Scope, past: PastSnooze) -> PastSnoozeView {
+  PastSnoozeView {
+    snooze: snooze_view(scope, past.snooze),
+    end: past.end,
+    ended_at: past.change.at,
+    reasons: explain(state, scope, past.end, past.change.reason),
   }
 }

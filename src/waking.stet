@@ -1,0 +1,71 @@
+// Puts follow-ups to sleep, and ends their snoozes. Every change of status goes through here.
+import server/private_rows { Private }
+import server/saved_state { Tx }
+import ./access { Scope }
+import ./follow_up { Change, End, FollowUp, PastSnooze, Sleep, Status }
+import ./snooze { Snooze }
+import ./state { State }
+
+// Gives an open follow-up a new snooze, in place of any that it has.
+pub fn put_to_sleep(edit state: State, scope: Scope, id: Str, take snooze: Snooze, change: Change) {
+  var item = scope.follow_up(state, id)
+  file_snooze(edit state, scope, id, item, :replaced, change)
+  item.times_snoozed += 1
+  item.status = asleep(scope, snooze)
+  scope.save(edit state, id, item)
+}
+
+fn asleep(scope: Scope, take snooze: Snooze) -> Status {
+  :asleep(Sleep { ends_at: scope.calendar.moment(snooze.ending().at), snooze })
+}
+
+pub type Move = wake | finish | cancel
+
+// Wakes or closes an open follow-up, which ends any snooze that it has.
+pub fn apply(edit state: State, scope: Scope, id: Str, move: Move, change: Change) {
+  var item = scope.follow_up(state, id)
+  (end, status) = match move {
+    :wake => (End.woken, Status.awake(change))
+    :finish => (End.done, Status.done(change))
+    :cancel => (End.canceled, Status.canceled(change))
+  }
+
+  file_snooze(edit state, scope, id, item, end, change)
+  item.status = status
+  scope.save(edit state, id, item)
+}
+
+// Adds the follow-up's snooze, if it has one, to its history.
+fn file_snooze(edit state: State, scope: Scope, id: Str, item: FollowUp, end: End, change: Change) {
+  :asleep(sleep) = item.status else return
+  past = PastSnooze { snooze: sleep.snooze, end, change }
+  state.past_snoozes.insert((scope.id(), id, item.times_snoozed), Private(scope.id(), past))
+}
+
+// Ends each of the team's snoozes that is due. A request does this first, so that its effect
+// doesn't depend on whether the timer has run yet.
+pub fn catch_up(edit state: State, scope: Scope, now: Moment) {
+  while end_next_due(edit state, scope, now) {}
+}
+
+// The timer's step. Steps may come out of order, and one ending can change the next, so this first
+// ends the team's snoozes that were due sooner.
+pub fn on_due(edit state: State, edit tx: Tx, key: (Text, Text)) {
+  (team, id) = key
+  scope = access.scope_for_timer(state, team)
+  while scope.follow_up(state, id).status is :asleep(_) {
+    if not end_next_due(edit state, scope, tx.now) { return }
+  }
+}
+
+// Returns false if no snooze is due.
+fn end_next_due(edit state: State, scope: Scope, now: Moment) -> Bool {
+  team = scope.id()
+  due = state.follow_ups.all_by(it => it.ends_at).under(team).through((team, now)).limit(1).keys()
+  [(_, id)] = due else return false
+  :asleep(sleep) = scope.follow_up(state, id).status else panic("only a sleeper has an end")
+  ending = sleep.snooze.ending()
+  move: Move = if ending.why is :unnecessary { :cancel } else { :wake }
+  apply(edit state, scope, id, move, Change { at: sleep.ends_at, reason: :snooze_ended(ending) })
+  true
+}
