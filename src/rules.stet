@@ -47,9 +47,9 @@ pub fn guard_follow_ups(
   before: State,
   after: State,
   edit tx: Tx,
-  open: fn(Private<FollowUp>) -> FollowUp,
+  open: readonly fn(Private<FollowUp>) -> FollowUp,
 ) {
-  State { follow_ups, seats, .. } = after
+  State { follow_ups, past_snoozes, seats, .. } = after
 
   closing_is_final = follow_ups.all_changes(before.follow_ups, (_, old_row, new_row) => {
     new_row is not none and not (old_row is some(stored) and not open(stored).is_open())
@@ -69,6 +69,29 @@ pub fn guard_follow_ups(
   tx.guard_rule(
     "an open follow-up belongs to someone in the team",
     given_to_members and none_left_behind,
+  )
+
+  // A snooze ends by going into the history, which has one place for it, and it can't come back.
+  history_is_fixed = past_snoozes.all_old_rows(before.past_snoozes, _ => false)
+  ends_are_filed = follow_ups.all_changes(before.follow_ups, ((team, id), _, new_row) => {
+    item = open(new_row else return true)
+    ended = if item.status is :asleep(_) { item.times_snoozed - 1 } else { item.times_snoozed }
+    past_snoozes.count_under((team, id)) == ended
+  })
+
+  tx.guard_rule("a snooze ends at most once", history_is_fixed and ends_are_filed)
+
+  // Only a new snooze is refused, so that a full history can't keep anything asleep.
+  has_room = follow_ups.all_new_values(
+    before.follow_ups,
+    row => (row.owner, open(row).times_snoozed),
+    ((team, times)) => { times == 0 or past_snoozes.count_under(team) < 1_000_000 },
+  )
+
+  tx.guard_rule(
+    "a team sets about 1,000,000 snoozes at most",
+    has_room,
+    message: "The team has set too many snoozes.",
   )
 
   within_quota = follow_ups.all_new_values(

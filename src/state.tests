@@ -1,6 +1,8 @@
 // These tests break each rule in rules.stet on purpose. The routes never do, so nothing else
 // would notice if a rule were weakened or removed.
-import ./follow_up { Change, Status }
+import time
+import ./follow_up { Change, Sleep, Status }
+import ./snooze { Snooze }
 
 const created = Change { at: Moment.epoch(), reason: :created }
 
@@ -11,6 +13,9 @@ fn is_allowed(user_id: Str, make_edit: fn(edit State)) -> Bool {
   add_seat(edit before, "north", "bo", :manager)
   put_follow_up(edit before, "open", :awake(created))
   put_follow_up(edit before, "closed", :done(created))
+  put_follow_up(edit before, "asleep", asleep(), times_snoozed: 1)
+  put_follow_up(edit before, "woken", :awake(created), times_snoozed: 1)
+  file_first_snooze(edit before, "woken")
   var after = copy before, tx = saved_state.fake_tx(user_id, Moment.epoch())
   make_edit(edit after)
   saved_state.run_rules(before, after, edit tx)
@@ -52,8 +57,22 @@ test "a lead has at most 1,000 unused invitations to a team" {
     == (count == 1_000)
 }
 
-fn put_follow_up(edit state: State, id: Str, take status: Status, owner: Str = "bo") {
-  item = FollowUp { title: "Call", account: "Acme", owner, created_at: Moment.epoch(), status }
+fn put_follow_up(
+  edit state: State,
+  id: Str,
+  take status: Status,
+  owner: Str = "bo",
+  times_snoozed: Int = 0,
+) {
+  item = FollowUp {
+    title: "Call",
+    account: "Acme",
+    owner,
+    created_at: Moment.epoch(),
+    status,
+    times_snoozed,
+  }
+
   state.follow_ups.put(("north", id), Private("north", item))
 }
 
@@ -72,6 +91,37 @@ test "a team has at most 10,000 open follow-ups" {
   count = each(10_000, 10_001)
   expect is_allowed(
     "bo",
-    state => for i in 1..count { put_follow_up(edit state, "{i}", :awake(created)) },
+    state => for i in 3..count { put_follow_up(edit state, "{i}", :awake(created)) },
   ) == (count == 10_000)
+}
+
+fn some_snooze() -> Snooze {
+  now = calendar.TeamTime { day: 0, elapsed_ms: 0 }
+  Snooze(:event("reply"), time.Date.from_day_number(9), now, 365)
+}
+
+fn asleep() -> Status {
+  :asleep(Sleep { snooze: some_snooze(), ends_at: Moment.epoch() })
+}
+
+fn file_first_snooze(edit state: State, id: Str) {
+  past = PastSnooze { snooze: some_snooze(), end: :woken, change: created }
+  state.past_snoozes.put(("north", id, 1), Private("north", past))
+}
+
+test "a snooze that ends goes into the history" {
+  is_filed = each(true, false)
+  expect is_filed == is_allowed("bo", state => {
+    put_follow_up(edit state, "asleep", :awake(created), times_snoozed: 1)
+    if is_filed { file_first_snooze(edit state, "asleep") }
+  })
+}
+
+test "a snooze that has ended can't sleep again, though a new one can" {
+  expect is_allowed("bo", state => put_follow_up(edit state, "woken", asleep(), times_snoozed: 2))
+  is_erased = each(true, false)
+  expect not is_allowed("bo", state => {
+    put_follow_up(edit state, "woken", asleep(), times_snoozed: 1)
+    if is_erased { state.past_snoozes.remove(("north", "woken", 1)) }
+  })
 }
