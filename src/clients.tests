@@ -63,3 +63,7 @@ pub fn TestTeam.ends(self, id: Str) -> List<Text> {
   reply = @manager.get("{@path}/follow-ups/{id}/history")
   List.filled_by(reply.int_at("items.size"), i => reply.text_at("items.{i}.end"))
 }
+
+pub fn TestTeam.log(self, kind: Str, account: Str = "Acme") -> Reply {
+  @lead.post("{@path}/events", json.object().put("account", account).put("kind", kind).finish())
+}

@@ -85,14 +85,16 @@ fn change_open(
 ) -> Response {
   database.write(request, caller, (state, tx) => {
     viewer = access.viewer_for(state, caller, team)
-    waking.catch_up(edit state, viewer.scope, tx.now)
-    item = error.found(viewer.scope.find(state, id))
-    viewer.must_act_for(item.owner)
-    if not item.is_open() {
-      fail error.conflict("it's already done or canceled", code: "closed")
-    }
+    waking.with_catch_up(edit state, viewer.scope, tx.now, current => {
+      item = error.found(viewer.scope.find(current, id))
+      viewer.must_act_for(item.owner)
+      if not item.is_open() {
+        fail error.conflict("it's already done or canceled", code: "closed")
+      }
 
-    change(edit state, viewer, tx.now)
+      change(edit current, viewer, tx.now)
+    })
+
     http.json_of(200, follow_up_view(state, viewer.scope, id))
   })
 }

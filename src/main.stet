@@ -12,6 +12,7 @@ import server/private_rows
 import server/saved_state
 import ./access
 import ./accounts
+import ./events
 import ./teams
 import ./waking
 import ./follow_up_routes
@@ -24,6 +25,7 @@ fn add_routes(edit router: http.Router<Text>) {
   accounts.add_routes(edit router)
   teams.add_routes(edit router)
   follow_up_routes.add_routes(edit router)
+  events.add_routes(edit router)
   router.background(
     () => jobs.when_due(database, s => s.follow_ups.times(it => it.due), waking.on_due)
   )

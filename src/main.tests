@@ -16,6 +16,7 @@ fn set_up_customer(name: Str) -> Customer {
     `{"unless":{"wait_for":{"date":"2027-03-05"},"cancel_if":{"event":"reply"}}}`,
   )
 
+  _ = team.log("sample_arrived")
   spare = log_in("{name}-lead")
   Customer {
     people: [team.lead, team.manager],

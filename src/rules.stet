@@ -6,7 +6,7 @@ import ./follow_up { FollowUp }
 import ./state { State }
 
 pub fn guard_teams(before: State, after: State, edit tx: Tx) {
-  State { teams, seats, invitations, .. } = after
+  State { teams, seats, invitations, events, .. } = after
 
   tx.guard_rule(
     "a team's settings are fixed, since its snoozes rely on its time zone",
@@ -39,6 +39,12 @@ pub fn guard_teams(before: State, after: State, edit tx: Tx) {
       sender => invitations.count_by(it => it.sender, sender) <= 1_000,
     ),
     message: "You have too many unused invitations.",
+  )
+
+  tx.guard_rule(
+    "a team logs at most 1,000,000 events",
+    events.all_changes(before.events, ((team, _), _, _) => events.count_under(team) <= 1_000_000),
+    message: "The team has logged too many events.",
   )
 }
 

@@ -41,12 +41,13 @@ pub fn Snooze.new(take until: Condition, wake_by: Date, now: TeamTime, longest: 
 }
 
 // Keeps the first time that each thing happened since the snooze was set. Events can be logged out
-// of order, so that needn't be the first that it hears of.
-pub fn Snooze.hear(edit self, fact: Fact) {
-  if fact.at < @set_at { return }
-  if @facts.any(known => known.what == fact.what and known.at <= fact.at) { return }
+// of order, so that needn't be the first that it hears of. Returns whether it kept this fact.
+pub fn Snooze.hear(edit self, fact: Fact) -> Bool {
+  if fact.at < @set_at { return false }
+  if @facts.any(known => known.what == fact.what and known.at <= fact.at) { return false }
   @facts.retain(known => known.what != fact.what)
   @facts.push(fact)
+  true
 }
 
 pub type Why = condition_met | condition_impossible | last_date | unnecessary

@@ -25,9 +25,9 @@ test "a snooze has to make sense when it's set" {
 
 test "an event from before the snooze doesn't count, and the first one since does" {
   var waiting = snooze(:event("reply"))
-  waiting.hear(reply(at(0, 4)))
+  _ = waiting.hear(reply(at(0, 4)))
   expect waiting.ending().why == :last_date
-  for when in [at(2), at(0, 5), at(3), at(0, 4)] { waiting.hear(reply(when)) }
+  for when in [at(2), at(0, 5), at(3), at(0, 4)] { _ = waiting.hear(reply(when)) }
   expect waiting.ending().at == at(0, 5)
 }
 
@@ -91,9 +91,9 @@ test "a snooze ends as the model does, and what happens later doesn't change tha
     (why, when) = ending_by_model(until, wake_by, days)
     var waiting = snooze(until, wake_by)
     for (now, instant) in days {
-      for kind in instant.events { waiting.hear(Fact { what: :event(kind), at: now }) }
-      for id in instant.done { waiting.hear(Fact { what: :done(id), at: now }) }
-      for id in instant.canceled { waiting.hear(Fact { what: :canceled(id), at: now }) }
+      for kind in instant.events { _ = waiting.hear(Fact { what: :event(kind), at: now }) }
+      for id in instant.done { _ = waiting.hear(Fact { what: :done(id), at: now }) }
+      for id in instant.canceled { _ = waiting.hear(Fact { what: :canceled(id), at: now }) }
       ending = waiting.ending()
       if now < when {
         expect now < ending.at

@@ -3,6 +3,7 @@ import unicode
 import server/private_rows { Private }
 import server/saved_state { Tx }
 import server/store
+import ./condition { Kind }
 import ./follow_up { FollowUp, PastSnooze }
 import ./rules
 import ./calendar { Days, ZoneName }
@@ -48,11 +49,21 @@ pub InvitationIndexes is store.Indexes<Text, Invitation> {
   }
 }
 
+pub type Note = Text where it.size <= 2_000
+
+pub data Event { account: Name, kind: Kind, note: Note, happened_at: Moment, logged_by: Text }
+
+// What an event and a snooze have to share. "Acme" and " ACME" are the same account.
+pub fn event_topic(team: Str, account: Str, kind: Str) -> (Text, Text, Text) {
+  (team, unicode.name_key(account), kind)
+}
+
 pub data FollowUpIndexes {
   open: store.Index<Text>,               // by team
   owner: store.Index<(Text, Text)>,      // open ones, by team and owner
   ends_at: store.Index<(Text, Moment)>,  // sleepers, by team
   due: store.Due,
+  awaited_event: store.Index<(Text, Text, Text)>,  // by `event_topic`
 }
 
 pub FollowUpIndexes is store.Indexes<(Text, Text), Private<FollowUp>> {
@@ -67,6 +78,9 @@ pub FollowUpIndexes is store.Indexes<(Text, Text), Private<FollowUp>> {
     if item.status is :asleep(sleep) {
       @ends_at.add((team, sleep.ends_at))
       @due.add(sleep.ends_at)
+      for part in sleep.snooze.until.parts() {
+        if part is :event(kind) { @awaited_event.add(event_topic(team, item.account, kind)) }
+      }
     }
   }
 }
@@ -78,6 +92,7 @@ pub type State {
   pub invitations: store.Table<Text, Invitation, store.InMemory, InvitationIndexes> = store.Table(),
   pub follow_ups: store.Table<(Text, Text), Private<FollowUp>, store.InMemory, FollowUpIndexes> =
     store.Table(),
+  pub events: store.Table<(Text, Text), Private<Event>> = store.Table(),
 
   // By team, follow-up and the snooze's number.
   pub past_snoozes: store.Table<(Text, Text, Int), Private<PastSnooze>> = store.Table(),
@@ -92,7 +107,7 @@ pub State is saved_state.Stored {
 
   fn rules(before: State, after: State, edit tx: Tx) {
     // A new table won't compile until it's listed here.
-    State { teams: _, seats: _, invitations: _, follow_ups: _, past_snoozes: _ } = after
+    State { teams: _, seats: _, invitations: _, follow_ups: _, events: _, past_snoozes: _ } = after
 
     rules.guard_teams(before, after, edit tx)
     rules.guard_follow_ups(before, after, edit tx, stored => {

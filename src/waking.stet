@@ -4,20 +4,19 @@ import server/saved_state { Tx }
 import ./access { Scope }
 import ./follow_up { Change, End, FollowUp, PastSnooze, Sleep, Status }
 import ./snooze { Snooze }
-import ./state { State }
+import ./forecast { Fact }
+import ./state { Event, State, event_topic }
 
 // Gives an open follow-up a new snooze, in place of any that it has.
 pub fn put_to_sleep(edit state: State, scope: Scope, id: Str, take snooze: Snooze, change: Change) {
   var item = scope.follow_up(state, id)
   file_snooze(edit state, scope, id, item, :replaced, change)
   item.times_snoozed += 1
-  item.status = asleep(scope, snooze)
+  item.status = :asleep(Sleep { ends_at: end_time(scope, snooze), snooze })
   scope.save(edit state, id, item)
 }
 
-fn asleep(scope: Scope, take snooze: Snooze) -> Status {
-  :asleep(Sleep { ends_at: scope.calendar.moment(snooze.ending().at), snooze })
-}
+fn end_time(scope: Scope, snooze: Snooze) -> Moment { scope.calendar.moment(snooze.ending().at) }
 
 pub type Move = wake | finish | cancel
 
@@ -42,9 +41,38 @@ fn file_snooze(edit state: State, scope: Scope, id: Str, item: FollowUp, end: En
   state.past_snoozes.insert((scope.id(), id, item.times_snoozed), Private(scope.id(), past))
 }
 
-// Ends each of the team's snoozes that is due. A request does this first, so that its effect
-// doesn't depend on whether the timer has run yet.
-pub fn catch_up(edit state: State, scope: Scope, now: Moment) {
+// Tells the account's sleepers. A snooze never looks back through the log, so it can't hear of an
+// event that was logged before it was set, even in the same millisecond.
+pub fn announce_event(edit state: State, scope: Scope, event: Event, now: Moment) {
+  fact = Fact { what: :event(event.kind), at: scope.calendar.time(event.happened_at) }
+  topic = event_topic(scope.id(), event.account, event.kind)
+  for (_, id) in state.follow_ups.all_with_key(it => it.awaited_event, topic).keys() {
+    tell(edit state, scope, id, fact, now)
+  }
+}
+
+// This only moves the snooze's end, which `end_next_due` then acts on. So a long chain of endings
+// needs no recursion.
+fn tell(edit state: State, scope: Scope, id: Str, fact: Fact, now: Moment) {
+  var item = scope.follow_up(state, id)
+  :asleep(sleep) = edit item.status else panic("only a sleeper waits for something")
+  if not sleep.snooze.hear(fact) { return }
+
+  // An event that's logged late can't wake anything earlier than it was logged.
+  sleep.ends_at = max(end_time(scope, sleep.snooze), now)
+  scope.save(edit state, id, item)
+}
+
+// Ends the team's due snoozes before a request's change, so that its effect doesn't depend on
+// whether the timer has run yet, and then ends those that the change made due.
+pub fn with_catch_up<E>(
+  edit state: State,
+  scope: Scope,
+  now: Moment,
+  change: fn(edit State) fails E,
+) {
+  while end_next_due(edit state, scope, now) {}
+  change(edit state)
   while end_next_due(edit state, scope, now) {}
 }
 

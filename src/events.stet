@@ -1,0 +1,62 @@
+// The routes for logging what happens on an account, such as a reply or a delivery.
+import error
+import json { Json }
+import server/http { Created, Reply, Request, Response, SignedIn }
+import server/private_rows { Private }
+import server/verbs { Verbs }
+import ./access
+import ./condition { Kind }
+import ./pages { Page, Wanted }
+import ./state { database, Event, Name, Note }
+import ./waking
+
+pub fn add_routes(edit router: http.Router<Text>) {
+  router.write("POST /teams/:team/events", log_event)
+  router.read("GET /teams/:team/events", list)
+}
+
+data NewEvent is Json { account: Name, kind: Kind, note: Note = "", happened_at: Moment? }
+
+data EventView is Json {
+  id: Text,
+  account: Text,
+  kind: Text,
+  note: Text,
+  happened_at: Moment,
+  logged_by: Text,
+}
+
+fn event_view(id: Str, event: Event) -> EventView {
+  Event { account, kind, note, happened_at, logged_by } = event
+  EventView { id, account, kind, note, happened_at, logged_by }
+}
+
+fn log_event(caller: SignedIn<Text>, request: Request, team: Str, new: NewEvent) -> Response {
+  database.write(request, caller, (state, tx) => {
+    viewer = access.viewer_for(state, caller, team)
+    happened_at = new.happened_at else tx.now
+    if not (Moment.epoch() <= happened_at <= tx.now) {
+      fail error.bad_request("happened_at must be between 1970 and now", code: "bad_time")
+    }
+
+    id = tx.new_id()
+    NewEvent { account, kind, note, .. } = new
+    event = Event { account, kind, note, happened_at, logged_by: viewer.id }
+    state.events.insert(viewer.scope.key(id), Private(team, event))
+    waking.with_catch_up(edit state, viewer.scope, tx.now, current => {
+      waking.announce_event(edit current, viewer.scope, event, tx.now)
+    })
+
+    Created(event_view(id, event)).respond()
+  })
+}
+
+fn list(caller: SignedIn<Text>, request: Request, team: Str, wanted: Wanted) -> Page<EventView> {
+  database.read(request, state => {
+    viewer = access.viewer_for(state, caller, team)
+    rows = state.events.all().under(team).reversed()
+    pages.of(rows.page(wanted.from, wanted.limit, ((_, id), stored) => {
+      event_view(id, viewer.scope.open(stored))
+    }))
+  })
+}

@@ -1,0 +1,93 @@
+import server/scenarios { day, wait }
+import ./clients { TestTeam, new_team }
+import ./main { with_server }
+
+with scenarios
+
+const after_sample = `{"delay":{"days":3,"after":{"event":"sample_arrived"}}}`
+const quiet_friday = `{"unless":{"wait_for":{"date":"2027-03-05"},"cancel_if":{"event":"reply"}}}`
+
+fn log_late(team: TestTeam, kind: Str, happened_at: Str) -> Int {
+  event = json.object().put("account", "Acme").put("kind", kind).put("happened_at", happened_at)
+  team.lead.post("{team.path}/events", event.finish()).status()
+}
+
+test "call three days after the sample arrives" {
+  with_server(() => {
+    team = new_team()
+    id = team.add("Call")
+    _ = team.snooze(id, after_sample)
+    wait(day)
+    _ = team.log("sample_arrived", account: " ACME")
+    wait(day * 2)
+    _ = team.log("sample_arrived")  // A second sample doesn't start the count again.
+    expect team.status(id) == "asleep"
+    wait(day)
+    expect team.reasons(id)
+      == ["The event sample_arrived happened on 2027-03-02.", "Then 3 days passed."]
+  })
+}
+
+test "call on Friday if the customer stays quiet" {
+  with_server(() => {
+    (team, other_team) = (new_team(), new_team("south"))
+    id = team.add("Call")
+    _ = team.snooze(id, quiet_friday)
+    _ = team.log("reply", account: "Globex")
+    _ = other_team.log("reply")
+    wait(day * 4)
+    expect team.reasons(id) == ["The date 2027-03-05 came.", "This hadn't happened first: reply."]
+
+    expect log_late(team, "reply", "2027-03-04T12:00:00Z") == 201
+    expect team.status(id) == "awake"
+  })
+}
+
+test "a reply makes Friday's call unnecessary" {
+  with_server(() => {
+    team = new_team()
+    id = team.add("Call")
+    _ = team.snooze(id, quiet_friday)
+    _ = team.log("reply")
+    expect team.reasons(id) == ["It's no longer needed.", "The event reply happened on 2027-03-01."]
+    wait(day * 20)
+    expect team.status(id) == "canceled"
+  })
+}
+
+test "an event from before the snooze doesn't count, whenever it's logged" {
+  with_server(() => {
+    team = new_team()
+    id = team.add("Call")
+    _ = team.log("reply")
+    _ = team.snooze(id, `{"event":"reply"}`)
+    expect log_late(team, "reply", "2027-03-01T09:00:00Z") == 201
+    expect team.status(id) == "asleep"
+    _ = team.log("reply")
+    expect team.status(id) == "awake"
+  })
+}
+
+test "a new snooze doesn't inherit what the last one heard" {
+  with_server(() => {
+    team = new_team()
+    (id, both) = (team.add("Call"), `{"all":[{"event":"reply"},{"event":"paid"}]}`)
+    _ = team.snooze(id, both)
+    _ = team.log("reply")
+    _ = team.snooze(id, both)
+    _ = team.log("paid")
+    expect team.status(id) == "asleep"
+  })
+}
+
+test "a delay counts from when the event happened, which can't be in the future" {
+  with_server(() => {
+    team = new_team()
+    id = team.add("Call")
+    _ = team.snooze(id, after_sample)
+    expect log_late(team, "sample_arrived", "2027-03-02T12:00:00Z") == 400
+    wait(day * 2)
+    expect log_late(team, "sample_arrived", "2027-03-02T12:00:00Z") == 201
+    expect team.show(id).text_at("ends_at") == "2027-03-05T00:00:00.000Z"
+  })
+}
