@@ -67,3 +67,10 @@ pub fn TestTeam.ends(self, id: Str) -> List<Text> {
 pub fn TestTeam.log(self, kind: Str, account: Str = "Acme") -> Reply {
   @lead.post("{@path}/events", json.object().put("account", account).put("kind", kind).finish())
 }
+
+// The condition that a follow-up is done.
+pub fn done(id: Str) -> Text { json.object().put("done", id).finish() }
+
+pub fn unless(wait_for: Str, cancel_if: Str) -> Text {
+  `{"unless":{"wait_for":` + wait_for + `,"cancel_if":` + cancel_if + "}}"
+}

@@ -35,3 +35,8 @@ pub fn Condition.parts(self) -> List<Condition> {
     :unless(unless) => unless.wait_for.parts() + unless.cancel_if.parts()
   }
 }
+
+// The ids of the follow-ups that it names, even in a `cancel_if`.
+pub fn Condition.follow_ups(self) -> List<Text> {
+  @parts().filter_map(part => if part is :done(id) { some(copy id) } else { none })
+}

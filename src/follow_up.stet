@@ -38,6 +38,10 @@ pub fn FollowUp.stage(self) -> Stage {
 
 pub fn FollowUp.is_open(self) -> Bool { @status is :awake(_) | :asleep(_) }
 
+pub fn FollowUp.waits_on(self) -> List<Text> {
+  if @status is :asleep(sleep) { sleep.snooze.until.follow_ups() } else { [] }
+}
+
 // How a snooze ended.
 pub table End | label: Str {
   woken       | "Woken"

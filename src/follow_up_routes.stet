@@ -143,14 +143,17 @@ fn set_snooze(
       fail error.bad_request(refusal.message, code: "{refusal}")
     }
 
-    for part in until.parts() {
-      if part is :done(other) and scope.find(state, other) is none {
-        fail error.bad_request("the team has no such follow-up", code: "unknown_follow_up")
-      }
-    }
-
+    for other in until.follow_ups() { check_can_wait_on(scope.find(state, other)) }
     waking.put_to_sleep(edit state, scope, id, snooze, by_hand(viewer, now))
   })
+}
+
+fn check_can_wait_on(found: FollowUp?) {
+  other =
+    found else fail error.bad_request("the team has no such follow-up", code: "unknown_follow_up")
+  if not other.is_open() {
+    fail error.conflict("it would wait on one that's already closed", code: "waits_on_closed")
+  }
 }
 
 fn history(

@@ -8,14 +8,14 @@ pub fn with_server(scenario: fn()) { scenarios.run(main, scenario) }
 
 fn set_up_customer(name: Str) -> Customer {
   team = new_team(name)
-  call = team.add("Call {name}")
+  (call, quote) = (team.add("Call {name}"), team.add("Quote {name}"))
   _ = team.snooze(call, `{"date":"2027-03-02"}`)
   _ = team.act(call, "wake")
-  _ = team.snooze(
-    call,
-    `{"unless":{"wait_for":{"date":"2027-03-05"},"cancel_if":{"event":"reply"}}}`,
-  )
-
+  _ = team.snooze(call, `{"any":[{"event":"reply"},{"event":"paid"}]}`)
+  _ = team.snooze(call, `{"all":[{"event":"reply"},{"event":"paid"}]}`)
+  _ = team.snooze(call, `{"delay":{"days":1,"after":{"event":"reply"}}}`)
+  _ = team.snooze(call, clients.done(quote))
+  _ = team.snooze(quote, clients.unless(`{"date":"2027-03-05"}`, `{"event":"reply"}`))
   _ = team.log("sample_arrived")
   spare = log_in("{name}-lead")
   Customer {

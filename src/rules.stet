@@ -2,6 +2,7 @@
 // nothing is saved. Those with a message are refusals, and the rest are there to catch a bug.
 import server/private_rows { Private }
 import server/saved_state { Tx }
+import ./circles
 import ./follow_up { FollowUp }
 import ./state { State }
 
@@ -86,6 +87,22 @@ pub fn guard_follow_ups(
   })
 
   tx.guard_rule("a snooze ends at most once", history_is_fixed and ends_are_filed)
+
+  // Any new circle has to pass through a follow-up that now waits on something new.
+  no_circles = follow_ups.all_changes(before.follow_ups, ((team, id), old_row, new_row) => {
+    awaited = open(new_row else return true).waits_on()
+    if old_row is some(earlier) and open(earlier).waits_on() == awaited { return true }
+    not circles.is_in_circle(id, other => {
+      follow_ups.read((team, other), stored => open(stored).waits_on())
+        else panic("a snooze only names follow-ups of its own team")
+    })
+  })
+
+  tx.guard_rule(
+    "follow-ups never wait on one another in a circle",
+    no_circles,
+    message: "Follow-ups can't wait on one another in a circle.",
+  )
 
   // Only a new snooze is refused, so that a full history can't keep anything asleep.
   has_room = follow_ups.all_new_values(

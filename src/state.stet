@@ -64,6 +64,7 @@ pub data FollowUpIndexes {
   ends_at: store.Index<(Text, Moment)>,  // sleepers, by team
   due: store.Due,
   awaited_event: store.Index<(Text, Text, Text)>,  // by `event_topic`
+  awaited_follow_up: store.Index<(Text, Text)>,
 }
 
 pub FollowUpIndexes is store.Indexes<(Text, Text), Private<FollowUp>> {
@@ -80,6 +81,7 @@ pub FollowUpIndexes is store.Indexes<(Text, Text), Private<FollowUp>> {
       @due.add(sleep.ends_at)
       for part in sleep.snooze.until.parts() {
         if part is :event(kind) { @awaited_event.add(event_topic(team, item.account, kind)) }
+        if part is :done(other) { @awaited_follow_up.add((team, other)) }
       }
     }
   }

@@ -4,7 +4,7 @@ import server/saved_state { Tx }
 import ./access { Scope }
 import ./follow_up { Change, End, FollowUp, PastSnooze, Sleep, Status }
 import ./snooze { Snooze }
-import ./forecast { Fact }
+import ./forecast { Fact, Happening }
 import ./state { Event, State, event_topic }
 
 // Gives an open follow-up a new snooze, in place of any that it has.
@@ -20,7 +20,8 @@ fn end_time(scope: Scope, snooze: Snooze) -> Moment { scope.calendar.moment(snoo
 
 pub type Move = wake | finish | cancel
 
-// Wakes or closes an open follow-up, which ends any snooze that it has.
+// Wakes or closes an open follow-up, which ends any snooze that it has. If it closes, those that
+// wait on it are told.
 pub fn apply(edit state: State, scope: Scope, id: Str, move: Move, change: Change) {
   var item = scope.follow_up(state, id)
   (end, status) = match move {
@@ -32,6 +33,19 @@ pub fn apply(edit state: State, scope: Scope, id: Str, move: Move, change: Chang
   file_snooze(edit state, scope, id, item, end, change)
   item.status = status
   scope.save(edit state, id, item)
+
+  what: Happening = match move {
+    :wake => return
+    :finish => :done(id)
+    :cancel => :canceled(id)
+  }
+
+  fact = Fact { what, at: scope.calendar.time(change.at) }
+  for (_, waiter) in state.follow_ups
+      .all_with_key(it => it.awaited_follow_up, scope.key(id))
+      .keys() {
+    tell(edit state, scope, waiter, fact, change.at)
+  }
 }
 
 // Adds the follow-up's snooze, if it has one, to its history.

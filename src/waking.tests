@@ -1,5 +1,6 @@
+import tasks
 import server/scenarios { day, hour, kill, start, wait }
-import ./clients { new_team }
+import ./clients { done, new_team, unless }
 import ./main { with_server }
 
 with scenarios
@@ -84,5 +85,74 @@ test "the deepest condition is saved and shown, and a deeper one is refused" {
     kill()
     start([])
     expect team.show(id).body.contains(deepest)
+  })
+}
+
+test "finishing a follow-up wakes those that need it, and cancels those that it makes unnecessary" {
+  with_server(() => {
+    team = new_team()
+    (quote, call, chase, visit) =
+      (team.add("Quote"), team.add("Call"), team.add("Chase"), team.add("Visit"))
+    _ = team.snooze(call, done(quote))
+    _ = team.snooze(chase, unless(`{"date":"2027-03-05"}`, done(quote)))
+    _ = team.snooze(visit, done(chase))
+    _ = team.act(quote, "done")
+    expect team.reasons(call) == ["'Quote' was done on 2027-03-01."]
+    expect [call, chase, visit].map(id => team.status(id)) == ["awake", "canceled", "awake"]
+    expect team.reasons(visit)
+      == ["What it was waiting for can no longer happen.", "'Chase' was canceled on 2027-03-01."]
+  })
+}
+
+test "a snooze only waits on the team's own open follow-ups" {
+  with_server(() => {
+    team = new_team()
+    (call, quote) = (team.add("Call"), team.add("Quote"))
+    _ = team.act(quote, "done")
+    expect team.snooze(call, done(quote)).text_at("error") == "waits_on_closed"
+    expect team.snooze(call, done(new_team("south").add("Quote"))).text_at("error")
+      == "unknown_follow_up"
+  })
+}
+
+test "a snooze that would close a circle is refused, until the chain is broken" {
+  with_server(() => {
+    team = new_team()
+    (a, b, c) = (team.add("A"), team.add("B"), team.add("C"))
+    expect team.snooze(a, done(a)).text_at("message")
+      == "Follow-ups can't wait on one another in a circle."
+    _ = team.snooze(a, done(b))
+    _ = team.snooze(b, unless(`{"event":"reply"}`, done(c)))
+    expect team.snooze(c, done(a)).status() == 409
+    expect team.status(c) == "awake"
+    _ = team.act(b, "wake")
+    expect team.snooze(c, done(a)).status() == 200
+  })
+}
+
+test "of three snoozes that race to close a circle, one is refused" {
+  with_server(() => {
+    team = new_team()
+    ids = ["A", "B", "C"].map(title => team.add(title))
+    statuses = simulate(
+      only: [],
+      () => tasks.map_index(3, i => team.snooze(ids[i], done(ids[(i + 1) % 3])).status()),
+    )
+    expect statuses.sorted() == [200, 200, 409]
+  })
+}
+
+test "after an outage, snoozes end in the order that they would have" {
+  with_server(() => {
+    team = new_team()
+    (call, quote) = (team.add("Call"), team.add("Quote"))
+    _ = team.snooze(quote, unless(`{"event":"reply"}`, `{"date":"2027-03-03"}`))
+    _ = team.snooze(call, unless(done(quote), `{"date":"2027-03-04"}`))
+    kill()
+    wait(day * 5)
+    start([])
+    wait(1s)
+    expect (team.status(quote), team.status(call)) == ("canceled", "awake")
+    expect team.show(call).text_at("since") == "2027-03-03T00:00:00.000Z"
   })
 }
