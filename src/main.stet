@@ -13,6 +13,7 @@ import server/saved_state
 import ./access
 import ./accounts
 import ./events
+import ./lists
 import ./teams
 import ./waking
 import ./follow_up_routes
@@ -26,6 +27,7 @@ fn add_routes(edit router: http.Router<Text>) {
   teams.add_routes(edit router)
   follow_up_routes.add_routes(edit router)
   events.add_routes(edit router)
+  lists.add_routes(edit router)
   router.background(
     () => jobs.when_due(database, s => s.follow_ups.times(it => it.due), waking.on_due)
   )

@@ -58,13 +58,22 @@ pub fn event_topic(team: Str, account: Str, kind: Str) -> (Text, Text, Text) {
   (team, unicode.name_key(account), kind)
 }
 
+// Each key begins with the team, apart from the timer's.
 pub data FollowUpIndexes {
-  open: store.Index<Text>,               // by team
-  owner: store.Index<(Text, Text)>,      // open ones, by team and owner
-  ends_at: store.Index<(Text, Moment)>,  // sleepers, by team
+  // Of those that are open.
+  open: store.Index<Text>,
+  owner: store.Index<(Text, Text)>,
+  times_snoozed: store.Index<(Text, Int)>,
+
+  // Of those that are asleep.
+  ends_at: store.Index<(Text, Moment)>,
   due: store.Due,
-  awaited_event: store.Index<(Text, Text, Text)>,  // by `event_topic`
+  awaited_event: store.Index<(Text, Text, Text)>,
   awaited_follow_up: store.Index<(Text, Text)>,
+
+  // The two halves of each owner's daily list.
+  awake_since: store.Index<(Text, Text, Moment)>,
+  unnecessary_since: store.Index<(Text, Text, Moment)>,
 }
 
 pub FollowUpIndexes is store.Indexes<(Text, Text), Private<FollowUp>> {
@@ -74,15 +83,23 @@ pub FollowUpIndexes is store.Indexes<(Text, Text), Private<FollowUp>> {
     if item.is_open() {
       @open.add(team)
       @owner.add((team, item.owner))
+      @times_snoozed.add((team, item.times_snoozed))
     }
 
-    if item.status is :asleep(sleep) {
-      @ends_at.add((team, sleep.ends_at))
-      @due.add(sleep.ends_at)
-      for part in sleep.snooze.until.parts() {
-        if part is :event(kind) { @awaited_event.add(event_topic(team, item.account, kind)) }
-        if part is :done(other) { @awaited_follow_up.add((team, other)) }
+    match item.status {
+      :asleep(sleep) => {
+        @ends_at.add((team, sleep.ends_at))
+        @due.add(sleep.ends_at)
+        for part in sleep.snooze.until.parts() {
+          if part is :event(kind) { @awaited_event.add(event_topic(team, item.account, kind)) }
+          if part is :done(other) { @awaited_follow_up.add((team, other)) }
+        }
       }
+      :awake(change) => @awake_since.add((team, item.owner, change.at))
+      :canceled(change) => if change.reason is :snooze_ended(_) {
+        @unnecessary_since.add((team, item.owner, change.at))
+      }
+      :done(_) => {}
     }
   }
 }

@@ -1,0 +1,62 @@
+import server/scenarios { day, wait }
+import ./clients { ids, new_team, unless }
+import ./main { with_server }
+
+with scenarios
+
+test "the daily list has what's awake, oldest first, and a week of what was canceled for me" {
+  with_server(() => {
+    team = new_team()
+    list = "{team.path}/today"
+    (call, chase, quote, visit) =
+      (team.add("Call"), team.add("Chase"), team.add("Quote"), team.add("Visit"))
+    _ = team.snooze(call, `{"date":"2027-03-02"}`)
+    _ = team.snooze(chase, unless(`{"date":"2027-03-05"}`, `{"event":"reply"}`))
+    _ = team.act(visit, "cancel")
+    expect ids(team.manager.get(list), "awake.items") == [quote]
+
+    _ = team.log("reply")
+    wait(day)
+    tuesday = team.manager.get(list)
+    expect tuesday.text_at("date") == "2027-03-02"
+    expect ids(tuesday, "awake.items") == [quote, call]
+    expect tuesday.text_at("awake.items.1.reasons.0") == "The date 2027-03-02 came."
+    expect ids(tuesday, "canceled.items") == [chase]
+
+    wait(day * 7)
+    first = team.manager.get("{list}?limit=1")
+    second = team.manager.get("{list}?limit=1&from={first.text_at("awake.next")}")
+    expect ids(first, "awake.items") + ids(second, "awake.items") == [quote, call]
+    expect ids(first, "canceled.items") == []
+  })
+}
+
+test "each member has their own daily list, which a lead may see" {
+  with_server(() => {
+    team = new_team()
+    (list, call) = ("{team.path}/today", team.add("Call"))
+    lead_id = ids(team.lead.get("{team.path}/members"))[0]
+    expect ids(team.lead.get(list), "awake.items") == []
+    expect ids(team.lead.get("{list}?owner={team.manager_id}"), "awake.items") == [call]
+    expect team.manager.get("{list}?owner={lead_id}").status() == 403
+    expect team.lead.get("{list}?owner=nobody").status() == 404
+  })
+}
+
+test "leads see the open follow-ups that keep being put off, the worst first" {
+  with_server(() => {
+    team = new_team()
+    list = "{team.path}/put-off"
+    added = [2, 4, 3, 5].map(times => {
+      id = team.add("Call")
+      for _ in 0..times { _ = team.snooze(id, `{"event":"reply"}`) }
+      id
+    })
+
+    _ = team.act(added[2], "wake")
+    _ = team.act(added[3], "done")
+    expect ids(team.lead.get(list)) == [added[1], added[2]]
+    expect ids(team.lead.get("{list}?at_least=2")) == [added[1], added[2], added[0]]
+    expect team.manager.get(list).status() == 403
+  })
+}
