@@ -42,6 +42,10 @@ pub fn Scope.save(self, edit state: State, id: Str, take item: FollowUp) {
   state.follow_ups.put(@key(id), Private(@id(), item))
 }
 
+pub fn Scope.reassign(self, edit state: State, id: Str, owner: Str) {
+  @save(edit state, id, FollowUp { ..@follow_up(state, id), owner })
+}
+
 // A member of a team. The role is private, so that every test of it is in this module.
 pub check Viewer {
   pub readonly scope: Scope,

@@ -114,10 +114,7 @@ fn reassign(
       "the owner must be in the team",
       code: "not_a_member",
     )
-    viewer.scope.save(edit state, id, FollowUp {
-      ..viewer.scope.follow_up(state, id),
-      owner: new.owner,
-    })
+    viewer.scope.reassign(edit state, id, new.owner)
   })
 }
 

@@ -2,7 +2,7 @@
 import server/access_test { Customer }
 import server/request_search
 import server/scenarios
-import ./clients { log_in, new_team }
+import ./clients { log_in, new_team, sign_up }
 
 pub fn with_server(scenario: fn()) { scenarios.run(main, scenario) }
 
@@ -18,9 +18,20 @@ fn set_up_customer(name: Str) -> Customer {
   _ = team.snooze(quote, clients.unless(`{"date":"2027-03-05"}`, `{"event":"reply"}`))
   _ = team.log("sample_arrived")
   spare = log_in("{name}-lead")
+  leaver = sign_up("{name}-leaver")
+  _ = clients.accept(leaver, clients.invite(team.lead, team.path, "lead"))
+  leaver_id = clients.ids(team.lead.get("{team.path}/members"))[2]
   Customer {
     people: [team.lead, team.manager],
-    leavers: [(spare, spare.new_request("POST", "/logout", ""))],
+    refused: [
+      (team.manager, "GET /teams/:team/put-off"),
+      (team.manager, "POST /teams/:team/invitations"),
+      (team.manager, "PUT DELETE /teams/:team/members/:id"),
+    ],
+    leavers: [
+      (spare, spare.new_request("POST", "/logout", "")),
+      (leaver, team.lead.new_request("DELETE", "{team.path}/members/{leaver_id}", "")),
+    ],
   }
 }
 

@@ -19,6 +19,7 @@ pub fn add_routes(edit router: http.Router<Text>) {
   router.write("POST /teams/:team/invitations", create_invitation)
   router.write("POST /invitations/accept", accept_invitation)
   router.write("PUT /teams/:team/members/:id", set_role)
+  router.write("DELETE /teams/:team/members/:id", remove_member)
   router.read("GET /teams/:team/members", list_members)
   router.background(
     () => jobs.when_due(database, s => s.invitations.times(it => it.expiry), expire)
@@ -127,6 +128,27 @@ fn set_role(
     state.seats.put((team, id), Private(team, seat))
     if seat.role is not :lead { withdraw_invitations(edit state, team, id) }
     http.json_of(200, member_view(id, seat))
+  })
+}
+
+// The lead takes over the member's open follow-ups, so that none wakes on nobody's list.
+fn remove_member(caller: SignedIn<Text>, request: Request, team: Str, id: Str) -> Response {
+  database.write(request, caller, (state, tx) => {
+    viewer = access.viewer_for(state, caller, team)
+    viewer.must_lead()
+    if not state.seats.has((team, id)) { fail error.not_found() }
+    if id == viewer.id {
+      fail error.conflict("another lead has to remove you", code: "own_seat")
+    }
+
+    for (_, item) in state.follow_ups.all_with_key(it => it.owner, (team, id)).keys() {
+      viewer.scope.reassign(edit state, item, viewer.id)
+    }
+
+    withdraw_invitations(edit state, team, id)
+    state.seats.remove((team, id))
+    tx.withhold_stored_responses(id)
+    http.empty(204)
   })
 }
 

@@ -50,3 +50,19 @@ test "a lead may step down once there's another, and their invitations end" {
     expect accept(sign_up("cy"), code).status() == 404
   })
 }
+
+test "a removed member's follow-ups wake on the list of the lead who removed them" {
+  with_server(() => {
+    team = new_team()
+    (members, call) = ("{team.path}/members", team.add("Call"))
+    lead_id = clients.ids(team.lead.get(members))[0]
+    _ = team.snooze(call, `{"event":"reply"}`)
+    expect team.manager.delete("{members}/{lead_id}").status() == 403
+    expect team.lead.delete("{members}/{lead_id}").status() == 409
+    expect team.lead.delete("{members}/{team.manager_id}").status() == 204
+    expect team.show(call).status() == 404
+
+    _ = team.log("reply")
+    expect clients.ids(team.lead.get("{team.path}/today"), "awake.items") == [call]
+  })
+}
