@@ -1,8 +1,13 @@
-// Tests of the whole server, which find each route by themselves.
+// Tests of the whole server.
+import json
+import random
+import tasks
+import time { Date }
 import server/access_test { Customer }
 import server/request_search
-import server/scenarios
-import ./clients { log_in, new_team, sign_up }
+import server/scenarios { day, wait }
+import ./model { Instant, ModelSnooze, ModelTeam }
+import ./clients { TestTeam, log_in, new_team, sign_up }
 
 pub fn with_server(scenario: fn()) { scenarios.run(main, scenario) }
 
@@ -16,6 +21,12 @@ fn set_up_customer(name: Str) -> Customer {
   _ = team.snooze(call, `{"delay":{"days":1,"after":{"event":"reply"}}}`)
   _ = team.snooze(call, clients.done(quote))
   _ = team.snooze(quote, clients.unless(`{"date":"2027-03-05"}`, `{"event":"reply"}`))
+  _ = team.add("Visit {name}")
+  _ = team.lead.post(
+    "{team.path}/follow-ups",
+    json.object().put("title", name).put("account", name).finish(),
+  )
+  _ = team.snooze(call, `{"event":"reply"}`)
   _ = team.log("sample_arrived")
   spare = log_in("{name}-lead")
   leaver = sign_up("{name}-leaver")
@@ -44,4 +55,112 @@ test "each route keeps teams apart" with scenarios {
 
 test "no sequence of requests breaks a rule" (seed: request_search.Seed) with scenarios {
   request_search.run(with_server, seed, set_up_customer)
+}
+
+test "whatever fails, an event and all that it wakes are saved together, and once" with scenarios {
+  with_server(() => {
+    team = new_team()
+    (chase, visit) = (team.add("Chase"), team.add("Visit"))
+    _ = team.snooze(chase, clients.unless(`{"date":"2027-03-05"}`, `{"event":"reply"}`))
+    _ = team.snooze(visit, clients.done(chase))
+    (lead, log) = (team.lead.with_header("idempotency-key", "k"), "{team.path}/events")
+    call = lead.new_request("POST", log, `{"account":"Acme","kind":"reply"}`)
+
+    reply = simulate(() => call.send())
+    is_saved = team.lead.get(log).int_at("items.size") == 1
+    if reply.end is :status(201) { expect is_saved }
+    expect team.status(visit) == if is_saved { "awake" } else { "asleep" }
+
+    expect call.send().status() == 201
+    expect team.lead.get(log).int_at("items.size") == 1
+    expect team.ends(chase) == ["canceled"] and team.ends(visit) == ["woken"]
+  })
+}
+
+test "whatever fails around midnight, each snooze wakes once" with scenarios {
+  with_server(() => {
+    team = new_team()
+    ids = [team.add("Call"), team.add("Quote")]
+    for id in ids { _ = team.snooze(id, `{"date":"2027-03-02"}`) }
+    wait(14h + 59m)
+    simulate(() => wait(2m))
+    wait(5m)
+    for id in ids {
+      expect team.status(id) == "awake" and team.ends(id) == ["woken"]
+    }
+  })
+}
+
+test "when two events and its owner race to wake a follow-up, it wakes once" with scenarios {
+  with_server(() => {
+    team = new_team()
+    id = team.add("Call")
+    _ = team.snooze(id, `{"event":"reply"}`)
+    _ = simulate(only: [], () => {
+      tasks.map_index(3, i => if i == 0 { team.act(id, "wake") } else { team.log("reply") })
+    })
+
+    expect team.ends(id) == ["woken"]
+  })
+}
+
+fn take_random_step(edit rng: random.Rng, team: TestTeam, edit expected: ModelTeam) {
+  today = expected.today
+  open = expected.statuses.filter((_, status) => status is "awake" | "asleep").keys()
+  if open.size < 6 { return expected.statuses.put(team.add("Call"), "awake") }
+  id = open[rng.below(open.size)]
+  match rng.below(12) {
+    0 | 1 => {
+      wait(day)
+      expected.today += 1
+      expected.pass(Instant { day: today + 1 })
+    }
+    2 | 3 => {
+      kind = model.kinds[rng.below(model.kinds.size)]
+      expect team.log(kind).status() == 201
+      expected.pass(Instant { day: today, events: [kind] })
+    }
+    4 => {
+      expect team.act(id, "done").status() == 200
+      expected.statuses[id] = "done"
+      expected.pass(Instant { day: today, done: [id] })
+    }
+    5 => {
+      expect team.act(id, "cancel").status() == 200
+      expected.statuses[id] = "canceled"
+      expected.pass(Instant { day: today, canceled: [id] })
+    }
+    else => {
+      // An id ends in random digits, so this rules out circles whatever order they were made in.
+      others = open.filter(other => other.last_bytes(8) < id.last_bytes(8))
+      if others.is_empty() { return }
+      (until, wake_by) =
+        (model.draw_condition(edit rng, 2, today, others), today + 1 + rng.below(9))
+      body = `{"wake_by":"`
+        + "{Date.from_day_number(wake_by)}"
+        + `","until":`
+        + json.encode_deep(until)
+        + "}"
+      expect team.act(id, "snooze", body).status() == 200
+      expected.statuses[id] = "asleep"
+      expected.snoozes[id] = ModelSnooze { until, wake_by }
+    }
+  }
+}
+
+test "weeks of a team's work go as the model says" with scenarios {
+  set_time_limit(120s)
+  seed = each(0..8)
+  with_server(() => {
+    team = new_team()
+    var rng = random.new(u64(seed))
+    var expected = ModelTeam { today: time.date(Clock.now()).day_number() }
+    for _ in 0..120 {
+      wait(1s)
+      take_random_step(edit rng, team, edit expected)
+      shown = team.lead.get("{team.path}/follow-ups?limit=200")
+      statuses = List.filled_by(shown.int_at("items.size"), i => shown.text_at("items.{i}.status"))
+      expect statuses == expected.statuses.values()
+    }
+  })
 }

@@ -1,6 +1,8 @@
 // A slow model of a condition, for tests to compare with. It looks neither ahead nor back: it's
 // shown each instant in turn, and remembers which parts have settled and on what day.
-import ./condition { Condition }
+import random
+import time { Date }
+import ./condition { Condition, Delay, Unless }
 
 pub type Standing = waiting | came_true(Int) | never_can | not_needed
 
@@ -64,4 +66,63 @@ fn Watcher.look_at_each(edit self, group: [Condition], now: Instant, path: Str) 
 
 fn true_if(holds: Bool, now: Instant) -> Standing {
   if holds { :came_true(now.day) } else { :waiting }
+}
+
+pub const kinds: List<Text> = ["a", "b", "c"]
+
+pub fn draw_condition(edit rng: random.Rng, depth: Int, today: Int, ids: [Text]) -> Condition {
+  shape = rng.below(if depth == 0 { 3 } else { 9 })
+  parts = List.filled_by(
+    if shape < 3 { 0 } else { 3 },
+    _ => draw_condition(edit rng, depth - 1, today, ids),
+  )
+  match shape {
+    0 => :date(Date.from_day_number(today + 1 + rng.below(8)))
+    1 => :event(kinds[rng.below(kinds.size)])
+    2 => :done(ids[rng.below(ids.size)])
+    3 => :delay(Delay { days: 1 + rng.below(3), after: parts[0] })
+    4 | 5 => :all(parts[..1 + rng.below(3)])
+    6 => :any(parts[..1 + rng.below(3)])
+    else => :unless(Unless { wait_for: parts[0], cancel_if: parts[1] })
+  }
+}
+
+// A model of a whole team, whose follow-ups are all for one account.
+pub data ModelTeam {
+  today: Int,
+  statuses: Map<Text, Text> = Map(),
+  snoozes: Map<Text, ModelSnooze> = Map(),
+}
+
+pub data ModelSnooze { until: Condition, wake_by: Int, seen: List<Instant> = [] }
+
+fn ModelSnooze.status(self) -> Text {
+  var watcher = Watcher {}
+  for instant in @seen {
+    standing = watcher.look(@until, instant)
+    if standing is :came_true(_) | :never_can or instant.day == @wake_by { return "awake" }
+    if standing is :not_needed { return "canceled" }
+  }
+
+  "asleep"
+}
+
+// Shows every snooze the instant, along with each cancellation that it leads to.
+pub fn ModelTeam.pass(edit self, instant: Instant) {
+  for _, edit snooze in @snoozes { snooze.seen.push(instant) }
+  while @first_to_end() is some((id, status)) {
+    @statuses[id] = status
+    if status != "canceled" { continue }
+    for _, edit snooze in @snoozes { snooze.seen[snooze.seen.size - 1].canceled.push(id) }
+  }
+}
+
+fn ModelTeam.first_to_end(self) -> (Text, Text)? {
+  for id, status in @statuses {
+    if status != "asleep" { continue }
+    now = (@snoozes.get(id) else panic("a sleeper has a snooze")).status()
+    if now != "asleep" { return (id, now) }
+  }
+
+  none
 }

@@ -1,6 +1,6 @@
 import random
 import ./condition { Delay, Unless }
-import ./model { Instant, Watcher }
+import ./model { Instant, Watcher, draw_condition }
 
 fn day(number: Int) -> Date { Date.from_day_number(number) }
 
@@ -32,21 +32,6 @@ test "an event from before the snooze doesn't count, and the first one since doe
 }
 
 const names: List<Text> = ["a", "b", "c"]
-
-fn draw_condition(edit rng: random.Rng, depth: Int) -> Condition {
-  match rng.below(if depth == 0 { 3 } else { 9 }) {
-    0 => :date(day(1 + rng.below(8)))
-    1 => :event(names[rng.below(3)])
-    2 => :done(names[rng.below(3)])
-    3 => :delay(Delay { days: 1 + rng.below(3), after: draw_condition(edit rng, depth - 1) })
-    4 | 5 => :all(List.filled_by(1 + rng.below(3), _ => draw_condition(edit rng, depth - 1)))
-    6 => :any(List.filled_by(1 + rng.below(3), _ => draw_condition(edit rng, depth - 1)))
-    else => :unless(Unless {
-      wait_for: draw_condition(edit rng, depth - 1),
-      cancel_if: draw_condition(edit rng, depth - 1),
-    })
-  }
-}
 
 // Ten days, each with its start and up to two happenings. A follow-up only closes once.
 fn draw_days(edit rng: random.Rng) -> List<(TeamTime, Instant)> {
@@ -87,7 +72,8 @@ fn ending_by_model(until: Condition, wake_by: Int, days: [(TeamTime, Instant)]) 
 test "a snooze ends as the model does, and what happens later doesn't change that" {
   for seed in 0..5_000 {
     var rng = random.new(u64(seed))
-    (until, wake_by, days) = (draw_condition(edit rng, 3), 1 + rng.below(9), draw_days(edit rng))
+    (until, wake_by, days) =
+      (draw_condition(edit rng, 3, 0, names), 1 + rng.below(9), draw_days(edit rng))
     (why, when) = ending_by_model(until, wake_by, days)
     var waiting = snooze(until, wake_by)
     for (now, instant) in days {
