@@ -85,10 +85,18 @@ fn unless_first(wanted: Outcome?, objection: Outcome?, cancel_if: Condition) -> 
   outcome
 }
 
-// A tie goes to `preferred`, which callers use to let waking win over canceling.
-fn first_of(preferred: Outcome?, other: Outcome?) -> Outcome? {
-  if preferred is some(one) and other is some(two) and two.at < one.at { return other }
-  preferred else other
+// In a tie, coming true beats being unnecessary. That in turn beats being impossible, or else a
+// reply that rules out both a follow-up and the one it waits on would wake the first of them.
+table rank(verdict: Verdict) -> Int {
+  :met         => 0
+  :unnecessary => 1
+  :impossible  => 2
+}
+
+fn first_of(left: Outcome?, right: Outcome?) -> Outcome? {
+  one = left else return right
+  other = right else return left
+  if (other.at, rank(other.verdict)) < (one.at, rank(one.verdict)) { other } else { one }
 }
 
 fn earliest(outcomes: [Outcome], verdict: Verdict) -> Outcome? {

@@ -28,10 +28,10 @@ pub fn Watcher.look(edit self, condition: Condition, now: Instant, path: Str = "
     }
     :all(group) => {
       parts = @look_at_each(group, now, path)
-      if parts.has(:never_can) {
-        :never_can
-      } else if parts.has(:not_needed) {
+      if parts.has(:not_needed) {
         :not_needed
+      } else if parts.has(:never_can) {
+        :never_can
       } else {
         true_if(not parts.has(:waiting), now)
       }
@@ -49,7 +49,7 @@ pub fn Watcher.look(edit self, condition: Condition, now: Instant, path: Str = "
       }
     }
     :unless(unless) => match @look_at_each([unless.wait_for, unless.cancel_if], now, path) {
-      [:waiting, :came_true(_)] => :not_needed
+      [:waiting | :never_can, :came_true(_)] => :not_needed
       parts => parts[0]
     }
   }

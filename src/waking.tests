@@ -156,3 +156,16 @@ test "after an outage, snoozes end in the order that they would have" {
     expect team.show(call).text_at("since") == "2027-03-03T00:00:00.000Z"
   })
 }
+
+test "a reply that rules out a whole chain cancels all of it, whichever was made first" {
+  is_chase_older = each(true, false)
+  with_server(() => {
+    team = new_team()
+    (older, newer) = (team.add("Older"), team.add("Newer"))
+    (chase, call) = if is_chase_older { (older, newer) } else { (newer, older) }
+    _ = team.snooze(chase, unless(`{"date":"2027-03-05"}`, `{"event":"reply"}`))
+    _ = team.snooze(call, unless(done(chase), `{"event":"reply"}`))
+    _ = team.log("reply")
+    expect (team.status(chase), team.status(call)) == ("canceled", "canceled")
+  })
+}
