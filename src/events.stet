@@ -11,7 +11,7 @@ import ./state { database, Event, Name, Note }
 import ./waking
 
 pub fn add_routes(edit router: http.Router<Text>) {
-  router.write("POST /teams/:team/events", log_event)
+  router.with(waking.route_options, group => group.write("POST /teams/:team/events", log_event))
   router.read("GET /teams/:team/events", list)
 }
 

@@ -17,12 +17,14 @@ pub fn add_routes(edit router: http.Router<Text>) {
   router.write("POST /teams/:team/follow-ups", create)
   router.read("GET /teams/:team/follow-ups", list)
   router.read("GET /teams/:team/follow-ups/:id", show)
-  router.write("PUT /teams/:team/follow-ups/:id/owner", reassign)
-  router.write("POST /teams/:team/follow-ups/:id/snooze", set_snooze)
   router.read("GET /teams/:team/follow-ups/:id/history", history)
-  router.write("POST /teams/:team/follow-ups/:id/wake", wake)
-  router.write("POST /teams/:team/follow-ups/:id/done", finish)
-  router.write("POST /teams/:team/follow-ups/:id/cancel", cancel)
+  router.with(waking.route_options, group => {
+    group.write("PUT /teams/:team/follow-ups/:id/owner", reassign)
+    group.write("POST /teams/:team/follow-ups/:id/snooze", set_snooze)
+    group.write("POST /teams/:team/follow-ups/:id/wake", wake)
+    group.write("POST /teams/:team/follow-ups/:id/done", finish)
+    group.write("POST /teams/:team/follow-ups/:id/cancel", cancel)
+  })
 }
 
 data NewFollowUp is Json { title: Name, account: Name }

@@ -4,7 +4,7 @@ import server/private_rows { Private }
 import server/saved_state { Tx }
 import ./circles
 import ./follow_up { FollowUp }
-import ./state { State }
+import ./state { State, account_key }
 
 pub fn guard_teams(before: State, after: State, edit tx: Tx) {
   State { teams, seats, invitations, events, .. } = after
@@ -104,6 +104,22 @@ pub fn guard_follow_ups(
     message: "Follow-ups can't wait on one another in a circle.",
   )
 
+  // All who wait for one thing are told in one change, which has to fit in a step of the timer.
+  no_crowds = follow_ups.all_changes(before.follow_ups, ((team, _), old_row, new_row) => {
+    item = open(new_row else return true)
+    if old_row is some(earlier) and open(earlier).times_snoozed == item.times_snoozed {
+      return true
+    }
+
+    not joins_a_crowd(after, team, item)
+  })
+
+  tx.guard_rule(
+    "at most 1,000 follow-ups wait for the same thing",
+    no_crowds,
+    message: "Too many follow-ups are waiting for the same thing.",
+  )
+
   // Only a new snooze is refused, so that a full history can't keep anything asleep.
   has_room = follow_ups.all_new_values(
     before.follow_ups,
@@ -129,4 +145,18 @@ pub fn guard_follow_ups(
     within_quota,
     message: "The team has too many follow-ups.",
   )
+}
+
+fn joins_a_crowd(state: State, team: Str, item: FollowUp) -> Bool {
+  :asleep(sleep) = item.status else return false
+  account = account_key(item.account)
+  sleep.snooze.until.parts().any(part => {
+    waiting = match part {
+      :event(kind) => state.follow_ups.count_by(it => it.awaited_event, (team, account, kind))
+      :done(id) => state.follow_ups.count_by(it => it.awaited_follow_up, (team, id))
+      else => 0
+    }
+
+    waiting > 1_000
+  })
 }

@@ -53,10 +53,8 @@ pub type Note = Text where it.size <= 2_000
 
 pub data Event { account: Name, kind: Kind, note: Note, happened_at: Moment, logged_by: Text }
 
-// What an event and a snooze have to share. "Acme" and " ACME" are the same account.
-pub fn event_topic(team: Str, account: Str, kind: Str) -> (Text, Text, Text) {
-  (team, unicode.name_key(account), kind)
-}
+// "Acme" and " ACME" are the same account.
+pub fn account_key(account: Str) -> Text { unicode.name_key(account) }
 
 // Each key begins with the team, apart from the timer's.
 pub data FollowUpIndexes {
@@ -90,8 +88,9 @@ pub FollowUpIndexes is store.Indexes<(Text, Text), Private<FollowUp>> {
       :asleep(sleep) => {
         @ends_at.add((team, sleep.ends_at))
         @due.add(sleep.ends_at)
+        account = account_key(item.account)
         for part in sleep.snooze.until.parts() {
-          if part is :event(kind) { @awaited_event.add(event_topic(team, item.account, kind)) }
+          if part is :event(kind) { @awaited_event.add((team, account, kind)) }
           if part is :done(other) { @awaited_follow_up.add((team, other)) }
         }
       }

@@ -125,3 +125,10 @@ test "a snooze that has ended can't sleep again, though a new one can" {
     if is_erased { state.past_snoozes.remove(("north", "woken", 1)) }
   })
 }
+
+test "at most 1,000 follow-ups wait for the same thing" {
+  count = each(1_000, 1_001)
+  expect (count == 1_000) == is_allowed("bo", state => {
+    for i in 1..count { put_follow_up(edit state, "{i}", asleep(), times_snoozed: 1) }
+  })
+}

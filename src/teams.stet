@@ -19,8 +19,13 @@ pub fn add_routes(edit router: http.Router<Text>) {
   router.write("POST /teams/:team/invitations", create_invitation)
   router.write("POST /invitations/accept", accept_invitation)
   router.write("PUT /teams/:team/members/:id", set_role)
-  router.write("DELETE /teams/:team/members/:id", remove_member)
   router.read("GET /teams/:team/members", list_members)
+
+  // This may reassign every open follow-up in the team.
+  router.with(http.Options { cpu: 10s }, group => {
+    group.write("DELETE /teams/:team/members/:id", remove_member)
+  })
+
   router.background(
     () => jobs.when_due(database, s => s.invitations.times(it => it.expiry), expire)
   )

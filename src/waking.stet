@@ -1,11 +1,13 @@
 // Puts follow-ups to sleep, and ends their snoozes. Every change of status goes through here.
+import error
+import server/http
 import server/private_rows { Private }
 import server/saved_state { Tx }
 import ./access { Scope }
 import ./follow_up { Change, End, FollowUp, PastSnooze, Sleep, Status }
 import ./snooze { Snooze }
 import ./forecast { Fact, Happening }
-import ./state { Event, State, event_topic }
+import ./state { Event, State, account_key }
 
 // Gives an open follow-up a new snooze, in place of any that it has.
 pub fn put_to_sleep(edit state: State, scope: Scope, id: Str, take snooze: Snooze, change: Change) {
@@ -59,13 +61,13 @@ fn file_snooze(edit state: State, scope: Scope, id: Str, item: FollowUp, end: En
 // event that was logged before it was set, even in the same millisecond.
 pub fn announce_event(edit state: State, scope: Scope, event: Event, now: Moment) {
   fact = Fact { what: :event(event.kind), at: scope.calendar.time(event.happened_at) }
-  topic = event_topic(scope.id(), event.account, event.kind)
+  topic: (Text, Text, Text) = (scope.id(), account_key(event.account), event.kind)
   for (_, id) in state.follow_ups.all_with_key(it => it.awaited_event, topic).keys() {
     tell(edit state, scope, id, fact, now)
   }
 }
 
-// This only moves the snooze's end, which `end_next_due` then acts on. So a long chain of endings
+// This only moves the snooze's end, which `end_snooze` then acts on. So a long chain of endings
 // needs no recursion.
 fn tell(edit state: State, scope: Scope, id: Str, fact: Fact, now: Moment) {
   var item = scope.follow_up(state, id)
@@ -79,15 +81,37 @@ fn tell(edit state: State, scope: Scope, id: Str, fact: Fact, now: Moment) {
 
 // Ends the team's due snoozes before a request's change, so that its effect doesn't depend on
 // whether the timer has run yet, and then ends those that the change made due.
-pub fn with_catch_up<E>(
+pub fn with_catch_up(
   edit state: State,
   scope: Scope,
   now: Moment,
-  change: fn(edit State) fails E,
+  change: fn(edit State) fails error.Error,
 ) {
-  while end_next_due(edit state, scope, now) {}
+  if not end_some_due(edit state, scope, now) {
+    busy = error.unavailable("the team's follow-ups are still waking", code: "still_waking")
+    fail error.with_retry_after(busy, 1s)
+  }
+
   change(edit state)
-  while end_next_due(edit state, scope, now) {}
+  _ = end_some_due(edit state, scope, now)
+}
+
+// Other writers wait for a request's change, so it leaves a larger backlog to the timer.
+const rows_per_request = 1_000
+
+// That many of the largest snoozes take longer than a request is usually given.
+pub const route_options = http.Options { cpu: 5s }
+
+// Returns whether that left none due.
+fn end_some_due(edit state: State, scope: Scope, now: Moment) -> Bool {
+  var rows = 0
+  while next_due(state, scope, now) is some(id) {
+    if rows >= rows_per_request { return false }
+    rows += 1 + state.follow_ups.count_by(it => it.awaited_follow_up, scope.key(id))
+    end_snooze(edit state, scope, id)
+  }
+
+  true
 }
 
 // The timer's step. Steps may come out of order, and one ending can change the next, so this first
@@ -96,18 +120,20 @@ pub fn on_due(edit state: State, edit tx: Tx, key: (Text, Text)) {
   (team, id) = key
   scope = access.scope_for_timer(state, team)
   while scope.follow_up(state, id).status is :asleep(_) {
-    if not end_next_due(edit state, scope, tx.now) { return }
+    end_snooze(edit state, scope, next_due(state, scope, tx.now) else return)
   }
 }
 
-// Returns false if no snooze is due.
-fn end_next_due(edit state: State, scope: Scope, now: Moment) -> Bool {
+fn next_due(state: State, scope: Scope, now: Moment) -> Text? {
   team = scope.id()
   due = state.follow_ups.all_by(it => it.ends_at).under(team).through((team, now)).limit(1).keys()
-  [(_, id)] = due else return false
-  :asleep(sleep) = scope.follow_up(state, id).status else panic("only a sleeper has an end")
+  [(_, id)] = due else return none
+  id
+}
+
+fn end_snooze(edit state: State, scope: Scope, id: Str) {
+  :asleep(sleep) = scope.follow_up(state, id).status else panic("only a sleeper is ever due")
   ending = sleep.snooze.ending()
   move: Move = if ending.why is :unnecessary { :cancel } else { :wake }
   apply(edit state, scope, id, move, Change { at: sleep.ends_at, reason: :snooze_ended(ending) })
-  true
 }

@@ -169,3 +169,18 @@ test "a reply that rules out a whole chain cancels all of it, whichever was made
     expect (team.status(chase), team.status(call)) == ("canceled", "canceled")
   })
 }
+
+test "a change never gets ahead of a backlog of due snoozes" {
+  set_time_limit(120s)
+  with_server(() => {
+    team = new_team()
+    ids = List.filled_by(1_500, _ => team.add("Call"))
+    for id in ids { _ = team.snooze(id, `{"date":"2027-03-02"}`) }
+    last = ids[ids.size - 1]
+    scenarios.move_clock(day)
+    expect team.act(last, "done").status() == 503
+    wait(2m)
+    expect team.act(last, "done").status() == 200
+    expect team.ends(last) == ["woken"]
+  })
+}
