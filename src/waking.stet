@@ -116,14 +116,16 @@ fn end_some_due(edit state: State, scope: Scope, now: Moment) -> Bool {
 
 // The timer's step. Steps may come out of order, and one ending can change the next, so this first
 // ends the team's snoozes that were due sooner.
-pub fn on_due(edit state: State, edit tx: Tx, key: (Text, Text)) {
+pub fn on_due(edit state: State, edit _tx: Tx, key: (Text, Text)) {
   (team, id) = key
   scope = access.scope_for_timer(state, team)
-  while scope.follow_up(state, id).status is :asleep(_) {
-    end_snooze(edit state, scope, next_due(state, scope, tx.now) else return)
+  while scope.follow_up(state, id).status is :asleep(sleep) {
+    sooner = next_due(state, scope, sleep.ends_at - 1ms)
+    end_snooze(edit state, scope, sooner else id)
   }
 }
 
+// The team's sleeper that ends first, if it ends by `now`.
 fn next_due(state: State, scope: Scope, now: Moment) -> Text? {
   team = scope.id()
   due = state.follow_ups.all_by(it => it.ends_at).under(team).through((team, now)).limit(1).keys()
