@@ -21,8 +21,17 @@ pub type Cause =
 
 pub data Outcome { verdict: Verdict, at: TeamTime, causes: List<Cause> }
 
+spec fn is_met(outcome: Outcome?, now: TeamTime) -> Bool {
+  outcome is some(settled) and settled.verdict is :met and settled.at <= now
+}
+
 // Returns none if it can't settle until something else happens.
 pub fn outcome_of(condition: Condition, facts: [Fact]) -> Outcome? {
+  claim if result?.verdict == :unnecessary { condition.has_unless() }
+
+  // A wait for an event or a follow-up isn't met while nothing has happened.
+  claim if result?.verdict == :met and facts.is_empty() { condition.needs_only_time() }
+
   match condition {
     :date(date) => Outcome { verdict: :met, at: calendar.start_of(date), causes: [:date(date)] }
     :event(kind) => from_fact(facts, :event(kind), :met)
@@ -56,6 +65,12 @@ fn delayed(outcome: Outcome, days: Days) -> Outcome {
 
 // Fails with the first part that fails, and otherwise is met with the last.
 fn all_of(parts: [Outcome?]) -> Outcome? {
+  claim every now: TeamTime {
+    if not parts.is_empty() {
+      is_met(result, now) == every part in parts { is_met(part, now) }
+    }
+  }
+
   settled = parts.filter_map(part => part)
   if first_of(earliest(settled, :impossible), earliest(settled, :unnecessary)) is some(failure) {
     return failure
@@ -66,6 +81,10 @@ fn all_of(parts: [Outcome?]) -> Outcome? {
 
 // Is met with the first part that's met, and otherwise fails with the last.
 fn any_of(parts: [Outcome?]) -> Outcome? {
+  claim every now: TeamTime {
+    is_met(result, now) == any part in parts { is_met(part, now) }
+  }
+
   settled = parts.filter_map(part => part)
   if earliest(settled, :met) is some(first) { return first }
   if parts.has(none) { return none }
@@ -74,6 +93,15 @@ fn any_of(parts: [Outcome?]) -> Outcome? {
 }
 
 fn unless_first(wanted: Outcome?, objection: Outcome?, cancel_if: Condition) -> Outcome? {
+  claim every now: TeamTime {
+    is_met(result, now)
+      == (is_met(wanted, now)
+        and not (wanted is some(met)
+          and objection is some(other)
+          and other.verdict is :met
+          and other.at < met.at))
+  }
+
   ruled_out: Outcome? = if objection is some(raised) and raised.verdict is :met {
     Outcome { ..raised, verdict: :unnecessary }
   } else {

@@ -54,7 +54,7 @@ pub fn guard_follow_ups(
   before: State,
   after: State,
   edit tx: Tx,
-  open: readonly fn(Private<FollowUp>) -> FollowUp,
+  open: pure fn(Private<FollowUp>) -> FollowUp,
 ) {
   State { follow_ups, past_snoozes, seats, .. } = after
 
@@ -79,22 +79,20 @@ pub fn guard_follow_ups(
   )
 
   // A snooze ends by going into the history, which has one place for it, and it can't come back.
-  history_is_fixed = past_snoozes.all_old_rows(before.past_snoozes, _ => false)
   ends_are_filed = follow_ups.all_changes(before.follow_ups, ((team, id), _, new_row) => {
     item = open(new_row else return true)
     ended = if item.status is :asleep(_) { item.times_snoozed - 1 } else { item.times_snoozed }
     past_snoozes.count_under((team, id)) == ended
   })
 
-  tx.guard_rule("a snooze ends at most once", history_is_fixed and ends_are_filed)
+  tx.guard_rule("each snooze is either in the history or still asleep", ends_are_filed)
 
   // Any new circle has to pass through a follow-up that now waits on something new.
   no_circles = follow_ups.all_changes(before.follow_ups, ((team, id), old_row, new_row) => {
     awaited = open(new_row else return true).waits_on()
     if old_row is some(earlier) and open(earlier).waits_on() == awaited { return true }
     not circles.is_in_circle(id, other => {
-      follow_ups.read((team, other), stored => open(stored).waits_on())
-        else panic("a snooze only names follow-ups of its own team")
+      if follow_ups.get((team, other)) is some(stored) { open(stored).waits_on() } else { [] }
     })
   })
 

@@ -14,6 +14,8 @@ pub type Snooze {
   pub readonly set_at: TeamTime,
   pub readonly facts: List<Fact>,
 }
+  // It knows of nothing from before it was set.
+  claim every fact in @facts { @set_at <= fact.at }
 
 pub Snooze is store.Row
 
@@ -26,6 +28,14 @@ pub table Refusal     | message: error.Sentence {
 }
 
 pub fn Snooze.new(take until: Condition, wake_by: Date, now: TeamTime, longest: Days) -> Snooze {
+  claim if succeeds {
+    result.until == until and result.set_at == now and result.facts.is_empty()
+  }
+
+  claim if succeeds {
+    result.wake_by == wake_by and 1 <= wake_by.day_number() - now.day <= longest
+  }
+
   days = wake_by.day_number() - now.day
   if days < 1 { fail Refusal.last_date_has_begun }
   if days > longest { fail Refusal.too_long }
@@ -43,6 +53,13 @@ pub fn Snooze.new(take until: Condition, wake_by: Date, now: TeamTime, longest: 
 // Keeps the first time that each thing happened since the snooze was set. Events can be logged out
 // of order, so that needn't be the first that it hears of. Returns whether it kept this fact.
 pub fn Snooze.hear(edit self, fact: Fact) -> Bool {
+  claim if fact.at < @set_at { self == old self }
+  claim if fact.at >= @set_at {
+    any known in @facts { known.what == fact.what and known.at <= fact.at }
+  }
+
+  claim @wake_by == old @wake_by and @set_at == old @set_at and @until == old @until
+
   if fact.at < @set_at { return false }
   if @facts.any(known => known.what == fact.what and known.at <= fact.at) { return false }
   @facts.retain(known => known.what != fact.what)
@@ -56,6 +73,11 @@ pub data Ending { why: Why, at: TeamTime, causes: List<Cause> }
 
 // How the snooze ends if it hears nothing more. It wakes, unless that's `:unnecessary`.
 pub fn Snooze.ending(self) -> Ending {
+  claim result.at <= TeamTime { day: @wake_by.day_number(), elapsed_ms: 0 }
+
+  // A promise is never dropped unless its owner wrote an `unless`.
+  claim if result.why is :unnecessary { @until.has_unless() }
+
   deadline = start_of(@wake_by)
   at_deadline = Ending { why: :last_date, at: deadline, causes: [] }
   Outcome { verdict, at, causes } = outcome_of(@until, @facts) else return at_deadline

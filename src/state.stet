@@ -125,7 +125,12 @@ pub State is saved_state.Stored {
 
   fn rules(before: State, after: State, edit tx: Tx) {
     // A new table won't compile until it's listed here.
-    State { teams: _, seats: _, invitations: _, follow_ups: _, events: _, past_snoozes: _ } = after
+    State { teams: _, seats: _, invitations: _, follow_ups: _, events: _, past_snoozes } = after
+
+    // A rule that's proved of every route has to be in this function.
+    history_is_fixed = past_snoozes.all_old_rows(before.past_snoozes, _ => false)
+    kept_history = tx.keeps_rule("a snooze's ending is never changed or removed", history_is_fixed)
+    proved require kept_history
 
     rules.guard_teams(before, after, edit tx)
     rules.guard_follow_ups(before, after, edit tx, stored => {
