@@ -13,3 +13,18 @@
 5. A follow-up wakes when its condition comes true, and is only canceled for me if my own `unless` said so.
 6. Every open follow-up belongs to someone in the team, and is on their daily list while it's awake.
 7. Nobody outside my team sees or changes its work.
+
+## Other rules
+- A snooze is refused if one of its dates has begun, if it names a follow-up that's closed, or if it has an empty `all` or `any`.
+- Every follow-up that a sleeper names counts toward a circle, even in a `cancel_if` or a branch that's been ruled out.
+- In a tie, coming true beats being unnecessary, which beats being impossible. On its last waking date, a follow-up wakes and isn't canceled.
+- An `any` whose branches have all failed is only unnecessary if each of them was.
+- A delay counts calendar days, from the first time that its event happened since the snooze was set.
+- An event has to have both happened and been logged since a snooze was set. It can't be dated in the future.
+- A new snooze knows nothing that the one before it heard. Each counts as putting the follow-up off, even if it only corrects the last.
+- Accounts match whatever their case, or spaces at either end. A kind of event is up to 64 lower-case letters, digits and underscores.
+- A closed follow-up can't be reopened, an event can't be taken back, and a team's settings can't be changed.
+- An invitation works once, for a week, and ends if its sender stops being a lead. A lead can't remove themselves.
+- If over about 1,000 follow-ups come due at once, the rest end in the seconds that follow. Meanwhile a change to the team's follow-ups or events may get 503 `still_waking`.
+- Sizes: a name, title or account is 200 bytes, a note 2,000, a condition 50 parts, and a number of days 36,500.
+- Quotas, past which a request gets 409: 20 teams for a founder, and 1,000 unused invitations for a lead. A team has 1,000 members, 10,000 open follow-ups, 1,000 of them waiting for the same thing, 500,000 in all, and a million each of events and snoozes.

@@ -1,4 +1,14 @@
 // A service where account teams snooze follow-ups until dates, events and other follow-ups.
+//
+// What must never happen (NOTES.md), and what stops it:
+// - A follow-up sleeps past its last date. `Snooze.ending` is never later, and the timer acts on
+//   it.
+// - Follow-ups wait in a circle. rules.stet refuses the change, whichever route makes it.
+// - A snooze wakes twice. It ends by going into the history, which the rules keep fixed.
+// - An old event satisfies a snooze. A `Snooze` can't hold a fact from before it was set.
+// - A promise is dropped with no `unless`. `Snooze.ending` claims that it isn't.
+// - A follow-up wakes on nobody's list. rules.stet keeps its owner in the team.
+// - An outsider sees a team's work. Rows are `Private`, and the claim below says who opens them.
 
 import cores
 import settings

@@ -1,8 +1,6 @@
-// A short check of the built server, for what a simulation can't show: real sockets and files,
-// speed and memory. Add your spec's largest sizes and loads here. Tests of behavior, races and
-// failures go in src/main.tests.
+// Checks that the built server keeps a session across a kill, and stops cleanly when asked.
 //
-// stet runs this in an empty folder, with the program's path in PROGRAM, a free port in PORT, and
+// This runs in an empty folder, with the program's path in PROGRAM, a free port in PORT, and
 // its address in URL. For more ports, use the next few.
 import exec
 import json { Json }
