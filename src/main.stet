@@ -1,8 +1,7 @@
 // A service where account teams snooze follow-ups until dates, events and other follow-ups.
 //
 // What must never happen (NOTES.md), and what stops it:
-// - A follow-up sleeps past its last date. `Snooze.ending` is never later, and the timer acts on
-//   it.
+// - A follow-up sleeps past its last date. `Snooze.ending` is never later, and sets the timer.
 // - Follow-ups wait in a circle. rules.stet refuses the change, whichever route makes it.
 // - A snooze wakes twice. It ends by going into the history, which the rules keep fixed.
 // - An old event satisfies a snooze. A `Snooze` can't hold a fact from before it was set.

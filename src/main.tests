@@ -83,8 +83,9 @@ test "whatever fails around midnight, each snooze wakes once" with scenarios {
     team = new_team()
     ids = [team.add("Call"), team.add("Quote")]
     for id in ids { _ = team.snooze(id, `{"date":"2027-03-02"}`) }
-    wait(14h + 59m)
-    simulate(() => wait(2m))
+    midnight = time.date(Clock.now()).start_of_day() + day
+    wait(midnight - Clock.now() - 1s)
+    simulate(() => wait(3s))
     wait(5m)
     for id in ids {
       expect team.status(id) == "awake" and team.ends(id) == ["woken"]
