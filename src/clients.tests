@@ -1,6 +1,7 @@
 // Helpers for the tests that run the real server on a simulated network, disk and clock. Each
 // begins on Monday 2027-03-01, just after 09:00 UTC.
 import json
+import time
 import server/scenarios { Reply, TestClient, anonymous, as_user }
 
 pub fn sign_up(name: Str) -> TestClient { enter("/join", name) }
@@ -13,10 +14,15 @@ fn enter(path: Str, name: Str) -> TestClient {
 
 pub data TestTeam { path: Text, lead: TestClient, manager: TestClient, manager_id: Text }
 
-pub fn new_team(name: Str = "north", time_zone: Str = "UTC") -> TestTeam {
+pub fn new_team(
+  name: Str = "north",
+  time_zone: Str = "UTC",
+  longest_snooze_days: Int? = none,
+) -> TestTeam {
   (lead, manager) = (sign_up("{name}-lead"), sign_up("{name}-manager"))
-  team = lead.post("/teams", json.object().put("name", name).put("time_zone", time_zone).finish())
-  path = "/teams/{team.text_at("id")}"
+  var settings = json.object().put("name", name).put("time_zone", time_zone)
+  if longest_snooze_days is some(days) { settings = settings.put("longest_snooze_days", days) }
+  path = "/teams/{lead.post("/teams", settings.finish()).text_at("id")}"
   expect accept(manager, invite(lead, path)).status() == 200
   manager_id = lead.get("{path}/members").text_at("items.1.id")
   TestTeam { path, lead, manager, manager_id }
@@ -43,6 +49,11 @@ pub fn TestTeam.act(self, id: Str, action: Str, body: Str = "") -> Reply {
 pub fn TestTeam.show(self, id: Str) -> Reply { @manager.get("{@path}/follow-ups/{id}") }
 
 pub fn TestTeam.status(self, id: Str) -> Text { @show(id).text_at("status") }
+
+// When it last woke or closed.
+pub fn TestTeam.since(self, id: Str) -> Moment {
+  time.parse(@show(id).text_at("since")) else panic("that's a timestamp")
+}
 
 pub fn ids(reply: Reply, list: Str = "items") -> List<Text> {
   List.filled_by(reply.int_at("{list}.size"), i => reply.text_at("{list}.{i}.id"))
@@ -74,3 +85,7 @@ pub fn done(id: Str) -> Text { json.object().put("done", id).finish() }
 pub fn unless(wait_for: Str, cancel_if: Str) -> Text {
   `{"unless":{"wait_for":` + wait_for + `,"cancel_if":` + cancel_if + "}}"
 }
+
+pub fn all(parts: [Text]) -> Text { `{"all":[` + parts.join(",") + "]}" }
+
+pub fn any(parts: [Text]) -> Text { `{"any":[` + parts.join(",") + "]}" }

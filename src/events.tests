@@ -1,5 +1,5 @@
 import server/scenarios { day, wait }
-import ./clients { TestTeam, new_team }
+import ./clients { TestTeam, done, new_team }
 import ./main { with_server }
 
 with scenarios
@@ -89,5 +89,35 @@ test "a delay counts from when the event happened, which can't be in the future"
     wait(day * 2)
     expect log_late(team, "sample_arrived", "2027-03-02T12:00:00Z") == 201
     expect team.show(id).text_at("ends_at") == "2027-03-05T00:00:00.000Z"
+  })
+}
+
+test "an event that's logged late ends a snooze when it's logged, and not before" {
+  (until, kind) = each((after_sample, "sample_arrived"), (`{"event":"reply"}`, "reply"))
+  with_server(() => {
+    team = new_team()
+    id = team.add("Call")
+    _ = team.snooze(id, until)
+    wait(day * 6)
+    before = Clock.now()
+    expect log_late(team, kind, "2027-03-02T12:00:00Z") == 201
+    expect team.status(id) == "awake"
+    expect before <= team.since(id) <= Clock.now()
+    expect team.reasons(id)[0] == "The event {kind} happened on 2027-03-02."
+  })
+}
+
+test "a reply that's logged late cancels as of now, so a later snooze that waits on that is told" {
+  with_server(() => {
+    team = new_team()
+    (chase, visit) = (team.add("Chase"), team.add("Visit"))
+    _ = team.snooze(chase, quiet_friday)
+    wait(day * 2)
+    _ = team.snooze(visit, done(chase))
+    before = Clock.now()
+    expect log_late(team, "reply", "2027-03-02T12:00:00Z") == 201
+    expect (team.status(chase), team.status(visit)) == ("canceled", "awake")
+    expect before <= team.since(chase) <= Clock.now()
+    expect team.reasons(visit)[1] == "'Chase' was canceled on 2027-03-03."
   })
 }

@@ -31,6 +31,24 @@ test "the daily list has what's awake, oldest first, and a week of what was canc
   })
 }
 
+test "what was canceled for me stays on my list for a week, the latest first" {
+  with_server(() => {
+    team = new_team()
+    (list, chase, remind) = ("{team.path}/today", team.add("Chase"), team.add("Remind"))
+    _ = team.snooze(chase, unless(`{"event":"paid"}`, `{"date":"2027-03-02"}`))
+    _ = team.snooze(remind, unless(`{"event":"paid"}`, `{"date":"2027-03-03"}`))
+    wait(day * 2)
+    wait(team.since(chase) + day * 7 - 1s - Clock.now())
+    first = team.manager.get("{list}?limit=1")
+    second = team.manager.get("{list}?limit=1&canceled_from={first.text_at("canceled.next")}")
+    expect ids(first, "canceled.items") + ids(second, "canceled.items") == [remind, chase]
+    expect ids(team.lead.get(list), "canceled.items") == []
+
+    wait(2s)
+    expect ids(team.manager.get(list), "canceled.items") == [remind]
+  })
+}
+
 test "each member has their own daily list, which a lead may see" {
   with_server(() => {
     team = new_team()

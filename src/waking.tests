@@ -1,6 +1,7 @@
+import json
 import tasks
 import server/scenarios { day, hour, kill, start, wait }
-import ./clients { done, new_team, unless }
+import ./clients { all, any, done, new_team, unless }
 import ./main { with_server }
 
 with scenarios
@@ -70,6 +71,22 @@ test "a snooze needs a last date that's ahead, and not too far" {
   })
 }
 
+test "a team's own longest snooze applies, counted from today in its time zone" {
+  // It's still February 28 in Pago Pago.
+  (time_zone, days, last, too_late) = each(
+    ("UTC", 1, "2027-03-02", "2027-03-03"),
+    ("UTC", 730, "2029-02-28", "2029-03-01"),
+    ("Pacific/Pago_Pago", 7, "2027-03-07", "2027-03-08"),
+  )
+  with_server(() => {
+    team = new_team("north", time_zone, longest_snooze_days: days)
+    id = team.add("Call")
+    refused = team.act(id, "snooze", json.object().put("wake_by", too_late).finish())
+    expect refused.text_at("error") == "too_long"
+    expect team.act(id, "snooze", json.object().put("wake_by", last).finish()).status() == 200
+  })
+}
+
 test "the deepest condition is saved and shown, and a deeper one is refused" {
   (opening, closing) = each((`{"all":[`, "]}"), (`{"delay":{"days":1,"after":`, "}}"))
   with_server(() => {
@@ -112,6 +129,51 @@ test "a snooze only waits on the team's own open follow-ups" {
     expect team.snooze(call, done(quote)).text_at("error") == "waits_on_closed"
     expect team.snooze(call, done(new_team("south").add("Quote"))).text_at("error")
       == "unknown_follow_up"
+  })
+}
+
+// A condition for each place that `part` can have after `first`.
+fn places_after(first: Str, part: Str) -> List<Text> {
+  [
+    all([first, part]),
+    any([first, part, first]),
+    unless(first, part),
+    all([first, unless(part, first)]),
+    any([first, `{"delay":{"days":1,"after":` + part + "}}"]),
+  ]
+}
+
+test "every follow-up that a condition names is checked, wherever it stands" {
+  with_server(() => {
+    team = new_team()
+    (call, open, finished, dropped, waiter) = (
+      team.add("Call"),
+      team.add("Open"),
+      team.add("Finished"),
+      team.add("Dropped"),
+      team.add("Waiter"),
+    )
+    _ = team.act(finished, "done")
+    _ = team.act(dropped, "cancel")
+    _ = team.snooze(waiter, done(call))
+    refusals: List<(Text, Text)> = [
+      (finished, "waits_on_closed"),
+      (dropped, "waits_on_closed"),
+      ("nothing", "unknown_follow_up"),
+      (new_team("south").add("Quote"), "unknown_follow_up"),
+      (waiter, "conflict"),
+    ]
+
+    for (other, refusal) in refusals {
+      for until in places_after(done(open), done(other)) {
+        expect team.snooze(call, until).text_at("error") == refusal
+      }
+    }
+
+    expect team.status(call) == "awake"
+    for until in places_after(done(open), done(team.add("Quote"))) {
+      expect team.snooze(call, until).status() == 200
+    }
   })
 }
 
