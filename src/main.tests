@@ -1,6 +1,7 @@
 // Tests of the whole server.
 import json
 import random
+import sim
 import tasks
 import time { Date }
 import server/access_test { Customer }
@@ -78,18 +79,43 @@ test "whatever fails, an event and all that it wakes are saved together, and onc
   })
 }
 
+// Lets the next midnight pass with faults, and then gives the timer time to recover. A simulation
+// only tries so many, so the kinds are shared between two, which then try them all.
+fn pass_midnight_with_faults() {
+  midnight = time.date(Clock.now()).start_of_day() + day
+  wait(midnight - Clock.now() - 1s)
+  stops: List<sim.FaultKind> = [:crash, :power_loss]
+  if each(true, false) {
+    simulate(only: stops, () => wait(3s))
+  } else {
+    simulate(except: stops, () => wait(3s))
+  }
+
+  wait(5m)
+}
+
 test "whatever fails around midnight, each snooze wakes once" with scenarios {
   with_server(() => {
     team = new_team()
     ids = [team.add("Call"), team.add("Quote")]
     for id in ids { _ = team.snooze(id, `{"date":"2027-03-02"}`) }
-    midnight = time.date(Clock.now()).start_of_day() + day
-    wait(midnight - Clock.now() - 1s)
-    simulate(() => wait(3s))
-    wait(5m)
+    pass_midnight_with_faults()
     for id in ids {
       expect team.status(id) == "awake" and team.ends(id) == ["woken"]
     }
+  })
+}
+
+test "whatever fails around midnight, a follow-up wakes when the one it needs is canceled"
+    with scenarios {
+  with_server(() => {
+    team = new_team()
+    (chase, visit) = (team.add("Chase"), team.add("Visit"))
+    _ = team.snooze(chase, clients.unless(`{"event":"paid"}`, `{"date":"2027-03-02"}`))
+    _ = team.snooze(visit, clients.done(chase))
+    pass_midnight_with_faults()
+    expect team.ends(chase) == ["canceled"] and team.ends(visit) == ["woken"]
+    expect team.show(visit).text_at("since") == "2027-03-02T00:00:00.000Z"
   })
 }
 
