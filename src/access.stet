@@ -60,6 +60,18 @@ pub fn viewer_for(state: State, caller: http.SignedIn<Text>, team: Str) -> Viewe
     result.scope.id() == team and state.seats.row((team, caller.id)) is not none
   }
 
+  // A member is let in, and anyone else gets one refusal, whatever the team has or hasn't done.
+  claim if state.seats.row((team, caller.id)) is not none { succeeds }
+  claim if fails refusal { identical(refusal, error.not_found()) }
+
+  // The caller acts as themselves, in the role that their seat gives them.
+  claim if succeeds {
+    result.id == caller.id
+      and state.seats.row((team, caller.id)) is some(stored)
+      and stored.read(result.scope.reader) is some(seat)
+      and result.role == seat.role
+  }
+
   seat = error.found(state.seats.get((team, caller.id)))
   scope = open_scope(state, private_rows.read_as(team))
   Seat { name, role } = copy scope.open(seat)
