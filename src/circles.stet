@@ -5,6 +5,15 @@ pub spec fn is_chain(chain: [Text], waits_on: pure fn(Text) -> List<Text>) -> Bo
   every i in 1..chain.size { waits_on(chain[i - 1]).has(chain[i]) }
 }
 
+// Whether every wait from `id` leads into `group`, and none leads out of it or back to `id`.
+pub spec fn is_dead_end(group: [Text], id: Text, waits_on: pure fn(Text) -> List<Text>) -> Bool {
+  not group.has(id) and every from: Text {
+    if from == id or group.has(from) {
+      every to in waits_on(from) { group.has(to) }
+    }
+  }
+}
+
 // `waits_on` gives the follow-ups that one waits on directly.
 pub fn is_in_circle(id: Text, waits_on: pure fn(Text) -> List<Text>) -> Bool {
   // It misses no circle, however long.
@@ -17,8 +26,19 @@ pub fn is_in_circle(id: Text, waits_on: pure fn(Text) -> List<Text>) -> Bool {
     }
   }
 
+  // And it finds none where there's none.
+  claim every group: [Text] {
+    if is_dead_end(group, id, waits_on) { not result }
+  }
+
   var visited = Set<Text>(), pending = waits_on(id)
   while pending.pop() is some(next) {
+    invariant every group: [Text] {
+      if is_dead_end(group, id, waits_on) {
+        every other in pending { group.has(other) }
+      }
+    }
+
     invariant not visited.has(id)
     invariant every from: Text {
       if from == id or visited.has(from) {

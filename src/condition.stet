@@ -26,8 +26,20 @@ pub data Unless { wait_for: Condition, cancel_if: Condition }
 
 pub Condition is Json
 
+// Whether it's `wanted`, or has that inside it at any depth.
+pub spec fn Condition.has_part(self, wanted: Condition) -> Bool {
+  self == wanted or match self {
+    :date(_) | :event(_) | :done(_) => false
+    :delay(delay) => delay.after.has_part(wanted)
+    :all(group) | :any(group) => any part in group { part.has_part(wanted) }
+    :unless(unless) => unless.wait_for.has_part(wanted) or unless.cancel_if.has_part(wanted)
+  }
+}
+
 // This condition and all those inside it, at any depth.
 pub fn Condition.parts(self) -> List<Condition> {
+  claim every part: Condition { result.has(part) == @has_part(part) }
+
   [self] + match self {
     :date(_) | :event(_) | :done(_) => []
     :delay(delay) => delay.after.parts()
@@ -38,6 +50,8 @@ pub fn Condition.parts(self) -> List<Condition> {
 
 // The ids of the follow-ups that it names, even in a `cancel_if`.
 pub fn Condition.follow_ups(self) -> List<Text> {
+  claim every id: Text { result.has(id) == @has_part(:done(id)) }
+
   @parts().filter_map(part => if part is :done(id) { some(copy id) } else { none })
 }
 

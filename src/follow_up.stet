@@ -39,6 +39,10 @@ pub fn FollowUp.stage(self) -> Stage {
 pub fn FollowUp.is_open(self) -> Bool { @status is :awake(_) | :asleep(_) }
 
 pub fn FollowUp.waits_on(self) -> List<Text> {
+  claim every id: Text {
+    result.has(id) == (@status is :asleep(sleep) and sleep.snooze.until.has_part(:done(id)))
+  }
+
   if @status is :asleep(sleep) { sleep.snooze.until.follow_ups() } else { [] }
 }
 

@@ -36,6 +36,24 @@ pub fn Snooze.new(take until: Condition, wake_by: Date, now: TeamTime, longest: 
     result.wake_by == wake_by and 1 <= wake_by.day_number() - now.day <= longest
   }
 
+  // Each refusal is true to its word, so a snooze that has none of these faults is accepted.
+  claim if fails refusal {
+    match refusal {
+      :last_date_has_begun => wake_by.day_number() <= now.day
+      :too_long => wake_by.day_number() - now.day > longest
+      :too_many_parts => until.parts().size > 50
+      :empty_group => until.has_part(:all([])) or until.has_part(:any([]))
+      :date_has_begun => any date: Date {
+        until.has_part(:date(date)) and date.day_number() <= now.day
+      }
+    }
+  }
+
+  // A date that has already begun would satisfy it with something from before it was set.
+  claim every date: Date {
+    if succeeds and until.has_part(:date(date)) { now.day < date.day_number() }
+  }
+
   days = wake_by.day_number() - now.day
   if days < 1 { fail Refusal.last_date_has_begun }
   if days > longest { fail Refusal.too_long }
@@ -58,6 +76,13 @@ pub fn Snooze.hear(edit self, fact: Fact) -> Bool {
     any known in @facts { known.what == fact.what and known.at <= fact.at }
   }
 
+  // It learns nothing but this fact, and forgets nothing but a later time of the same thing.
+  claim every known in @facts { known == fact or (old @facts).has(known) }
+  claim every known in old @facts {
+    @facts.has(known) or (known.what == fact.what and fact.at < known.at)
+  }
+
+  claim result == (self != old self)
   claim @wake_by == old @wake_by and @set_at == old @set_at and @until == old @until
 
   if fact.at < @set_at { return false }
