@@ -4,6 +4,7 @@
 import time { Date }
 import ./calendar { Days, TeamTime }
 import ./condition { Condition, Kind }
+import ./meaning { has_come_true }
 
 pub type Happening = event(Kind) | done(Text) | canceled(Text)
 pub data Fact { what: Happening, at: TeamTime }
@@ -32,6 +33,9 @@ pub fn outcome_of(condition: Condition, facts: [Fact]) -> Outcome? {
   // A wait for an event or a follow-up isn't met while nothing has happened.
   claim if result?.verdict == :met and facts.is_empty() { condition.needs_only_time() }
 
+  // It's met from just the time at which the whole condition comes true.
+  claim every now: TeamTime { is_met(result, now) == has_come_true(condition, facts, now) }
+
   match condition {
     :date(date) => Outcome { verdict: :met, at: calendar.start_of(date), causes: [:date(date)] }
     :event(kind) => from_fact(facts, :event(kind), :met)
@@ -50,11 +54,15 @@ pub fn outcome_of(condition: Condition, facts: [Fact]) -> Outcome? {
 }
 
 fn from_fact(facts: [Fact], what: Happening, verdict: Verdict) -> Outcome? {
-  fact = try facts.first_where(known => known.what == what)
+  fact = try facts.filter(known => known.what == what).min_by(known => known.at)
   Outcome { verdict, at: fact.at, causes: [:fact(fact)] }
 }
 
 fn delayed(outcome: Outcome, days: Days) -> Outcome {
+  claim every now: TeamTime {
+    is_met(result, now) == (outcome.verdict is :met and outcome.at.day + days <= now.day)
+  }
+
   if outcome.verdict is not :met { return outcome }
   Outcome {
     verdict: :met,

@@ -22,6 +22,10 @@ test "three days after the sample arrives" {
   expect settles(condition, [event("sample", 2)]) == (:met, dawn(5))
 }
 
+test "the first time that an event happened counts, whatever order the facts are in" {
+  expect settles(:event("reply"), [event("reply", 3), event("reply", 2)]) == (:met, noon(2))
+}
+
 test "on Friday if the customer stays quiet" {
   condition = unless_reply(on(5))
   expect settles(condition, []) == (:met, dawn(5))

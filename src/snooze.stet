@@ -5,6 +5,7 @@ import server/store
 import ./calendar { Days, TeamTime, start_of }
 import ./condition { Condition }
 import ./forecast { Cause, Fact, Outcome, outcome_of }
+import ./meaning { has_come_true }
 
 pub const max_parts = 50
 
@@ -102,6 +103,18 @@ pub fn Snooze.ending(self) -> Ending {
 
   // A promise is never dropped unless its owner wrote an `unless`.
   claim if result.why is :unnecessary { @until.has_unless() }
+
+  // Once its condition comes true it has woken, unless its last date came first, and it never wakes
+  // for that reason any sooner.
+  claim every now: TeamTime {
+    if now <= TeamTime { day: @wake_by.day_number(), elapsed_ms: 0 } {
+      has_come_true(@until, @facts, now) == (result.why is :condition_met and result.at <= now)
+    }
+  }
+
+  claim if result.why is :last_date {
+    result.at == TeamTime { day: @wake_by.day_number(), elapsed_ms: 0 }
+  }
 
   deadline = start_of(@wake_by)
   at_deadline = Ending { why: :last_date, at: deadline, causes: [] }

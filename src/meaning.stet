@@ -1,0 +1,28 @@
+// What a condition means, for claims. None of this runs. It asks whether a condition has come true
+// by a given time, where forecast.stet works out when it will, and the two share no code.
+import ./calendar { TeamTime }
+import ./condition { Condition }
+import ./forecast { Fact, Happening }
+
+pub spec fn has_happened(what: Happening, facts: [Fact], by: TeamTime) -> Bool {
+  any fact in facts { fact.what == what and fact.at <= by }
+}
+
+// This is README.md's table of conditions.
+pub spec fn has_come_true(condition: Condition, facts: [Fact], now: TeamTime) -> Bool {
+  match condition {
+    :date(date) => date.day_number() <= now.day
+    :event(kind) => has_happened(:event(kind), facts, now)
+    :done(id) => has_happened(:done(id), facts, now)
+    :delay(delay) => any then: TeamTime {
+      then.day + delay.days <= now.day and has_come_true(delay.after, facts, then)
+    }
+    :all(group) => not group.is_empty() and every part in group { has_come_true(part, facts, now) }
+    :any(group) => any part in group { has_come_true(part, facts, now) }
+    :unless(unless) => has_come_true(unless.wait_for, facts, now) and every then: TeamTime {
+      if has_come_true(unless.cancel_if, facts, then) {
+        has_come_true(unless.wait_for, facts, then)
+      }
+    }
+  }
+}
