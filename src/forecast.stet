@@ -4,7 +4,7 @@
 import time { Date }
 import ./calendar { Days, TeamTime }
 import ./condition { Condition, Kind }
-import ./meaning { has_come_true }
+import ./meaning { has_come_true, has_objection, waits_on_canceled }
 
 pub type Happening = event(Kind) | done(Text) | canceled(Text)
 pub data Fact { what: Happening, at: TeamTime }
@@ -22,8 +22,26 @@ pub type Cause =
 
 pub data Outcome { verdict: Verdict, at: TeamTime, causes: List<Cause> }
 
-spec fn is_met(outcome: Outcome?, now: TeamTime) -> Bool {
-  outcome is some(settled) and settled.verdict is :met and settled.at <= now
+spec fn is_settled(outcome: Outcome?, verdict: Verdict, now: TeamTime) -> Bool {
+  outcome is some(settled) and settled.verdict == verdict and settled.at <= now
+}
+
+spec fn is_met(outcome: Outcome?, now: TeamTime) -> Bool { is_settled(outcome, :met, now) }
+
+spec fn has_failed(outcome: Outcome?, now: TeamTime) -> Bool {
+  is_settled(outcome, :impossible, now) or is_settled(outcome, :unnecessary, now)
+}
+
+// Whether a group's outcome is one that a part has reached by then, and has only its parts' causes.
+spec fn comes_from(outcome: Outcome, parts: [Outcome?]) -> Bool {
+  (any part in parts { is_settled(part, outcome.verdict, outcome.at) })
+    and every cause in outcome.causes {
+      any part in parts { has_cause(part, cause) }
+    }
+}
+
+spec fn has_cause(outcome: Outcome?, cause: Cause) -> Bool {
+  outcome is some(settled) and settled.causes.has(cause)
 }
 
 // Returns none if it can't settle until something else happens.
@@ -35,6 +53,20 @@ pub fn outcome_of(condition: Condition, facts: [Fact]) -> Outcome? {
 
   // It's met from just the time at which the whole condition comes true.
   claim every now: TeamTime { is_met(result, now) == has_come_true(condition, facts, now) }
+
+  // It only fails once something has happened to make it fail.
+  claim every now: TeamTime {
+    if is_settled(result, :unnecessary, now) { has_objection(condition, facts, now) }
+  }
+
+  claim every now: TeamTime {
+    if is_settled(result, :impossible, now) { waits_on_canceled(condition, facts, now) }
+  }
+
+  // It never gives as a reason something that it wasn't told of.
+  claim every fact: Fact {
+    if has_cause(result, :fact(fact)) { facts.has(fact) }
+  }
 
   match condition {
     :date(date) => Outcome { verdict: :met, at: calendar.start_of(date), causes: [:date(date)] }
@@ -79,6 +111,20 @@ fn all_of(parts: [Outcome?]) -> Outcome? {
     }
   }
 
+  claim if result is some(outcome) { comes_from(outcome, parts) }
+
+  // When it's met, none of its parts' reasons is left out.
+  claim every part in parts {
+    every cause: Cause {
+      if result?.verdict == :met and has_cause(part, cause) { has_cause(result, cause) }
+    }
+  }
+
+  // It has failed as soon as any part has.
+  claim every now: TeamTime {
+    has_failed(result, now) == any part in parts { has_failed(part, now) }
+  }
+
   settled = parts.filter_map(part => part)
   if first_of(earliest(settled, :impossible), earliest(settled, :unnecessary)) is some(failure) {
     return failure
@@ -91,6 +137,17 @@ fn all_of(parts: [Outcome?]) -> Outcome? {
 fn any_of(parts: [Outcome?]) -> Outcome? {
   claim every now: TeamTime {
     is_met(result, now) == any part in parts { is_met(part, now) }
+  }
+
+  claim if result is some(outcome) { comes_from(outcome, parts) }
+
+  // It has failed once every part has, and is only unnecessary if each of them was.
+  claim every now: TeamTime {
+    if not parts.is_empty() {
+      has_failed(result, now) == (every part in parts { has_failed(part, now) })
+        and is_settled(result, :unnecessary, now)
+          == every part in parts { is_settled(part, :unnecessary, now) }
+    }
   }
 
   settled = parts.filter_map(part => part)
@@ -108,6 +165,11 @@ fn unless_first(wanted: Outcome?, objection: Outcome?, cancel_if: Condition) -> 
           and objection is some(other)
           and other.verdict is :met
           and other.at < met.at))
+  }
+
+  // If `cancel_if` comes true before the wait has settled, the wait is unnecessary from then.
+  claim if objection is some(other) and other.verdict is :met {
+    (wanted is some(first) and first.at <= other.at) or is_settled(result, :unnecessary, other.at)
   }
 
   ruled_out: Outcome? = if objection is some(raised) and raised.verdict is :met {

@@ -26,3 +26,25 @@ pub spec fn has_come_true(condition: Condition, facts: [Fact], now: TeamTime) ->
     }
   }
 }
+
+// Whether it has an `unless` whose `cancel_if` has come true.
+pub spec fn has_objection(condition: Condition, facts: [Fact], now: TeamTime) -> Bool {
+  match condition {
+    :date(_) | :event(_) | :done(_) => false
+    :delay(delay) => has_objection(delay.after, facts, now)
+    :all(group) | :any(group) => any part in group { has_objection(part, facts, now) }
+    :unless(unless) =>
+      has_come_true(unless.cancel_if, facts, now) or has_objection(unless.wait_for, facts, now)
+  }
+}
+
+// Whether it waits for a follow-up that has been canceled.
+pub spec fn waits_on_canceled(condition: Condition, facts: [Fact], now: TeamTime) -> Bool {
+  match condition {
+    :date(_) | :event(_) => false
+    :done(id) => has_happened(:canceled(id), facts, now)
+    :delay(delay) => waits_on_canceled(delay.after, facts, now)
+    :all(group) | :any(group) => any part in group { waits_on_canceled(part, facts, now) }
+    :unless(unless) => waits_on_canceled(unless.wait_for, facts, now)
+  }
+}

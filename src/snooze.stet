@@ -5,7 +5,7 @@ import server/store
 import ./calendar { Days, TeamTime, start_of }
 import ./condition { Condition }
 import ./forecast { Cause, Fact, Outcome, outcome_of }
-import ./meaning { has_come_true }
+import ./meaning { has_come_true, has_objection, waits_on_canceled }
 
 pub const max_parts = 50
 
@@ -103,6 +103,15 @@ pub fn Snooze.ending(self) -> Ending {
 
   // A promise is never dropped unless its owner wrote an `unless`.
   claim if result.why is :unnecessary { @until.has_unless() }
+
+  // And its `cancel_if` has to have come true by then.
+  claim if result.why is :unnecessary { has_objection(@until, @facts, result.at) }
+  claim if result.why is :condition_impossible { waits_on_canceled(@until, @facts, result.at) }
+
+  // No reason is something from before it was set.
+  claim every fact: Fact {
+    if result.causes.has(:fact(fact)) { @set_at <= fact.at }
+  }
 
   // Once its condition comes true it has woken, unless its last date came first, and it never wakes
   // for that reason any sooner.
