@@ -72,7 +72,10 @@ pub fn announce_event(edit state: State, scope: Scope, event: Event, now: Moment
 fn tell(edit state: State, scope: Scope, id: Str, fact: Fact, now: Moment) {
   var item = scope.follow_up(state, id)
   :asleep(sleep) = edit item.status else panic("only a sleeper waits for something")
-  if not sleep.snooze.hear(fact) { return }
+
+  // A follow-up was open when the snooze was set, so it closed later, even if the clock went back.
+  at = if fact.what is :event(_) { fact.at } else { max(fact.at, sleep.snooze.set_at) }
+  if not sleep.snooze.hear(Fact { ..fact, at }) { return }
 
   // An event that's logged late can't wake anything earlier than it was logged.
   sleep.ends_at = max(end_time(scope, sleep.snooze), now)

@@ -121,6 +121,19 @@ test "finishing a follow-up wakes those that need it, and cancels those that it 
   })
 }
 
+test "a sleeper hears that a follow-up has closed, even if the clock was set back meanwhile" {
+  action = each("done", "cancel")
+  with_server(() => {
+    team = new_team()
+    (call, quote) = (team.add("Call"), team.add("Quote"))
+    _ = team.snooze(call, done(quote))
+    scenarios.move_clock(-10m)
+    expect team.act(quote, action).status() == 200
+    wait(11m)
+    expect team.status(call) == "awake"
+  })
+}
+
 test "a snooze only waits on the team's own open follow-ups" {
   with_server(() => {
     team = new_team()
