@@ -38,11 +38,17 @@ pub fn Scope.follow_up(self, state: State, id: Str) -> FollowUp {
   @find(state, id) else panic("a follow-up is never removed")
 }
 
+pub fn Scope.add(self, edit state: State, id: Str, take item: FollowUp) {
+  state.follow_ups.insert(@key(id), Private(@id(), item))
+}
+
 pub fn Scope.save(self, edit state: State, id: Str, take item: FollowUp) {
   state.follow_ups.put(@key(id), Private(@id(), item))
 }
 
 pub fn Scope.reassign(self, edit state: State, id: Str, owner: Str) {
+  claim state.keeps_snoozes_of(old state)
+
   @save(edit state, id, FollowUp { ..@follow_up(state, id), owner })
 }
 

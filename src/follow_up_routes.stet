@@ -41,7 +41,7 @@ fn create(caller: SignedIn<Text>, request: Request, team: Str, new: NewFollowUp)
       status: :awake(Change { at: tx.now, reason: :created }),
     }
 
-    viewer.scope.save(edit state, id, item)
+    viewer.scope.add(edit state, id, item)
     Created(follow_up_view(state, viewer.scope, id)).respond()
   })
 }

@@ -6,13 +6,21 @@ import ./circles
 import ./follow_up { FollowUp }
 import ./state { State, account_key }
 
+// Snoozes are numbered, so one that has ended can only be followed by another with a higher number.
+// Until then, it keeps the terms that it was set with.
+pub fn keeps_its_snooze(before: FollowUp, after: FollowUp) -> Bool {
+  if after.times_snoozed != before.times_snoozed {
+    return after.times_snoozed > before.times_snoozed
+  }
+
+  :asleep(sleep) = after.status else return true
+  :asleep(earlier) = before.status else return false
+  (was, now) = (earlier.snooze, sleep.snooze)
+  now.until == was.until and now.wake_by == was.wake_by and now.set_at == was.set_at
+}
+
 pub fn guard_teams(before: State, after: State, edit tx: Tx) {
   State { teams, seats, invitations, events, .. } = after
-
-  tx.guard_rule(
-    "a team's settings are fixed, since its snoozes rely on its time zone",
-    teams.all_old_rows(before.teams, _ => false),
-  )
 
   tx.guard_rule(
     "a member founds at most 20 teams",
@@ -54,7 +62,7 @@ pub fn guard_follow_ups(
   before: State,
   after: State,
   edit tx: Tx,
-  open: pure fn(Private<FollowUp>) -> FollowUp,
+  open: pure fn(Private<FollowUp>) -> read FollowUp,
 ) {
   State { follow_ups, past_snoozes, seats, .. } = after
 

@@ -125,16 +125,47 @@ pub State is saved_state.Stored {
 
   fn rules(before: State, after: State, edit tx: Tx) {
     // A new table won't compile until it's listed here.
-    State { teams: _, seats: _, invitations: _, follow_ups: _, events: _, past_snoozes } = after
+    State { teams, seats: _, invitations: _, follow_ups, events, past_snoozes } = after
 
     // A rule that's proved of every route has to be in this function.
     history_is_fixed = past_snoozes.all_old_rows(before.past_snoozes, _ => false)
     kept_history = tx.keeps_rule("a snooze's ending is never changed or removed", history_is_fixed)
     proved require kept_history
 
-    rules.guard_teams(before, after, edit tx)
-    rules.guard_follow_ups(before, after, edit tx, stored => {
-      copy (stored.read(private_rows.read_as(stored.owner)) else panic("an owner can read its row"))
+    // Its snoozes rely on its time zone.
+    settings_are_fixed = teams.all_old_rows(before.teams, _ => false)
+    kept_settings = tx.keeps_rule("a team's settings are fixed", settings_are_fixed)
+    proved require kept_settings
+
+    log_is_fixed = events.all_old_rows(before.events, _ => false)
+    kept_log = tx.keeps_rule("an event is never changed or removed", log_is_fixed)
+    proved require kept_log
+
+    terms_are_fixed = follow_ups.all_changes(before.follow_ups, (_, old_row, new_row) => {
+      earlier = old_row else return true
+      stored = new_row else return false
+      rules.keeps_its_snooze(open(earlier), open(stored))
     })
+
+    kept_terms =
+      tx.keeps_rule("a snooze is never rewritten, or resumed once it ends", terms_are_fixed)
+    proved require kept_terms
+
+    rules.guard_teams(before, after, edit tx)
+    rules.guard_follow_ups(before, after, edit tx, stored => open(stored))
+  }
+}
+
+// Looks inside any team's row. A claim in main.stet keeps this for the rules.
+fn open<T>(stored: Private<T>) -> read T {
+  stored.read(private_rows.read_as(stored.owner)) else panic("an owner can read its row")
+}
+
+// The rule on snoozes, for the claims of the functions that edit follow-ups.
+pub spec fn State.keeps_snoozes_of(self, before: State) -> Bool {
+  every key: (Text, Text) {
+    if before.follow_ups.row(key) is some(earlier) {
+      @follow_ups.row(key) is some(stored) and rules.keeps_its_snooze(open(earlier), open(stored))
+    }
   }
 }

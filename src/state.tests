@@ -1,8 +1,10 @@
 // These tests break each rule in rules.stet on purpose. The routes never do, so nothing else
 // would notice if a rule were weakened or removed.
 import time
+import ./condition { Condition }
 import ./follow_up { Change, Sleep, Status }
 import ./snooze { Snooze }
+import ./forecast
 
 const created = Change { at: Moment.epoch(), reason: :created }
 
@@ -16,6 +18,7 @@ fn is_allowed(user_id: Str, make_edit: fn(edit State)) -> Bool {
   put_follow_up(edit before, "asleep", asleep(), times_snoozed: 1)
   put_follow_up(edit before, "woken", :awake(created), times_snoozed: 1)
   file_first_snooze(edit before, "woken")
+  put_event(edit before, "first", "reply")
   var after = copy before, tx = saved_state.fake_tx(user_id, Moment.epoch())
   make_edit(edit after)
   saved_state.run_rules(before, after, edit tx)
@@ -30,6 +33,11 @@ fn add_team(edit state: State, id: Str, time_zone: ZoneName = "UTC") {
 
 fn add_seat(edit state: State, team: Str, name: Str, role: Role) {
   state.seats.put((team, name), Private(team, Seat { name, role }))
+}
+
+fn put_event(edit state: State, id: Str, kind: Kind) {
+  event = Event { account: "Acme", kind, note: "", happened_at: Moment.epoch(), logged_by: "bo" }
+  state.events.put(("north", id), Private("north", event))
 }
 
 test "a team's time zone is fixed" {
@@ -95,13 +103,13 @@ test "a team has at most 10,000 open follow-ups" {
   ) == (count == 10_000)
 }
 
-fn some_snooze() -> Snooze {
-  now = calendar.TeamTime { day: 0, elapsed_ms: 0 }
-  Snooze(:event("reply"), time.Date.from_day_number(9), now, 365)
+fn some_snooze(until: Condition = :event("reply"), wake_by: Int = 9, set_on: Int = 0) -> Snooze {
+  now = calendar.TeamTime { day: set_on, elapsed_ms: 0 }
+  Snooze(until, time.Date.from_day_number(wake_by), now, 36_500)
 }
 
-fn asleep() -> Status {
-  :asleep(Sleep { snooze: some_snooze(), ends_at: Moment.epoch() })
+fn asleep(snooze: Snooze = some_snooze(), ends_at: Moment = Moment.epoch()) -> Status {
+  :asleep(Sleep { snooze, ends_at })
 }
 
 fn file_first_snooze(edit state: State, id: Str) {
@@ -124,6 +132,29 @@ test "a snooze that has ended can't sleep again, though a new one can" {
     put_follow_up(edit state, "woken", asleep(), times_snoozed: 1)
     if is_erased { state.past_snoozes.remove(("north", "woken", 1)) }
   })
+}
+
+test "a snooze keeps its condition and its dates until a new one replaces it" {
+  other = each(some_snooze(:event("paid")), some_snooze(wake_by: 10), some_snooze(set_on: -1))
+  expect not is_allowed(
+    "bo",
+    state => put_follow_up(edit state, "asleep", asleep(other), times_snoozed: 1),
+  )
+}
+
+test "a sleeper may hear of an event" {
+  var snooze = some_snooze()
+  expect snooze.hear(forecast.Fact { what: :event("reply"), at: snooze.set_at })
+  expect is_allowed(
+    "bo",
+    state => put_follow_up(edit state, "asleep", asleep(snooze), times_snoozed: 1),
+  )
+}
+
+test "an event is never changed or removed" {
+  expect is_allowed("bo", state => put_event(edit state, "second", "paid"))
+  expect not is_allowed("bo", state => put_event(edit state, "first", "paid"))
+  expect not is_allowed("bo", state => state.events.remove(("north", "first")))
 }
 
 test "at most 1,000 follow-ups wait for the same thing" {

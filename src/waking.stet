@@ -11,6 +11,8 @@ import ./state { Event, State, account_key }
 
 // Gives an open follow-up a new snooze, in place of any that it has.
 pub fn put_to_sleep(edit state: State, scope: Scope, id: Str, take snooze: Snooze, change: Change) {
+  claim state.keeps_snoozes_of(old state)
+
   var item = scope.follow_up(state, id)
   file_snooze(edit state, scope, id, item, :replaced, change)
   item.times_snoozed += 1
@@ -25,6 +27,8 @@ pub type Move = wake | finish | cancel
 // Wakes or closes an open follow-up, which ends any snooze that it has. If it closes, those that
 // wait on it are told.
 pub fn apply(edit state: State, scope: Scope, id: Str, move: Move, change: Change) {
+  claim state.keeps_snoozes_of(old state)
+
   var item = scope.follow_up(state, id)
   (end, status) = match move {
     :wake => (End.woken, Status.awake(change))
@@ -46,6 +50,8 @@ pub fn apply(edit state: State, scope: Scope, id: Str, move: Move, change: Chang
   for (_, waiter) in state.follow_ups
       .all_with_key(it => it.awaited_follow_up, scope.key(id))
       .keys() {
+    invariant state.keeps_snoozes_of(old state)
+
     tell(edit state, scope, waiter, fact, change.at)
   }
 }
@@ -60,9 +66,13 @@ fn file_snooze(edit state: State, scope: Scope, id: Str, item: FollowUp, end: En
 // Tells the account's sleepers. A snooze never looks back through the log, so it can't hear of an
 // event that was logged before it was set, even in the same millisecond.
 pub fn announce_event(edit state: State, scope: Scope, event: Event, now: Moment) {
+  claim state.keeps_snoozes_of(old state)
+
   fact = Fact { what: :event(event.kind), at: scope.calendar.time(event.happened_at) }
   topic: (Text, Text, Text) = (scope.id(), account_key(event.account), event.kind)
   for (_, id) in state.follow_ups.all_with_key(it => it.awaited_event, topic).keys() {
+    invariant state.keeps_snoozes_of(old state)
+
     tell(edit state, scope, id, fact, now)
   }
 }
@@ -70,6 +80,8 @@ pub fn announce_event(edit state: State, scope: Scope, event: Event, now: Moment
 // This only moves the snooze's end, which `end_snooze` then acts on. So a long chain of endings
 // needs no recursion.
 fn tell(edit state: State, scope: Scope, id: Str, fact: Fact, now: Moment) {
+  claim state.keeps_snoozes_of(old state)
+
   var item = scope.follow_up(state, id)
   :asleep(sleep) = edit item.status else panic("only a sleeper waits for something")
 
@@ -107,8 +119,12 @@ pub const route_options = http.Options { cpu: 5s }
 
 // Returns whether that left none due.
 fn end_some_due(edit state: State, scope: Scope, now: Moment) -> Bool {
+  claim state.keeps_snoozes_of(old state)
+
   var rows = 0
   while next_due(state, scope, now) is some(id) {
+    invariant state.keeps_snoozes_of(old state)
+
     if rows >= rows_per_request { return false }
     rows += 1 + state.follow_ups.count_by(it => it.awaited_follow_up, scope.key(id))
     end_snooze(edit state, scope, id)
@@ -120,9 +136,13 @@ fn end_some_due(edit state: State, scope: Scope, now: Moment) -> Bool {
 // The timer's step. Steps may come out of order, and one ending can change the next, so this first
 // ends the team's snoozes that were due sooner.
 pub fn on_due(edit state: State, edit _tx: Tx, key: (Text, Text)) {
+  claim state.keeps_snoozes_of(old state)
+
   (team, id) = key
   scope = access.scope_for_timer(state, team)
   while scope.follow_up(state, id).status is :asleep(sleep) {
+    invariant state.keeps_snoozes_of(old state)
+
     sooner = next_due(state, scope, sleep.ends_at - 1ms)
     end_snooze(edit state, scope, sooner else id)
   }
@@ -137,6 +157,8 @@ fn next_due(state: State, scope: Scope, now: Moment) -> Text? {
 }
 
 fn end_snooze(edit state: State, scope: Scope, id: Str) {
+  claim state.keeps_snoozes_of(old state)
+
   :asleep(sleep) = scope.follow_up(state, id).status else panic("only a sleeper is ever due")
   ending = sleep.snooze.ending()
   move: Move = if ending.why is :unnecessary { :cancel } else { :wake }
