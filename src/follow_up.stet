@@ -1,4 +1,6 @@
 // A follow-up: one promise to one account, and where it stands.
+import ./calendar { Calendar, start_of }
+import ./forecast { Fact }
 import ./snooze { Ending, Snooze }
 import ./state { Name }
 
@@ -12,6 +14,51 @@ pub data Change { at: Moment, reason: Reason }
 
 // `ends_at` is the time of the snooze's `ending()`, for the timer.
 pub data Sleep { snooze: Snooze, ends_at: Moment }
+
+pub fn Sleep.new(take snooze: Snooze, calendar: Calendar) -> Sleep {
+  claim result.snooze == snooze and result.ends_at == end_time(snooze, calendar)
+
+  Sleep { ends_at: end_time(snooze, calendar), snooze }
+}
+
+// Tells the snooze of a fact at the time `now`, and moves its end to suit. Returns whether that
+// changed anything.
+pub fn Sleep.hear(edit self, fact: Fact, now: Moment, calendar: Calendar) -> Bool {
+  claim result or self == old self
+  claim @snooze.until == old @snooze.until
+    and @snooze.wake_by == old @snooze.wake_by
+    and @snooze.set_at == old @snooze.set_at
+
+  // An event that's logged late can't end it earlier than it was logged.
+  claim if now <= old @ends_at { now <= @ends_at }
+
+  // It then ends at the time of its new ending, or by now if that has passed.
+  claim if result {
+    end_time(@snooze, calendar) <= @ends_at <= max(end_time(@snooze, calendar), now)
+  }
+
+  // No news puts it off past its last waking date.
+  claim @ends_at <= max(old @ends_at, calendar.moment(start_of(@snooze.wake_by)))
+
+  // It ignores an event from before it was set, but never misses a follow-up's closing.
+  claim if fact.what is :event(_) and fact.at < @snooze.set_at { self == old self }
+  claim if fact.what is not :event(_) {
+    any known in @snooze.facts { known.what == fact.what }
+  }
+
+  // A follow-up was open when the snooze was set, so it closed later, even if the clock went back.
+  at = if fact.what is :event(_) { fact.at } else { max(fact.at, @snooze.set_at) }
+  if not @snooze.hear(Fact { ..fact, at }) { return false }
+  @ends_at = max(end_time(@snooze, calendar), min(now, @ends_at))
+  true
+}
+
+fn end_time(snooze: Snooze, calendar: Calendar) -> Moment {
+  claim result <= calendar.moment(start_of(snooze.wake_by))
+
+  // The ending is never on a later day, but its day may have been longer under a zone's old rules.
+  min(calendar.moment(snooze.ending().at), calendar.moment(start_of(snooze.wake_by)))
+}
 
 pub type Status = awake(Change) | asleep(Sleep) | done(Change) | canceled(Change)
 

@@ -2,9 +2,10 @@
 // nothing is saved. Those with a message are refusals, and the rest are there to catch a bug.
 import server/private_rows { Private }
 import server/saved_state { Tx }
+import ./calendar { Calendar, start_of }
 import ./circles
 import ./follow_up { FollowUp }
-import ./state { State, account_key }
+import ./state { State, Team, account_key }
 
 // Snoozes are numbered, so one that has ended can only be followed by another with a higher number.
 // Until then, it keeps the terms that it was set with.
@@ -150,6 +151,53 @@ pub fn guard_follow_ups(
     "a team has at most 10,000 open follow-ups, and 500,000 in all",
     within_quota,
     message: "The team has too many follow-ups.",
+  )
+}
+
+// When follow-ups may sleep, and for how long.
+pub fn guard_sleepers(
+  before: State,
+  after: State,
+  edit tx: Tx,
+  open: pure fn(Private<FollowUp>) -> read FollowUp,
+  open_team: pure fn(Private<Team>) -> read Team,
+) {
+  State { teams, follow_ups, .. } = after
+
+  // A timer that's already set may stay, in case the zone's rules have changed since.
+  wakes_in_time = follow_ups.all_changes(before.follow_ups, ((team, _), old_row, new_row) => {
+    item = open(new_row else return true)
+    :asleep(sleep) = item.status else return true
+    if old_row is some(stored)
+        and open(stored).times_snoozed == item.times_snoozed
+        and open(stored).status is :asleep(earlier)
+        and sleep.ends_at <= earlier.ends_at {
+      return true
+    }
+
+    settings = teams.get(team) else return false
+    sleep.ends_at <= Calendar(open_team(settings).time_zone).moment(start_of(sleep.snooze.wake_by))
+  })
+
+  tx.guard_rule("a sleeper's timer is never set past its last waking date", wakes_in_time)
+
+  starts_fairly = follow_ups.all_changes(before.follow_ups, ((team, _), old_row, new_row) => {
+    item = open(new_row else return true)
+    :asleep(sleep) = item.status else return true
+    if old_row is some(stored) and open(stored).times_snoozed == item.times_snoozed { return true }
+
+    settings = teams.get(team) else return false
+    Team { time_zone, longest_snooze_days, .. } = open_team(settings)
+    now = Calendar(time_zone).time(tx.now)
+    sleep.snooze.set_at == now
+      and sleep.snooze.wake_by.day_number() - now.day <= longest_snooze_days
+      and item.waits_on()
+        .all(id => follow_ups.read((team, id), other => open(other).is_open()) == true)
+  })
+
+  tx.guard_rule(
+    "a new snooze starts now, within the team's longest, and waits only on its open follow-ups",
+    starts_fairly,
   )
 }
 

@@ -15,7 +15,7 @@ fn is_allowed(user_id: Str, make_edit: fn(edit State)) -> Bool {
   add_seat(edit before, "north", "bo", :manager)
   put_follow_up(edit before, "open", :awake(created))
   put_follow_up(edit before, "closed", :done(created))
-  put_follow_up(edit before, "asleep", asleep(), times_snoozed: 1)
+  put_follow_up(edit before, "asleep", asleep(ends_at: Moment.epoch() + 48h), times_snoozed: 1)
   put_follow_up(edit before, "woken", :awake(created), times_snoozed: 1)
   file_first_snooze(edit before, "woken")
   put_event(edit before, "first", "reply")
@@ -140,6 +140,39 @@ test "a snooze keeps its condition and its dates until a new one replaces it" {
     "bo",
     state => put_follow_up(edit state, "asleep", asleep(other), times_snoozed: 1),
   )
+}
+
+// The team's longest snooze is 365 days, and it's now the start of day 0.
+test "a new snooze starts now, within the team's longest, and waits only on its open follow-ups" {
+  (snooze, is_fair) = each(
+    (some_snooze(wake_by: 365), true),
+    (some_snooze(wake_by: 366), false),
+    (some_snooze(set_on: -1), false),
+    (some_snooze(set_on: 1), false),
+    (some_snooze(:all([:done("woken"), :done("asleep")])), true),
+    (some_snooze(:all([:done("woken"), :done("closed")])), false),
+    (some_snooze(:all([:done("woken"), :done("unknown")])), false),
+  )
+  expect is_fair == is_allowed(
+    "bo",
+    state => put_follow_up(edit state, "open", asleep(snooze), times_snoozed: 1),
+  )
+}
+
+test "a sleeper's timer is never set past its last waking date" {
+  (id, lateness) = (each("open", "asleep"), each(0ms, 1ms))
+  status = asleep(ends_at: Moment.epoch() + 24h * 9 + lateness)
+  expect (lateness == 0ms)
+    == is_allowed("bo", state => put_follow_up(edit state, id, status, times_snoozed: 1))
+}
+
+test "a new snooze can't keep the later timer of the one before it" {
+  timer = each(24h, 48h)
+  status = asleep(some_snooze(wake_by: 1), Moment.epoch() + timer)
+  expect (timer == 24h) == is_allowed("bo", state => {
+    file_first_snooze(edit state, "asleep")
+    put_follow_up(edit state, "asleep", status, times_snoozed: 2)
+  })
 }
 
 test "a sleeper may hear of an event" {

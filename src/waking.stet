@@ -5,6 +5,7 @@ import server/private_rows { Private }
 import server/saved_state { Tx }
 import ./access { Scope }
 import ./follow_up { Change, End, FollowUp, PastSnooze, Sleep, Status }
+import ./rules
 import ./snooze { Snooze }
 import ./forecast { Fact, Happening }
 import ./state { Event, State, account_key }
@@ -16,11 +17,9 @@ pub fn put_to_sleep(edit state: State, scope: Scope, id: Str, take snooze: Snooz
   var item = scope.follow_up(state, id)
   file_snooze(edit state, scope, id, item, :replaced, change)
   item.times_snoozed += 1
-  item.status = :asleep(Sleep { ends_at: end_time(scope, snooze), snooze })
+  item.status = :asleep(Sleep(snooze, scope.calendar))
   scope.save(edit state, id, item)
 }
-
-fn end_time(scope: Scope, snooze: Snooze) -> Moment { scope.calendar.moment(snooze.ending().at) }
 
 pub type Move = wake | finish | cancel
 
@@ -83,14 +82,10 @@ fn tell(edit state: State, scope: Scope, id: Str, fact: Fact, now: Moment) {
   claim state.keeps_snoozes_of(old state)
 
   var item = scope.follow_up(state, id)
+  spec before = item
   :asleep(sleep) = edit item.status else panic("only a sleeper waits for something")
-
-  // A follow-up was open when the snooze was set, so it closed later, even if the clock went back.
-  at = if fact.what is :event(_) { fact.at } else { max(fact.at, sleep.snooze.set_at) }
-  if not sleep.snooze.hear(Fact { ..fact, at }) { return }
-
-  // An event that's logged late can't wake anything earlier than it was logged.
-  sleep.ends_at = max(end_time(scope, sleep.snooze), now)
+  if not sleep.hear(fact, now, scope.calendar) { return }
+  prove rules.keeps_its_snooze(before, item)
   scope.save(edit state, id, item)
 }
 
