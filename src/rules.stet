@@ -52,6 +52,11 @@ pub fn guard_teams(before: State, after: State, edit tx: Tx) {
   )
 
   tx.guard_rule(
+    "only its members log a team's events",
+    events.all_changes(before.events, ((team, _), _, _) => seats.has((team, tx.user_id))),
+  )
+
+  tx.guard_rule(
     "a team logs at most 1,000,000 events",
     events.all_changes(before.events, ((team, _), _, _) => events.count_under(team) <= 1_000_000),
     message: "The team has logged too many events.",
@@ -72,6 +77,14 @@ pub fn guard_follow_ups(
   })
 
   tx.guard_rule("a follow-up is never removed, or changed once it's closed", closing_is_final)
+
+  // The timer has no user, and only deals with those that are asleep.
+  changed_by_members = follow_ups.all_changes(before.follow_ups, ((team, _), old_row, _) => {
+    seats.has((team, tx.user_id))
+      or (tx.user_id == "" and old_row is some(stored) and open(stored).status is :asleep(_))
+  })
+
+  tx.guard_rule("only its members and the timer change a team's follow-ups", changed_by_members)
 
   given_to_members = follow_ups.all_changes(before.follow_ups, ((team, _), _, new_row) => {
     item = open(new_row else return true)
@@ -198,6 +211,22 @@ pub fn guard_sleepers(
   tx.guard_rule(
     "a new snooze starts now, within the team's longest, and waits only on its open follow-ups",
     starts_fairly,
+  )
+
+  // A snooze can't be set and end by itself in one change, so it's in the row as it was.
+  ends_fairly = follow_ups.all_changes(before.follow_ups, (_, old_row, new_row) => {
+    status = open(new_row else return true).status
+    :awake(change) | :done(change) | :canceled(change) = status else return true
+    if change.reason is not :snooze_ended(_) { return true }
+    was = open(old_row else return false).status
+    :asleep(sleep) = was else return was == status
+    change.at <= tx.now
+      and (status is :awake(_) or sleep.snooze.until.parts().any(part => part is :unless(_)))
+  })
+
+  tx.guard_rule(
+    "a snooze never ends itself early, or closes its follow-up with no unless",
+    ends_fairly,
   )
 }
 

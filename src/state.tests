@@ -1,7 +1,7 @@
 // These tests break each rule in rules.stet on purpose. The routes never do, so nothing else
 // would notice if a rule were weakened or removed.
 import time
-import ./condition { Condition }
+import ./condition { Condition, Unless }
 import ./follow_up { Change, Sleep, Status }
 import ./snooze { Snooze }
 import ./forecast
@@ -18,6 +18,9 @@ fn is_allowed(user_id: Str, make_edit: fn(edit State)) -> Bool {
   put_follow_up(edit before, "asleep", asleep(ends_at: Moment.epoch() + 48h), times_snoozed: 1)
   put_follow_up(edit before, "woken", :awake(created), times_snoozed: 1)
   file_first_snooze(edit before, "woken")
+  unless_refused =
+    Condition.unless(Unless { wait_for: :event("paid"), cancel_if: :event("refused") })
+  put_follow_up(edit before, "chase", asleep(some_snooze(unless_refused)), times_snoozed: 1)
   put_event(edit before, "first", "reply")
   var after = copy before, tx = saved_state.fake_tx(user_id, Moment.epoch())
   make_edit(edit after)
@@ -90,16 +93,27 @@ test "a follow-up is never removed or reopened" {
   expect not is_allowed("bo", state => state.follow_ups.remove(("north", "open")))
 }
 
+test "only its members change a team's work, and the timer only its sleepers" {
+  user = each("bo", "cy", "")
+  expect (user == "bo") == is_allowed(user, state => put_event(edit state, "second", "paid"))
+  expect (user == "bo")
+    == is_allowed(user, state => put_follow_up(edit state, "new", :awake(created)))
+  expect (user == "bo")
+    == is_allowed(user, state => put_follow_up(edit state, "open", :done(created)))
+  expect (user != "cy")
+    == is_allowed(user, state => end_sleep(edit state, "asleep", :awake(ended_after(0ms))))
+}
+
 test "an open follow-up belongs to someone in the team" {
   expect not is_allowed("bo", state => put_follow_up(edit state, "open", :awake(created), "cy"))
-  expect not is_allowed("bo", state => state.seats.remove(("north", "bo")))
+  expect not is_allowed("ann", state => state.seats.remove(("north", "bo")))
 }
 
 test "a team has at most 10,000 open follow-ups" {
   count = each(10_000, 10_001)
   expect is_allowed(
     "bo",
-    state => for i in 3..count { put_follow_up(edit state, "{i}", :awake(created)) },
+    state => for i in 4..count { put_follow_up(edit state, "{i}", :awake(created)) },
   ) == (count == 10_000)
 }
 
@@ -115,6 +129,26 @@ fn asleep(snooze: Snooze = some_snooze(), ends_at: Moment = Moment.epoch()) -> S
 fn file_first_snooze(edit state: State, id: Str) {
   past = PastSnooze { snooze: some_snooze(), end: :woken, change: created }
   state.past_snoozes.put(("north", id, 1), Private("north", past))
+}
+
+fn end_sleep(edit state: State, id: Str, take status: Status) {
+  put_follow_up(edit state, id, status, times_snoozed: 1)
+  file_first_snooze(edit state, id)
+}
+
+// The service's own ending of a snooze, this long from now.
+fn ended_after(wait: Duration) -> Change {
+  Change { at: Moment.epoch() + wait, reason: :snooze_ended(some_snooze().ending()) }
+}
+
+test "a snooze never ends itself early, or closes its follow-up with no unless" {
+  expect not is_allowed("", state => end_sleep(edit state, "asleep", :awake(ended_after(1ms))))
+  expect not is_allowed("", state => end_sleep(edit state, "asleep", :canceled(ended_after(0ms))))
+  expect is_allowed("", state => end_sleep(edit state, "chase", :canceled(ended_after(0ms))))
+  expect not is_allowed(
+    "bo",
+    state => put_follow_up(edit state, "open", :canceled(ended_after(0ms))),
+  )
 }
 
 test "a snooze that ends goes into the history" {
