@@ -1,7 +1,10 @@
 import json
 import tasks
+import time { Date }
 import server/scenarios { day, hour, kill, start, wait }
 import ./clients { all, any, done, new_team, unless }
+import ./condition { Condition, Unless }
+import ./state { Team }
 import ./main { with_server }
 
 with scenarios
@@ -53,6 +56,55 @@ test "a snooze that's ended by hand never wakes" {
     wait(day * 5)
     expect team.status(id) == "done"
     expect team.ends(id) == ["woken", "replaced", "done"]
+  })
+}
+
+test "a follow-up's history says what each snooze was, and when and why it ended" {
+  with_server(() => {
+    team = new_team()
+    id = team.add("Call")
+    began = Clock.now()
+    set_at = team.act(id, "snooze", `{"wake_by":"2027-03-02"}`).text_at("snooze.set_at")
+    expect time.parse(set_at) is some(moment) and began - 1ms <= moment <= Clock.now()
+    wait(day)
+    for _ in 0..2 { _ = team.snooze(id, `{"event":"reply"}`) }
+    _ = team.act(id, "cancel")
+
+    history = team.manager.get("{team.path}/follow-ups/{id}/history")
+    expect history.text_at("items.0.snooze.set_at") == set_at
+    expect history.text_at("items.0.snooze.wake_by") == "2027-03-02"
+    expect history.text_at("items.0.ended_at") == "2027-03-02T00:00:00.000Z"
+    expect [0, 1, 2].map(i => history.text_at("items.{i}.reasons.0"))
+      == ["The date 2027-03-02 came.", "Replaced by north-manager.", "Canceled by north-manager."]
+    expect team.manager.get("{team.path}/follow-ups/nothing/history").status() == 404
+  })
+}
+
+test "days are counted in the team's time zone, from an event or from a closing" {
+  with_server(() => {
+    team = new_team(time_zone: "Asia/Tokyo")
+    (call, visit, quote) = (team.add("Call"), team.add("Visit"), team.add("Quote"))
+    _ = team.snooze(call, `{"delay":{"days":2,"after":{"event":"reply"}}}`)
+    _ = team.snooze(visit, `{"delay":{"days":2,"after":` + done(quote) + "}}")
+    wait(hour * 7)  // It's now Tuesday in Tokyo, and still Monday in UTC.
+    _ = team.log("reply")
+    _ = team.act(quote, "done")
+    for id in [call, visit] {
+      expect team.show(id).text_at("ends_at") == "2027-03-03T15:00:00.000Z"
+    }
+
+    expect team.manager.get("{team.path}/today").text_at("date") == "2027-03-02"
+  })
+}
+
+test "a wait for a follow-up goes on when that one only wakes" {
+  with_server(() => {
+    team = new_team()
+    (call, quote) = (team.add("Call"), team.add("Quote"))
+    _ = team.snooze(call, done(quote))
+    _ = team.snooze(quote, `{"date":"2027-03-02"}`)
+    wait(day)
+    expect (team.status(quote), team.status(call)) == ("awake", "asleep")
   })
 }
 
@@ -258,4 +310,42 @@ test "a change never gets ahead of a backlog of due snoozes" {
     expect team.act(last, "done").status() == 200
     expect team.ends(last) == ["woken"]
   })
+}
+
+// The timer's steps usually come in order, so no scene gets here.
+test "a timer step that comes out of order first ends what was due sooner" {
+  var state = State {}, tx = saved_state.fake_tx("", Moment.epoch() + day * 9)
+  team = Team { name: "Sales", time_zone: "UTC", longest_snooze_days: 365, founder: "ann" }
+  state.teams.put("north", Private("north", team))
+  scope = access.scope_for_timer(state, "north")
+  add_sleeper(edit state, scope, "quote", :event("reply"), canceled_on: 3)
+  add_sleeper(edit state, scope, "call", :done("quote"), canceled_on: 4)
+
+  on_due(edit state, edit tx, ("north", "call"))
+  expect scope.follow_up(state, "quote").stage() == :canceled
+  expect scope.follow_up(state, "call").status is :awake(change)
+    and change.at == Moment.epoch() + day * 3
+}
+
+// Adds a follow-up that was snoozed as day 0 began.
+fn add_sleeper(edit state: State, scope: Scope, id: Str, wait_for: Condition, canceled_on: Int) {
+  now = Moment.epoch()
+  created = Change { at: now, reason: :created }
+  item = FollowUp {
+    title: "Call",
+    account: "Acme",
+    owner: "ann",
+    created_at: now,
+    status: :awake(created),
+  }
+
+  scope.add(edit state, id, item)
+  until = Condition.unless(Unless { wait_for, cancel_if: :date(Date.from_day_number(canceled_on)) })
+  put_to_sleep(
+    edit state,
+    scope,
+    id,
+    Snooze(until, Date.from_day_number(9), scope.calendar.time(now), 365),
+    created,
+  )
 }
