@@ -121,3 +121,20 @@ test "a reply that's logged late cancels as of now, so a later snooze that waits
     expect team.reasons(visit)[1] == "'Chase' was canceled on 2027-03-03."
   })
 }
+
+test "the log lists events as they were given, the last logged first" {
+  with_server(() => {
+    team = new_team()
+    log = "{team.path}/events"
+    _ = team.manager.post(log, `{"account":"Acme","kind":"reply","note":"Wants a call"}`)
+    expect log_late(team, "paid", "1970-01-01T00:00:00Z") == 201
+    expect log_late(team, "paid", "1969-12-31T23:59:59Z") == 400
+    expect team.log(each("Reply", "", "a reply", "a".repeat(65))).status() == 400
+
+    events = team.lead.get(log)
+    expect events.int_at("items.size") == 2
+    expect events.text_at("items.0.happened_at") == "1970-01-01T00:00:00.000Z"
+    expect events.text_at("items.1.note") == "Wants a call"
+    expect events.text_at("items.1.logged_by") == team.manager_id
+  })
+}

@@ -31,3 +31,18 @@ test "only its owner or a lead changes a follow-up" {
     expect team.act(id, "done").status() == 200
   })
 }
+
+test "follow-ups are listed by owner, and move with it" {
+  with_server(() => {
+    team = new_team()
+    (call, quote) = (team.add("Call"), team.add("Quote"))
+    lead_id = clients.ids(team.lead.get("{team.path}/members"))[0]
+    _ = team.manager.put(
+      "{team.path}/follow-ups/{quote}/owner",
+      json.object().put("owner", lead_id).finish(),
+    )
+    expect clients.ids(team.lead.get("{team.path}/follow-ups?owner={team.manager_id}")) == [call]
+    expect clients.ids(team.lead.get("{team.path}/today"), "awake.items") == [quote]
+    expect clients.ids(team.manager.get("{team.path}/today"), "awake.items") == [call]
+  })
+}

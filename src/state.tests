@@ -8,20 +8,29 @@ import ./forecast
 
 const created = Change { at: Moment.epoch(), reason: :created }
 
-// Returns whether the rules let `user_id` make this edit to a State in which Ann leads Bo.
-fn is_allowed(user_id: Str, make_edit: fn(edit State)) -> Bool {
-  var before = State {}
-  add_team(edit before, "north")
-  add_seat(edit before, "north", "bo", :manager)
-  put_follow_up(edit before, "open", :awake(created))
-  put_follow_up(edit before, "closed", :done(created))
-  put_follow_up(edit before, "asleep", asleep(ends_at: Moment.epoch() + 48h), times_snoozed: 1)
-  put_follow_up(edit before, "woken", :awake(created), times_snoozed: 1)
-  file_first_snooze(edit before, "woken")
+// A State in which Ann leads Bo.
+fn north() -> State {
+  var state = State {}
+  add_team(edit state, "north")
+  add_seat(edit state, "north", "bo", :manager)
+  put_follow_up(edit state, "open", :awake(created))
+  put_follow_up(edit state, "closed", :done(created))
+  put_follow_up(edit state, "asleep", asleep(ends_at: Moment.epoch() + 48h), times_snoozed: 1)
+  put_follow_up(edit state, "woken", :awake(created), times_snoozed: 1)
+  file_first_snooze(edit state, "woken")
   unless_refused =
     Condition.unless(Unless { wait_for: :event("paid"), cancel_if: :event("refused") })
-  put_follow_up(edit before, "chase", asleep(some_snooze(unless_refused)), times_snoozed: 1)
-  put_event(edit before, "first", "reply")
+  put_follow_up(edit state, "chase", asleep(some_snooze(unless_refused)), times_snoozed: 1)
+  put_event(edit state, "first", "reply")
+  state
+}
+
+// Returns whether the rules let `user_id` make this edit to that State.
+fn is_allowed(user_id: Str, make_edit: fn(edit State)) -> Bool {
+  is_allowed_in(north(), user_id, make_edit)
+}
+
+fn is_allowed_in(before: State, user_id: Str, make_edit: fn(edit State)) -> Bool {
   var after = copy before, tx = saved_state.fake_tx(user_id, Moment.epoch())
   make_edit(edit after)
   saved_state.run_rules(before, after, edit tx)
@@ -229,4 +238,45 @@ test "at most 1,000 follow-ups wait for the same thing" {
   expect (count == 1_000) == is_allowed("bo", state => {
     for i in 1..count { put_follow_up(edit state, "{i}", asleep(), times_snoozed: 1) }
   })
+
+  waiting = asleep(some_snooze(:done("open")))
+  expect (count == 1_000) == is_allowed("bo", state => {
+    for i in 0..count { put_follow_up(edit state, "{i}", waiting, times_snoozed: 1) }
+  })
+}
+
+test "a team logs at most 1,000,000 events" {
+  set_time_limit(120s)
+  var full = north()
+  for i in 1..999_999 { put_event(edit full, "{i}", "reply") }
+  expect is_allowed_in(full, "bo", state => put_event(edit state, "last", "paid"))
+  put_event(edit full, "last", "paid")
+  expect not is_allowed_in(full, "bo", state => put_event(edit state, "extra", "paid"))
+}
+
+test "a team has at most 500,000 follow-ups in all" {
+  set_time_limit(120s)
+  var full = north()
+  for i in full.follow_ups.size()..499_999 { put_follow_up(edit full, "{i}", :done(created)) }
+  expect is_allowed_in(full, "bo", state => put_follow_up(edit state, "last", :awake(created)))
+  put_follow_up(edit full, "last", :awake(created))
+  expect not is_allowed_in(full, "bo", state => put_follow_up(edit state, "extra", :awake(created)))
+}
+
+test "a full history stops new snoozes, but lets a sleeper wake" {
+  set_time_limit(120s)
+  var full = north()
+  for i in 1..999_999 { file_first_snooze(edit full, "{i}") }
+  expect is_allowed_in(
+    full,
+    "bo",
+    state => put_follow_up(edit state, "open", asleep(), times_snoozed: 1),
+  )
+  file_first_snooze(edit full, "last")
+  expect not is_allowed_in(
+    full,
+    "bo",
+    state => put_follow_up(edit state, "open", asleep(), times_snoozed: 1),
+  )
+  expect is_allowed_in(full, "", state => end_sleep(edit state, "asleep", :awake(ended_after(0ms))))
 }

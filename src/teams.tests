@@ -1,3 +1,4 @@
+import tasks
 import server/scenarios { day, wait }
 import ./clients { accept, invite, new_team, sign_up }
 import ./main { with_server }
@@ -34,6 +35,62 @@ test "an invitation works once, for a week" {
     expect accept(di, first).status() == 404
     wait(day * 7)
     expect accept(di, second).status() == 404
+  })
+}
+
+test "an invitation works until its week is up, and not after, even before the timer removes it" {
+  with_server(() => {
+    (team, cy, di) = (new_team(), sign_up("cy"), sign_up("di"))
+    (first, second) = (invite(team.lead, team.path), invite(team.lead, team.path))
+    wait(day * 7 - 2m)
+    expect accept(cy, first).status() == 200
+    scenarios.move_clock(2m)
+    expect accept(di, second).status() == 404
+  })
+}
+
+test "an invitation gives the role that it names, and its code is never saved" {
+  role = each("manager", "lead")
+  with_server(() => {
+    team = new_team()
+    code = invite(team.lead.with_header("idempotency-key", "k"), team.path, role)
+    expect scenarios.count_files_containing(code) == 0
+    _ = accept(sign_up("cy"), code)
+    expect team.lead.get("{team.path}/members").text_at("items.2.role") == role
+  })
+}
+
+test "a removed lead can't get back in by their own invitation, or see an old reply again" {
+  with_server(() => {
+    (team, cy) = (new_team(), sign_up("cy"))
+    _ = accept(cy, invite(team.lead, team.path, "lead"))
+    spare = invite(cy, team.path, "lead")
+    add = cy.with_header("idempotency-key", "k")
+      .new_request("POST", "{team.path}/follow-ups", `{"title":"Call","account":"Acme"}`)
+    expect add.send().contains("Acme")
+
+    cy_id = clients.ids(team.lead.get("{team.path}/members"))[2]
+    expect team.lead.delete("{team.path}/members/{cy_id}").status() == 204
+    expect accept(cy, spare).status() == 404
+    expect not add.send().contains("Acme")
+  })
+}
+
+test "when a follow-up is handed to a member who is being removed, it ends up with someone" {
+  with_server(() => {
+    team = new_team()
+    id = team.lead.post("{team.path}/follow-ups", `{"title":"Call","account":"Acme"}`).text_at("id")
+    to_manager = json.object().put("owner", team.manager_id).finish()
+    statuses = simulate(only: [], () => tasks.map_index(3, i => match i {
+      0 => team.lead.delete("{team.path}/members/{team.manager_id}").status()
+      1 => team.lead.put("{team.path}/follow-ups/{id}/owner", to_manager).status()
+      else =>
+        team.manager.post("{team.path}/follow-ups", `{"title":"Quote","account":"Acme"}`).status()
+    }))
+
+    expect statuses is [204, 200 | 400, 201 | 404]
+    awake = clients.ids(team.lead.get("{team.path}/today"), "awake.items")
+    expect awake[0] == id and awake.size == if statuses[2] == 201 { 2 } else { 1 }
   })
 }
 
