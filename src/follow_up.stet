@@ -1,6 +1,7 @@
 // A follow-up: one promise to one account, and where it stands.
 import ./calendar { Calendar, start_of }
 import ./forecast { Fact }
+import ./meaning { has_happened }
 import ./snooze { Ending, Snooze }
 import ./state { Name }
 
@@ -44,6 +45,12 @@ pub fn Sleep.hear(edit self, fact: Fact, now: Moment, calendar: Calendar) -> Boo
   claim if fact.what is :event(_) and fact.at < @snooze.set_at { self == old self }
   claim if fact.what is not :event(_) {
     any known in @snooze.facts { known.what == fact.what }
+  }
+
+  // Any other event is known by its own time, and nothing else is added.
+  claim if fact.at >= @snooze.set_at { has_happened(fact.what, @snooze.facts, fact.at) }
+  claim every known in @snooze.facts {
+    (old @snooze.facts).has(known) or (known.what == fact.what and known.at >= fact.at)
   }
 
   // A follow-up was open when the snooze was set, so it closed later, even if the clock went back.
