@@ -8,7 +8,7 @@
 ## Rules that must always hold
 1. Nothing sleeps past its last waking date.
 2. Follow-ups never wait on one another in a circle.
-3. A snooze wakes at most once.
+3. A snooze wakes at most once, and keeps the condition and dates that it was set with.
 4. What happened before I set a snooze never satisfies it.
 5. A follow-up wakes when its condition comes true, and is only canceled for me if my own `unless` said so.
 6. Every open follow-up belongs to someone in the team, and is on their daily list while it's awake.

@@ -1,13 +1,15 @@
 // A service where account teams snooze follow-ups until dates, events and other follow-ups.
 //
 // What must never happen (NOTES.md), and what stops it:
-// - A follow-up sleeps past its last date. `Snooze.ending` is never later, and sets the timer.
+// - A follow-up sleeps past its last date. `Sleep` sets no later timer, and rules.stet refuses one.
 // - Follow-ups wait in a circle. rules.stet refuses the change, whichever route makes it.
-// - A snooze wakes twice. It ends by going into the history, which the rules keep fixed.
+// - A snooze wakes twice, or its terms change. `State.rules` is proved of every route and timer.
 // - An old event satisfies a snooze. A `Snooze` can't hold a fact from before it was set.
-// - A promise is dropped with no `unless`. `Snooze.ending` claims that it isn't.
+// - A snooze misses its condition, or a promise is dropped with no `unless`. `Snooze.ending` claims
+//   that neither happens, in the terms of meaning.stet.
 // - A follow-up wakes on nobody's list. rules.stet keeps its owner in the team.
 // - An outsider sees a team's work. Rows are `Private`, and the claim below says who opens them.
+// - An outsider changes it. rules.stet refuses anyone but its members and the timer.
 
 import cores
 import settings
