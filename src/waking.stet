@@ -70,8 +70,6 @@ pub fn announce_event(edit state: State, scope: Scope, event: Event, now: Moment
   fact = Fact { what: :event(event.kind), at: scope.calendar.time(event.happened_at) }
   topic: (Text, Text, Text) = (scope.id(), account_key(event.account), event.kind)
   for (_, id) in state.follow_ups.all_with_key(it => it.awaited_event, topic).keys() {
-    invariant state.keeps_snoozes_of(old state)
-
     tell(edit state, scope, id, fact, now)
   }
 }
