@@ -68,6 +68,18 @@ test "an event from before the snooze doesn't count, whenever it's logged" {
   })
 }
 
+test "a reply that comes after the snooze counts, even if the clock was set back meanwhile" {
+  with_server(() => {
+    team = new_team()
+    id = team.add("Call")
+    _ = team.snooze(id, quiet_friday)
+    scenarios.move_clock(-10m)
+    expect team.log("reply").status() == 201
+    wait(11m)
+    expect team.status(id) == "canceled"
+  })
+}
+
 test "a new snooze doesn't inherit what the last one heard" {
   with_server(() => {
     team = new_team()
