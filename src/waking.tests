@@ -1,9 +1,11 @@
 import json
+import random
 import tasks
 import time { Date }
 import server/scenarios { day, hour, kill, start, wait }
 import ./clients { all, any, done, new_team, unless }
 import ./condition { Condition, Unless }
+import ./model { Instant }
 import ./state { Team }
 import ./main { with_server }
 
@@ -186,6 +188,49 @@ test "a sleeper hears that a follow-up has closed, even if the clock was set bac
   })
 }
 
+test "news counts in the order that it comes, however the clock jumps within a day" {
+  for seed in 0..2_000 {
+    var rng = random.new(u64(seed)), state = State {}, watcher = model.Watcher {}
+    scope = add_team(edit state)
+    until = model.draw_condition(edit rng, 3, 0, model.kinds)
+    for id in model.kinds { add_awake(edit state, scope, id) }
+    add_sleeper(edit state, scope, "call", until, Moment.epoch() + 12h)
+
+    var expected = model.Standing.waiting
+    for _ in 0..6 {
+      now = Moment.epoch() + 1ms * rng.below(23h.ms())
+      with_catch_up(edit state, scope, now, current => {
+        expected = watcher.look(until, bring_news(edit rng, edit current, scope, now))
+      })
+    }
+
+    expect end_some_due(edit state, scope, Moment.epoch() + day - 1ms)
+    expect scope.follow_up(state, "call").stage() == match expected {
+      :waiting => :asleep
+      :came_true(_) | :never_can => :awake
+      :not_needed => :canceled
+    }
+  }
+}
+
+// Logs an event as it happens, or closes a follow-up, and returns what the model should see.
+fn bring_news(edit rng: random.Rng, edit state: State, scope: Scope, now: Moment) -> Instant {
+  name = model.kinds[rng.below(model.kinds.size)]
+  if rng.below(2) == 0 or not scope.follow_up(state, name).is_open() {
+    event = Event { account: "Acme", kind: name, note: "", happened_at: now, logged_by: "ann" }
+    announce_event(edit state, scope, event, now)
+    return Instant { day: 0, events: [name] }
+  }
+
+  move: Move = if rng.below(3) == 0 { :cancel } else { :finish }
+  apply(edit state, scope, name, move, Change { at: now, reason: :by_hand("ann") })
+  if move is :cancel {
+    Instant { day: 0, canceled: [name] }
+  } else {
+    Instant { day: 0, done: [name] }
+  }
+}
+
 test "a snooze only waits on the team's own open follow-ups" {
   with_server(() => {
     team = new_team()
@@ -315,11 +360,9 @@ test "a change never gets ahead of a backlog of due snoozes" {
 // The timer's steps usually come in order, so no scene gets here.
 test "a timer step that comes out of order first ends what was due sooner" {
   var state = State {}, tx = saved_state.fake_tx("", Moment.epoch() + day * 9)
-  team = Team { name: "Sales", time_zone: "UTC", longest_snooze_days: 365, founder: "ann" }
-  state.teams.put("north", Private("north", team))
-  scope = access.scope_for_timer(state, "north")
-  add_sleeper(edit state, scope, "quote", :event("reply"), canceled_on: 3)
-  add_sleeper(edit state, scope, "call", :done("quote"), canceled_on: 4)
+  scope = add_team(edit state)
+  add_sleeper(edit state, scope, "quote", unless_day(:event("reply"), 3))
+  add_sleeper(edit state, scope, "call", unless_day(:done("quote"), 4))
 
   on_due(edit state, edit tx, ("north", "call"))
   expect scope.follow_up(state, "quote").stage() == :canceled
@@ -327,25 +370,39 @@ test "a timer step that comes out of order first ends what was due sooner" {
     and change.at == Moment.epoch() + day * 3
 }
 
-// Adds a follow-up that was snoozed as day 0 began.
-fn add_sleeper(edit state: State, scope: Scope, id: Str, wait_for: Condition, canceled_on: Int) {
-  now = Moment.epoch()
-  created = Change { at: now, reason: :created }
+fn unless_day(wait_for: Condition, number: Int) -> Condition {
+  :unless(Unless { wait_for, cancel_if: :date(Date.from_day_number(number)) })
+}
+
+fn add_team(edit state: State) -> Scope {
+  team = Team { name: "Sales", time_zone: "UTC", longest_snooze_days: 365, founder: "ann" }
+  state.teams.put("north", Private("north", team))
+  access.scope_for_timer(state, "north")
+}
+
+const created = Change { at: Moment.epoch(), reason: :created }
+
+fn add_awake(edit state: State, scope: Scope, id: Str) {
   item = FollowUp {
     title: "Call",
     account: "Acme",
     owner: "ann",
-    created_at: now,
+    created_at: created.at,
     status: :awake(created),
   }
 
   scope.add(edit state, id, item)
-  until = Condition.unless(Unless { wait_for, cancel_if: :date(Date.from_day_number(canceled_on)) })
-  put_to_sleep(
-    edit state,
-    scope,
-    id,
-    Snooze(until, Date.from_day_number(9), scope.calendar.time(now), 365),
-    created,
-  )
+}
+
+// Its last waking date is day 9.
+fn add_sleeper(
+  edit state: State,
+  scope: Scope,
+  id: Str,
+  until: Condition,
+  set_at: Moment = Moment.epoch(),
+) {
+  add_awake(edit state, scope, id)
+  snooze = Snooze(until, Date.from_day_number(9), scope.calendar.time(set_at), 365)
+  put_to_sleep(edit state, scope, id, snooze, created)
 }
