@@ -21,7 +21,7 @@
 - An `any` whose branches have all failed is only unnecessary if each of them was.
 - A delay counts calendar days, from the first time that its event happened since the snooze was set.
 - An event has to have both happened and been logged since a snooze was set. It can't be dated in the future.
-- If the server's clock is set back past the time that a snooze was set, an event that's dated before that time still doesn't count. A follow-up that closes meanwhile counts as closing at that time.
+- If the server's clock is set back, a closing or an event with no `happened_at` still counts, as coming just after all that a snooze has heard. The snooze may not end until the clock is back at that time.
 - A new snooze knows nothing that the one before it heard. Each counts as putting the follow-up off, even if it only corrects the last.
 - Accounts match whatever their case, or spaces at either end. A kind of event is up to 64 lower-case letters, digits and underscores.
 - A closed follow-up can't be reopened, an event can't be taken back, and a team's settings can't be changed.

@@ -1,5 +1,5 @@
 // A follow-up: one promise to one account, and where it stands.
-import ./calendar { Calendar, start_of }
+import ./calendar { Calendar, TeamTime, start_of }
 import ./forecast { Fact }
 import ./meaning { has_happened }
 import ./snooze { Ending, Snooze }
@@ -41,20 +41,30 @@ pub fn Sleep.hear(edit self, fact: Fact, now: Moment, calendar: Calendar) -> Boo
   // No news puts it off past its last waking date.
   claim @ends_at <= max(old @ends_at, calendar.moment(start_of(@snooze.wake_by)))
 
-  // It ignores an event from before it was set, but never misses a follow-up's closing.
-  claim if fact.what is :event(_) and fact.at < @snooze.set_at { self == old self }
-  claim if fact.what is not :event(_) {
+  // It ignores an event that's backdated to before it was set, and misses no other news.
+  claim if fact.what is :event(_) and fact.at < calendar.time(now) and fact.at < @snooze.set_at {
+    self == old self
+  } else {
     any known in @snooze.facts { known.what == fact.what }
   }
 
-  // Any other event is known by its own time, and nothing else is added.
-  claim if fact.at >= @snooze.set_at { has_happened(fact.what, @snooze.facts, fact.at) }
+  // Any other backdated event is known by its own time. So is the rest, unless the clock went back.
+  claim if fact.what is :event(_) and @snooze.set_at <= fact.at < calendar.time(now) {
+    has_happened(fact.what, @snooze.facts, fact.at)
+  }
+
+  claim if @snooze.set_at <= fact.at
+      and (every known in old @snooze.facts { known.at <= fact.at }) {
+    has_happened(fact.what, @snooze.facts, fact.at)
+  }
+
+  // Nothing else is added.
   claim every known in @snooze.facts {
     (old @snooze.facts).has(known) or (known.what == fact.what and known.at >= fact.at)
   }
 
-  // A follow-up was open when the snooze was set, so it closed later, even if the clock went back.
-  at = if fact.what is :event(_) { fact.at } else { max(fact.at, @snooze.set_at) }
+  is_backdated = fact.what is :event(_) and fact.at < calendar.time(now)
+  at = if is_backdated { fact.at } else { @snooze.time_of_news(fact.at) }
   if not @snooze.hear(Fact { ..fact, at }) { return false }
   @ends_at = max(end_time(@snooze, calendar), min(now, @ends_at))
   true

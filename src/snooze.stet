@@ -93,6 +93,16 @@ pub fn Snooze.hear(edit self, fact: Fact) -> Bool {
   true
 }
 
+// The time to give something that happens `now`. That's after the snooze was set, and after all
+// that it has heard, even if the clock has been set back since.
+pub fn Snooze.time_of_news(self, now: TeamTime) -> TeamTime {
+  claim now <= result and @set_at <= result and every known in @facts { known.at <= result }
+  claim if @set_at <= now and (every known in @facts { known.at <= now }) { result == now }
+
+  latest = @facts.max_by(known => known.at)?.at else @set_at
+  if latest <= now { now } else { TeamTime { ..latest, elapsed_ms: latest.elapsed_ms + 1 } }
+}
+
 pub type Why = condition_met | condition_impossible | last_date | unnecessary
 
 pub data Ending { why: Why, at: TeamTime, causes: List<Cause> }
