@@ -4,7 +4,7 @@
 import time { Date }
 import ./calendar { Days, TeamTime }
 import ./condition { Condition, Kind }
-import ./meaning { has_come_true, has_objection, waits_on_canceled }
+import ./meaning { has_come_true, has_objection, is_ruled_out, waits_on_canceled }
 
 pub type Happening = event(Kind) | done(Text) | canceled(Text)
 pub data Fact { what: Happening, at: TeamTime }
@@ -53,6 +53,11 @@ pub fn outcome_of(condition: Condition, facts: [Fact]) -> Outcome? {
 
   // It's met from just the time at which the whole condition comes true.
   claim every now: TeamTime { is_met(result, now) == has_come_true(condition, facts, now) }
+
+  // It has failed from just the time at which the whole condition is ruled out.
+  claim every now: TeamTime {
+    has_failed(result, now) == is_ruled_out(condition, facts, now)
+  }
 
   // It only fails once something has happened to make it fail.
   claim every now: TeamTime {
@@ -170,6 +175,12 @@ fn unless_first(wanted: Outcome?, objection: Outcome?, cancel_if: Condition) -> 
   // If `cancel_if` comes true before the wait has settled, the wait is unnecessary from then.
   claim if objection is some(other) and other.verdict is :met {
     (wanted is some(first) and first.at <= other.at) or is_settled(result, :unnecessary, other.at)
+  }
+
+  claim every now: TeamTime {
+    has_failed(result, now)
+      == (has_failed(wanted, now)
+        or (objection is some(other) and is_met(objection, now) and not is_met(wanted, other.at)))
   }
 
   ruled_out: Outcome? = if objection is some(raised) and raised.verdict is :met {

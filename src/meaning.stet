@@ -27,6 +27,23 @@ pub spec fn has_come_true(condition: Condition, facts: [Fact], now: TeamTime) ->
   }
 }
 
+// Whether it has become unnecessary or impossible, as README.md says below that table.
+pub spec fn is_ruled_out(condition: Condition, facts: [Fact], now: TeamTime) -> Bool {
+  match condition {
+    :date(_) | :event(_) => false
+    :done(id) => has_happened(:canceled(id), facts, now)
+      and every fact in facts { fact.what != :done(id) }
+    :delay(delay) => is_ruled_out(delay.after, facts, now)
+    :all(group) => any part in group { is_ruled_out(part, facts, now) }
+    :any(group) => not group.is_empty() and every part in group { is_ruled_out(part, facts, now) }
+    :unless(unless) => is_ruled_out(unless.wait_for, facts, now) or any then: TeamTime {
+      then <= now
+        and has_come_true(unless.cancel_if, facts, then)
+        and not has_come_true(unless.wait_for, facts, then)
+    }
+  }
+}
+
 // Whether it has an `unless` whose `cancel_if` has come true.
 pub spec fn has_objection(condition: Condition, facts: [Fact], now: TeamTime) -> Bool {
   match condition {

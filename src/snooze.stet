@@ -5,7 +5,7 @@ import server/store
 import ./calendar { Days, TeamTime, start_of }
 import ./condition { Condition }
 import ./forecast { Cause, Fact, Outcome, outcome_of }
-import ./meaning { has_come_true, has_objection, waits_on_canceled }
+import ./meaning { has_come_true, has_objection, is_ruled_out, waits_on_canceled }
 
 pub const max_parts = 50
 
@@ -128,6 +128,15 @@ pub fn Snooze.ending(self) -> Ending {
   claim every now: TeamTime {
     if now <= TeamTime { day: @wake_by.day_number(), elapsed_ms: 0 } {
       has_come_true(@until, @facts, now) == (result.why is :condition_met and result.at <= now)
+    }
+  }
+
+  // Before its last date, it never sleeps on once its condition is ruled out, or gives up any
+  // sooner.
+  claim every now: TeamTime {
+    if now.day < @wake_by.day_number() {
+      is_ruled_out(@until, @facts, now)
+        == (result.why is :unnecessary | :condition_impossible and result.at <= now)
     }
   }
 
