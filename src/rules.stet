@@ -217,15 +217,16 @@ pub fn guard_sleepers(
   ends_fairly = follow_ups.all_changes(before.follow_ups, (_, old_row, new_row) => {
     status = open(new_row else return true).status
     :awake(change) | :done(change) | :canceled(change) = status else return true
-    if change.reason is not :snooze_ended(_) { return true }
+    :snooze_ended(ending) = change.reason else return true
     was = open(old_row else return false).status
     :asleep(sleep) = was else return was == status
-    change.at <= tx.now
-      and (status is :awake(_) or sleep.snooze.until.parts().any(part => part is :unless(_)))
+    if change.at > tx.now { return false }
+    if ending.why is not :unnecessary { return status is :awake(_) }
+    status is :canceled(_) and sleep.snooze.until.parts().any(part => part is :unless(_))
   })
 
   tx.guard_rule(
-    "a snooze never ends itself early, or closes its follow-up with no unless",
+    "a snooze never ends itself early, and wakes its follow-up unless that's unnecessary",
     ends_fairly,
   )
 }

@@ -3,7 +3,7 @@
 import time
 import ./condition { Condition, Unless }
 import ./follow_up { Change, Sleep, Status }
-import ./snooze { Snooze }
+import ./snooze { Ending, Snooze, Why }
 import ./forecast
 
 const created = Change { at: Moment.epoch(), reason: :created }
@@ -146,18 +146,38 @@ fn end_sleep(edit state: State, id: Str, take status: Status) {
 }
 
 // The service's own ending of a snooze, this long from now.
-fn ended_after(wait: Duration) -> Change {
-  Change { at: Moment.epoch() + wait, reason: :snooze_ended(some_snooze().ending()) }
+fn ended_after(wait: Duration, why: Why = :last_date) -> Change {
+  Change {
+    at: Moment.epoch() + wait,
+    reason: :snooze_ended(Ending { ..some_snooze().ending(), why }),
+  }
 }
 
 test "a snooze never ends itself early, or closes its follow-up with no unless" {
   expect not is_allowed("", state => end_sleep(edit state, "asleep", :awake(ended_after(1ms))))
-  expect not is_allowed("", state => end_sleep(edit state, "asleep", :canceled(ended_after(0ms))))
-  expect is_allowed("", state => end_sleep(edit state, "chase", :canceled(ended_after(0ms))))
+  expect not is_allowed(
+    "",
+    state => end_sleep(edit state, "asleep", :canceled(ended_after(0ms, :unnecessary))),
+  )
+  expect is_allowed(
+    "",
+    state => end_sleep(edit state, "chase", :canceled(ended_after(0ms, :unnecessary))),
+  )
   expect not is_allowed(
     "bo",
-    state => put_follow_up(edit state, "open", :canceled(ended_after(0ms))),
+    state => put_follow_up(edit state, "open", :canceled(ended_after(0ms, :unnecessary))),
   )
+}
+
+test "a snooze cancels its follow-up if it's unnecessary, and otherwise wakes it" {
+  why = each(Why.all)
+  change = ended_after(0ms, why)
+  (status, is_right) = each(
+    (Status.awake(change), why != :unnecessary),
+    (Status.canceled(change), why == :unnecessary),
+    (Status.done(change), false),
+  )
+  expect is_right == is_allowed("", state => end_sleep(edit state, "chase", status))
 }
 
 test "a snooze that ends goes into the history" {
