@@ -73,6 +73,12 @@ pub fn Sleep.hear(edit self, fact: Fact, now: Moment, calendar: Calendar) -> Boo
 fn end_time(snooze: Snooze, calendar: Calendar) -> Moment {
   claim result <= calendar.moment(start_of(snooze.wake_by))
 
+  // Short of that, the timer is neither early nor late.
+  claim result <= calendar.moment(snooze.ending().at)
+  claim if result < calendar.moment(start_of(snooze.wake_by)) {
+    result == calendar.moment(snooze.ending().at)
+  }
+
   // The ending is never on a later day, but its day may have been longer under a zone's old rules.
   min(calendar.moment(snooze.ending().at), calendar.moment(start_of(snooze.wake_by)))
 }
