@@ -42,6 +42,20 @@ test "a follow-up wakes on its last date, even if the server was down then" {
   })
 }
 
+test "a follow-up that comes due while the disk is full wakes once there's room" {
+  with_server(() => {
+    team = new_team()
+    id = team.add("Call")
+    _ = team.snooze(id, `{"date":"2027-03-02"}`)
+    scenarios.set_disk_fault(:full)
+    wait(day)
+    scenarios.set_disk_fault(:ok)
+    wait(2m)
+    expect team.ends(id) == ["woken"]
+    expect team.show(id).text_at("since") == "2027-03-02T00:00:00.000Z"
+  })
+}
+
 test "a snooze that's ended by hand never wakes" {
   with_server(() => {
     team = new_team()
