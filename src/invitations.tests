@@ -1,4 +1,6 @@
 // Which invitations end when a team's members change.
+import json
+import random
 import server/scenarios { TestClient, kill, move_clock, start }
 import ./clients { TestTeam, accept, ids, invite, new_team, sign_up }
 import ./main { with_server }
@@ -104,5 +106,113 @@ test "invitations that a removal ended don't count toward their sender's quota" 
     remove_manager(team)
     for _ in 0..1_000 { expect request.send().status() == 201 }
     expect request.send().status() == 409
+  })
+}
+
+data Person { client: TestClient, id: Text }
+data SentCode { code: Text, team: Text, role: Text, sender: Text, works: Bool = true }
+
+// What README.md says of members and invitations. The roles are by team and member.
+data Expected { roles: Map<(Text, Text), Text> = Map(), sent: List<SentCode> = [] }
+
+fn Expected.refusal(self, team: Str, caller: Person) -> Int? {
+  role = @roles.get((team, caller.id)) else return 404
+  if role == "lead" { none } else { 403 }
+}
+
+// Each of these three returns the status that the request should get.
+fn Expected.accept(edit self, index: Int, caller: Person) -> Int {
+  SentCode { team, role, works, .. } = @sent[index]
+  if not works { return 404 }
+  if @roles.has((team, caller.id)) { return 409 }
+  @roles[(team, caller.id)] = role
+  @sent[index].works = false
+  200
+}
+
+fn Expected.remove(edit self, team: Str, caller: Person, member: Str) -> Int {
+  if @refusal(team, caller) is some(status) { return status }
+  if member == caller.id { return 409 }
+  if @roles.swap_remove((team, member)) is none { return 404 }
+  for edit sent in @sent {
+    if sent.team == team { sent.works = false }
+  }
+
+  204
+}
+
+fn Expected.set_role(edit self, team: Str, caller: Person, member: Str, role: Str) -> Int {
+  if @refusal(team, caller) is some(status) { return status }
+  if not @roles.has((team, member)) { return 404 }
+  if role != "lead" {
+    if not @roles.any((seat, held) => seat.0 == team and seat.1 != member and held == "lead") {
+      return 409
+    }
+
+    for edit sent in @sent {
+      if sent.team == team and sent.sender == member { sent.works = false }
+    }
+  }
+
+  @roles[(team, member)] = role
+  200
+}
+
+fn take_random_step(
+  edit rng: random.Rng,
+  people: [Person],
+  teams: [Text],
+  edit expected: Expected,
+) {
+  team = teams[rng.below(teams.size)]
+  leads = people.filter(it => expected.refusal(team, it) is none)
+  callers = if rng.below(5) == 0 { people } else { leads[..] }
+  (caller, other) = (callers[rng.below(callers.size)], people[rng.below(people.size)])
+  (seat, role) = ("{team}/members/{other.id}", ["manager", "lead"][rng.below(2)])
+  chosen_role = json.object().put("role", role).finish()
+  match rng.below(20) {
+    0 => {
+      kill()
+      start([])
+    }
+    1 => move_clock(-10m)
+    2..=3 => expect caller.client.delete(seat).status() == expected.remove(team, caller, other.id)
+    4..=6 => {
+      status = caller.client.put(seat, chosen_role).status()
+      expect status == expected.set_role(team, caller, other.id, role)
+    }
+    7..=13 if not expected.sent.is_empty() => {
+      // Half of the tries are of the newest codes, since most of the others have ended.
+      count = expected.sent.size
+      index = count - 1 - rng.below(if rng.below(2) == 0 { min(count, 3) } else { count })
+      status = accept(other.client, expected.sent[index].code).status()
+      expect status == expected.accept(index, other)
+    }
+    else => {
+      reply = caller.client.post("{team}/invitations", chosen_role)
+      expect reply.status() == (expected.refusal(team, caller) else 201)
+      if reply.status() == 201 {
+        expected.sent.push(SentCode { code: reply.text_at("code"), team, role, sender: caller.id })
+      }
+    }
+  }
+}
+
+test "however members come and go, an invitation works just when the model says" {
+  set_time_limit(120s)
+  seed = each(0..8)
+  with_server(() => {
+    var rng = random.new(u64(seed)), expected = Expected {}
+    var people = List<Person>(), teams = List<Text>()
+    for team in [new_team(), new_team("south")] {
+      lead_id = member_ids(team)[0]
+      people.push(Person { client: team.lead, id: lead_id })
+      people.push(Person { client: team.manager, id: team.manager_id })
+      expected.roles[(team.path, lead_id)] = "lead"
+      expected.roles[(team.path, team.manager_id)] = "manager"
+      teams.push(team.path)
+    }
+
+    for _ in 0..300 { take_random_step(edit rng, people, teams, edit expected) }
   })
 }
