@@ -1,7 +1,8 @@
 // Which invitations end when a team's members change.
 import json
 import random
-import server/scenarios { TestClient, kill, move_clock, start }
+import tasks
+import server/scenarios { TestClient, day, kill, move_clock, start, stored_rows, wait }
 import ./clients { TestTeam, accept, ids, invite, new_team, sign_up }
 import ./main { with_server }
 
@@ -106,6 +107,44 @@ test "invitations that a removal ended don't count toward their sender's quota" 
     remove_manager(team)
     for _ in 0..1_000 { expect request.send().status() == 201 }
     expect request.send().status() == 409
+  })
+}
+
+test "ended invitations make way for new ones, and the rest go when their week is up" {
+  with_server(() => {
+    team = new_team()
+    for _ in 0..3 { _ = invite(team.lead, team.path) }
+    remove_manager(team)
+    wait(day)
+    for _ in 0..2 { _ = invite(team.lead, team.path) }
+    expect stored_rows("invitations").size == 3
+    wait(day * 6 + 1m)
+    expect stored_rows("invitations").size == 2
+  })
+}
+
+test "whatever fails, a member is removed just when the team's invitations end" {
+  with_server(() => {
+    (team, di) = (new_team(), sign_up("di"))
+    code = invite(team.lead, team.path)
+    reply = simulate(() => team.lead.delete("{team.path}/members/{team.manager_id}"))
+    is_removed = not member_ids(team).has(team.manager_id)
+    if reply.end is :status(204) { expect is_removed }
+    expect accept(di, code).status() == if is_removed { 404 } else { 200 }
+  })
+}
+
+test "a member who tries a spare code as they're being removed doesn't get back in" {
+  with_server(() => {
+    team = new_team()
+    spare = invite(team.lead, team.path)
+    statuses = simulate(only: [], () => tasks.map_index(3, i => match i {
+      0 => team.lead.delete("{team.path}/members/{team.manager_id}").status()
+      else => accept(team.manager, spare).status()
+    }))
+
+    expect statuses is [204, 404 | 409, 404 | 409]
+    expect not member_ids(team).has(team.manager_id)
   })
 }
 

@@ -45,7 +45,7 @@ pub fn guard_teams(before: State, after: State, edit tx: Tx) {
     "a lead has at most 1,000 unused invitations to a team",
     invitations.all_new_values(
       before.invitations,
-      row => (row.team, row.invited_by),
+      row => (row.team, row.round, row.invited_by),
       sender => invitations.count_by(it => it.sender, sender) <= 1_000,
     ),
     message: "You have too many unused invitations.",

@@ -38,13 +38,14 @@ pub SeatIndexes is store.Indexes<(Text, Text), Private<Seat>> {
   }
 }
 
-// An unused code for joining a team. It's kept under the code's hash.
-pub data Invitation { team: Text, role: Role, invited_by: Text, expires_at: Moment }
-pub data InvitationIndexes { sender: store.Index<(Text, Text)>, expiry: store.Due }
+// An unused code for joining a team. It's kept under the code's hash, and only works during the
+// team's `round` of invitations that it was made in.
+pub data Invitation { team: Text, role: Role, invited_by: Text, expires_at: Moment, round: Int = 0 }
+pub data InvitationIndexes { sender: store.Index<(Text, Int, Text)>, expiry: store.Due }
 
 pub InvitationIndexes is store.Indexes<Text, Invitation> {
   fn add_keys(edit self, _hash: Text, invitation: Invitation) {
-    @sender.add((invitation.team, invitation.invited_by))
+    @sender.add((invitation.team, invitation.round, invitation.invited_by))
     @expiry.add(invitation.expires_at)
   }
 }
@@ -114,9 +115,15 @@ pub type State {
 
   // By team, follow-up and the snooze's number.
   pub past_snoozes: store.Table<(Text, Text, Int), Private<PastSnooze>> = store.Table(),
+
+  // By team. Each removal of a member begins a new round of invitations, which ends the earlier
+  // ones. There may be a million of those, which is too many to remove in one change.
+  pub rounds: store.Table<Text, Int> = store.Table(),
 }
 
 pub State is store.Tables
+
+pub fn State.round(self, team: Str) -> Int { @rounds.get(team) else 0 }
 
 pub const database = saved_state.Database<State>.new()
 
@@ -125,7 +132,7 @@ pub State is saved_state.Stored {
 
   fn rules(before: State, after: State, edit tx: Tx) {
     // A new table won't compile until it's listed here.
-    State { teams, seats: _, invitations: _, follow_ups, events, past_snoozes } = after
+    State { teams, seats: _, invitations: _, follow_ups, events, past_snoozes, rounds: _ } = after
 
     // A rule that's proved of every route has to be in this function.
     history_is_fixed = past_snoozes.all_old_rows(before.past_snoozes, _ => false)

@@ -76,18 +76,27 @@ fn create_invitation(
   database.write(request, caller, (state, tx) => {
     access.viewer_for(state, caller, team).must_lead()
     (code, expires_at) = (codec.hex(Random.bytes(16)), tx.now + invitation_lifetime)
-    invitation = Invitation { team, role: chosen.role, invited_by: tx.user_id, expires_at }
+    round = state.round(team)
+    invitation = Invitation { team, role: chosen.role, invited_by: tx.user_id, expires_at, round }
+    drop_an_ended_invitation(edit state, team)
     state.invitations.insert(hash_of(code), invitation)
     tx.mark_response_secret()
     Created(NewCode { code, expires_at }).respond()
   })
 }
 
+// Ended invitations count toward no quota. Each new one takes the place of one of them, so that a
+// team never stores more than its quotas allow. The rest go when their week is up.
+fn drop_an_ended_invitation(edit state: State, team: Str) {
+  ended = state.invitations.all_by(it => it.sender).under(team).before((team, state.round(team)))
+  for hash in ended.limit(1).keys() { state.invitations.remove(hash) }
+}
+
 fn accept_invitation(caller: SignedIn<Text>, request: Request, given: GivenCode) -> Response {
   database.write(request, caller, (state, tx) => {
     hash = hash_of(given.code)
-    Invitation { team, role, expires_at, .. } = error.found(state.invitations.get(hash))
-    if tx.now >= expires_at { fail error.not_found() }
+    Invitation { team, role, expires_at, round, .. } = error.found(state.invitations.get(hash))
+    if tx.now >= expires_at or round != state.round(team) { fail error.not_found() }
     if state.seats.has((team, tx.user_id)) {
       fail error.conflict("you're already in that team", code: "already_a_member")
     }
@@ -107,7 +116,8 @@ fn seat_caller(edit state: State, tx: Tx, team: Str, role: Role) {
 
 // Otherwise a former lead could use their own invitation to lead again.
 fn withdraw_invitations(edit state: State, team: Str, member: Str) {
-  for hash in state.invitations.all_with_key(it => it.sender, (team, member)).keys() {
+  sender = (team, state.round(team), member)
+  for hash in state.invitations.all_with_key(it => it.sender, sender).keys() {
     state.invitations.remove(hash)
   }
 }
@@ -136,7 +146,8 @@ fn set_role(
   })
 }
 
-// The lead takes over the member's open follow-ups, so that none wakes on nobody's list.
+// The lead takes over the member's open follow-ups, so that none wakes on nobody's list. All of the
+// team's invitations end, since the member may have kept any of their codes.
 fn remove_member(caller: SignedIn<Text>, request: Request, team: Str, id: Str) -> Response {
   database.write(request, caller, (state, tx) => {
     viewer = access.viewer_for(state, caller, team)
@@ -150,9 +161,10 @@ fn remove_member(caller: SignedIn<Text>, request: Request, team: Str, id: Str) -
       viewer.scope.reassign(edit state, item, viewer.id)
     }
 
-    withdraw_invitations(edit state, team, id)
+    state.rounds.put(team, state.round(team) + 1)
     state.seats.remove((team, id))
     tx.withhold_stored_responses(id)
+    tx.allow_when_full()
     http.empty(204)
   })
 }
