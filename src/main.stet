@@ -10,6 +10,7 @@
 // - A follow-up wakes on nobody's list. rules.stet keeps its owner in the team.
 // - An outsider sees a team's work. Rows are `Private`, and the claim below says who opens them.
 // - An outsider changes it. rules.stet refuses anyone but its members and the timer.
+// - An invitation outlives a removal from its team. `State.rules` is proved of every route.
 
 import cores
 import settings

@@ -132,7 +132,7 @@ pub State is saved_state.Stored {
 
   fn rules(before: State, after: State, edit tx: Tx) {
     // A new table won't compile until it's listed here.
-    State { teams, seats: _, invitations: _, follow_ups, events, past_snoozes, rounds: _ } = after
+    State { teams, seats, invitations, follow_ups, events, past_snoozes, rounds } = after
 
     // A rule that's proved of every route has to be in this function.
     history_is_fixed = past_snoozes.all_old_rows(before.past_snoozes, _ => false)
@@ -157,6 +157,41 @@ pub State is saved_state.Stored {
     kept_terms =
       tx.keeps_rule("a snooze is never rewritten, or resumed once it ends", terms_are_fixed)
     proved require kept_terms
+
+    // Together, the next four keep anyone from joining by an invitation made before a removal.
+    dated_fairly = invitations.all_changes(before.invitations, (_, old_row, new_row) => {
+      made = new_row else return true
+      old_row is none and made.round == before.round(made.team)
+    })
+
+    kept_dating =
+      tx.keeps_rule("an invitation stays in the round that it was made in", dated_fairly)
+    proved require kept_dating
+
+    removal_ends_round = seats.all_changes(before.seats, ((team, _), _, new_row) => {
+      new_row is not none or after.round(team) > before.round(team)
+    })
+
+    kept_removal = tx.keeps_rule("removing a member ends the team's round", removal_ends_round)
+    proved require kept_removal
+
+    rounds_advance =
+      rounds.all_changes(before.rounds, (team, _, _) => after.round(team) >= before.round(team))
+    kept_rounds = tx.keeps_rule("a round that has ended never comes back", rounds_advance)
+    proved require kept_rounds
+
+    joined_fairly = seats.all_changes(before.seats, ((team, _), old_row, _) => {
+      if old_row is not none or not before.teams.has(team) { return true }
+      used_none = invitations.all_old_rows(before.invitations, used => {
+        used.team != team or used.round != before.round(team)
+      })
+
+      not used_none
+    })
+
+    kept_joining =
+      tx.keeps_rule("joining a team uses up an invitation from its current round", joined_fairly)
+    proved require kept_joining
 
     rules.guard_teams(before, after, edit tx)
     rules.guard_follow_ups(before, after, edit tx, stored => open(stored))

@@ -47,6 +47,11 @@ fn add_seat(edit state: State, team: Str, name: Str, role: Role) {
   state.seats.put((team, name), Private(team, Seat { name, role }))
 }
 
+fn remove_seat(edit state: State, name: Str) {
+  state.seats.remove(("north", name))
+  state.rounds.put("north", state.round("north") + 1)
+}
+
 fn put_event(edit state: State, id: Str, kind: Kind) {
   event = Event { account: "Acme", kind, note: "", happened_at: Moment.epoch(), logged_by: "bo" }
   state.events.put(("north", id), Private("north", event))
@@ -62,12 +67,12 @@ test "a member founds at most 20 teams" {
 }
 
 test "a team has a lead, and at most 1,000 members" {
-  expect not is_allowed("ann", state => state.seats.remove(("north", "ann")))
+  expect not is_allowed("ann", state => remove_seat(edit state, "ann"))
   count = each(1_000, 1_001)
-  expect is_allowed(
-    "ann",
-    state => for i in 2..count { add_seat(edit state, "north", "{i}", :manager) },
-  ) == (count == 1_000)
+  var before = north()
+  for i in 3..count { add_seat(edit before, "north", "{i}", :manager) }
+  put_invitation(edit before, "last", "north", 0)
+  expect (count == 1_000) == is_allowed_in(before, "di", state => join(edit state, "di", "last"))
 }
 
 test "a lead has at most 1,000 unused invitations to a team" {
@@ -75,6 +80,64 @@ test "a lead has at most 1,000 unused invitations to a team" {
   row = Invitation { team: "north", role: :manager, invited_by: "ann", expires_at: Moment.epoch() }
   expect is_allowed("ann", state => for i in 0..count { state.invitations.put("{i}", row) })
     == (count == 1_000)
+}
+
+fn put_invitation(edit state: State, hash: Str, team: Str, round: Int) {
+  row = Invitation {
+    team,
+    role: :manager,
+    invited_by: "ann",
+    expires_at: Moment.epoch() + 1h,
+    round,
+  }
+
+  state.invitations.put(hash, row)
+}
+
+fn join(edit state: State, name: Str, hash: Str) {
+  state.invitations.remove(hash)
+  add_seat(edit state, "north", name, :manager)
+}
+
+// North has removed a member, and has Cy, who owns nothing. There's also South.
+fn after_a_removal() -> State {
+  var state = north()
+  add_seat(edit state, "north", "cy", :manager)
+  add_team(edit state, "south")
+  state.rounds.put("north", 1)
+  state.rounds.put("south", 1)
+  put_invitation(edit state, "ended", "north", 0)
+  put_invitation(edit state, "current", "north", 1)
+  put_invitation(edit state, "to south", "south", 1)
+  state
+}
+
+test "an invitation stays in the round that it was made in" {
+  (hash, round) = (each("new", "ended"), each(1, 2))
+  expect (hash == "new" and round == 1) == is_allowed_in(
+    after_a_removal(),
+    "ann",
+    state => put_invitation(edit state, hash, "north", round),
+  )
+}
+
+test "removing a member ends the team's round" {
+  team = each("north", "south")
+  expect (team == "north") == is_allowed_in(after_a_removal(), "ann", state => {
+    state.seats.remove(("north", "cy"))
+    state.rounds.put(team, 2)
+  })
+}
+
+test "a round that has ended never comes back" {
+  expect not is_allowed_in(after_a_removal(), "ann", state => state.rounds.put("north", 0))
+  expect not is_allowed_in(after_a_removal(), "ann", state => state.rounds.remove("north"))
+}
+
+test "joining a team uses up an invitation from its current round" {
+  hash = each("current", "ended", "to south", "unknown")
+  expect (hash == "current")
+    == is_allowed_in(after_a_removal(), "di", state => join(edit state, "di", hash))
 }
 
 fn put_follow_up(
@@ -115,7 +178,7 @@ test "only its members change a team's work, and the timer only its sleepers" {
 
 test "an open follow-up belongs to someone in the team" {
   expect not is_allowed("bo", state => put_follow_up(edit state, "open", :awake(created), "cy"))
-  expect not is_allowed("ann", state => state.seats.remove(("north", "bo")))
+  expect not is_allowed("ann", state => remove_seat(edit state, "bo"))
 }
 
 test "a team has at most 10,000 open follow-ups" {

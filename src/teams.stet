@@ -78,8 +78,8 @@ fn create_invitation(
     (code, expires_at) = (codec.hex(Random.bytes(16)), tx.now + invitation_lifetime)
     round = state.round(team)
     invitation = Invitation { team, role: chosen.role, invited_by: tx.user_id, expires_at, round }
-    drop_an_ended_invitation(edit state, team)
     state.invitations.insert(hash_of(code), invitation)
+    drop_an_ended_invitation(edit state, team)
     tx.mark_response_secret()
     Created(NewCode { code, expires_at }).respond()
   })
