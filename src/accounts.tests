@@ -49,6 +49,46 @@ test "while a sign-up code is set, joining needs it, whether or not the name is 
   })
 }
 
+// Puts `inserted` in place of some of the code's bytes.
+data Slip { at: u8, dropped: u8, inserted: Text }
+
+fn Slip.text(self) -> Text {
+  from = Int(@at) % (code.size + 1)
+  "{code[..from]}{@inserted}{code[min(from + Int(@dropped), code.size)..]}"
+}
+
+test "nothing but the exact sign-up code makes an account" (slips: List<Slip>) {
+  set_time_limit(120s)
+  scenarios.run(main.main, settings: ["SIGN_UP_CODE={code}"], () => {
+    for i, slip in slips {
+      (name, given) = ("dee{i}", slip.text())
+      reply = join_with(name, given)
+      if given != code { expect_refused(reply) }
+      expect can_log_in(name) == (given == code)
+    }
+  })
+}
+
+test "a sign-up code that's padded, or isn't text, is just a wrong one" {
+  with_server(() => {
+    set_code(code)
+    for wrong in ["", " {code}", "{code} ", "{code}\n", "{code}\0", "{code}{code}"] {
+      expect_refused(join_with("dee", wrong))
+    }
+
+    for wrong in ["null", "true", "7", `{}`, "[{json.quote(code)}]"] {
+      expect_refused(join_with_json("dee", wrong))
+    }
+
+    for wrong in ["", "{code}+", "{code}%00", "%ff"] {
+      form = "name=dee&password=dee+password&sign_up_code={wrong}"
+      expect_refused(anonymous().post("/join", form, :form))
+    }
+
+    expect not can_log_in("dee")
+  })
+}
+
 test "accounts and sessions outlast setting and changing the sign-up code" {
   with_server(() => {
     ann = sign_up("ann")

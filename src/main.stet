@@ -15,6 +15,7 @@
 import cores
 import settings
 import system
+import server/account
 import server/auth
 import server/config
 import server/http
@@ -33,6 +34,10 @@ import ./state { database }
 
 // A team's rows can only be read for one of its members, or by the timer or the rules.
 claim never uses private_rows.read_as except [access.viewer_for, waking.on_due, state.State.rules]
+
+// Joining is the only way to get an account.
+claim never uses account.sign_up_with_rules except [accounts.join]
+claim never uses members.add_account except [accounts.join]
 
 fn add_routes(edit router: http.Router<Text>) {
   accounts.add_routes(edit router)
