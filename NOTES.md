@@ -1,7 +1,6 @@
 # Notes
 
 ## Open questions
-- **Who may sign up, and how much may they store?** Anyone who can reach the server may, and one team's quotas allow several GB, all in memory. So a stranger can fill it, and then every team gets 507 for a change that adds data. The alternatives are sign-up by invitation, much lower quotas, or keeping events and history on disk.
 - **What if a follow-up that another waits for is canceled?** The spec doesn't say whether that makes the waiting one unnecessary. If its condition can no longer come true, it wakes at once and says why, since a promise shouldn't vanish unless its own `unless` said so.
 - **Does a reply cancel a follow-up that has already woken?** No. "Friday unless they reply" wakes as Friday begins, and its snooze is then over, even if a reply from Thursday is logged later.
 - **How far off may a last waking date be?** The year 9999 is as good as forever, so each team has a longest snooze, which is 365 days unless its founder chooses another.
@@ -15,6 +14,7 @@
 6. Every open follow-up belongs to someone in the team, and is on their daily list while it's awake.
 7. Nobody outside my team sees or changes its work.
 8. Once I remove someone, no invitation made before then lets anyone into my team.
+9. While a sign-up code is set, nobody gets an account without it.
 
 ## Other rules
 - A snooze is refused if one of its dates has begun, if it names a follow-up that's closed, or if it has an empty `all` or `any`.
@@ -29,6 +29,7 @@
 - A closed follow-up can't be reopened, an event can't be taken back, and a team's settings can't be changed.
 - An invitation that has ended gets the same 404 as one that never existed, and doesn't count toward its sender's quota.
 - A lead can't remove themselves.
+- The sign-up code is checked before the name and password, and one that isn't text counts as missing. It never appears in a reply, the log or the stored data.
 - What was canceled for a member who has since been removed is on nobody's daily list.
 - If over about 1,000 follow-ups come due at once, the rest end in the seconds that follow, or about a minute for the largest team. Meanwhile a change to the team's follow-ups or events may get 503 `still_waking`.
 - Sizes: a name, title or account is 200 bytes, a note 2,000, a condition 50 parts, and a number of days 36,500.

@@ -128,6 +128,8 @@ test "the sign-up code is in no reply, log or stored data" {
 
     expect since.places_reached(code) == [] and not since.output().contains(code)
     expect scenarios.count_writes_containing(code) == 0
-    expect since.was_logged("/join") and scenarios.count_writes_containing("delphine") > 0
+
+    // Those searches do see the log and the disk.
+    expect since.was_logged("audit: begins") and scenarios.count_writes_containing("delphine") > 0
   })
 }

@@ -11,6 +11,8 @@
 // - An outsider sees a team's work. Rows are `Private`, and the claim below says who opens them.
 // - An outsider changes it. rules.stet refuses anyone but its members and the timer.
 // - An invitation outlives a removal from its team. `State.rules` is proved of every route.
+// - Someone gets an account without the sign-up code. `accounts.join` checks it, and the claims
+//   below and package.stet leave no other way.
 
 import cores
 import settings
@@ -56,10 +58,12 @@ fn sign_in(request: http.SignInRequest) -> auth.SignIn<Text> {
 }
 
 // HOSTS lists the names that the server answers to, and DATA is the folder for its data.
+// If SIGN_UP_CODE is set, signing up needs it.
 fn main() {
   system.private_file_modes()  // so that this machine's other users can't read what it saves
   host = settings.host("HOST") else "127.0.0.1"
   port = settings.port("PORT") else 8080
+  sign_up = accounts.read_sign_up_setting()
 
   http_config = http.Config {
     max_body: 65_536,
@@ -68,7 +72,7 @@ fn main() {
 
   // Check the settings first, since opening the data may upgrade it, and that can't be undone.
   http_config.validate(host)
-  with saved_state.Store = database.open() {
+  with saved_state.Store = database.open(), settings.Given = settings.give(sign_up) {
     // Up to four cores serve requests. They share what's provided above, and each has its own
     // copy of anything that's created inside this call.
     cores.each(config.core_count(port), _ => {
