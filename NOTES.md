@@ -1,9 +1,7 @@
 # Notes
 
 ## Open questions
-- **What if a follow-up that another waits for is canceled?** The spec doesn't say whether that makes the waiting one unnecessary. If its condition can no longer come true, it wakes at once and says why, since a promise shouldn't vanish unless its own `unless` said so.
-- **Does a reply cancel a follow-up that has already woken?** No. "Friday unless they reply" wakes as Friday begins, and its snooze is then over, even if a reply from Thursday is logged later.
-- **How far off may a last waking date be?** The year 9999 is as good as forever, so each team has a longest snooze, which is 365 days unless its founder chooses another.
+None.
 
 ## Rules that must always hold
 1. Nothing sleeps past its last waking date.
@@ -17,6 +15,9 @@
 9. While a sign-up code is set, nobody gets an account without it.
 
 ## Other rules
+- If a cancellation makes a wait impossible, its follow-up wakes at once and says why.
+- A reply that's logged after a follow-up has woken cancels nothing, even if it's dated before the waking.
+- Each team has a longest snooze, which is 365 days unless its founder chooses another.
 - A snooze is refused if one of its dates has begun, if it names a follow-up that's closed, or if it has an empty `all` or `any`.
 - Every follow-up that a sleeper names counts toward a circle, even in a `cancel_if` or a branch that's been ruled out.
 - In a tie, coming true beats being unnecessary, which beats being impossible. On its last waking date, a follow-up wakes and isn't canceled.
