@@ -8,3 +8,4 @@ limits src/main.stet
   may edit ($DATA or data) including $MORE_DATA
   // These would make an account without the sign-up code.
   nobody may use members.sign_up_as_guest, members.sign_up_with_identity
+  nobody may use members.add_admin_from_env, members.add_admin_from_env_with
