@@ -13,6 +13,8 @@ None.
 7. Nobody outside my team sees or changes its work.
 8. Once I remove someone, no invitation made before then lets anyone into my team.
 9. While a sign-up code is set, nobody gets an account without it.
+10. An event that I've taken back never again wakes or cancels anything, and no promise stays canceled because of it.
+11. What a person finished or canceled by hand stays closed.
 
 ## Other rules
 - If a cancellation makes a wait impossible, its follow-up wakes at once and says why.
@@ -27,11 +29,15 @@ None.
 - If the server's clock is set back, a closing or an event with no `happened_at` still counts, as coming just after all that a snooze has heard. The snooze may not end until the clock is back at that time.
 - A new snooze knows nothing that the one before it heard. Each counts as putting the follow-up off, even if it only corrects the last.
 - Accounts match whatever their case, or spaces at either end. A kind of event is up to 64 lower-case letters, digits and underscores.
-- A closed follow-up can't be reopened, an event can't be taken back, and a team's settings can't be changed.
+- A closed follow-up only reopens by a retraction. A retraction can't be undone, and a team's settings can't be changed.
+- An event that takes a retracted one's place counts from when it happened, even if it was logged late, after the snooze would have woken without them both.
+- A canceled follow-up is judged again on all else that it had heard, even the cancellation of one that has since come back. If it stays canceled, its reasons give the events that now count.
+- A retraction changes nothing in a follow-up's history, not even the reasons there.
+- What a person did about a mistaken event still counts. If they finished a follow-up that it woke, and that canceled another, the other stays canceled.
 - An invitation that has ended gets the same 404 as one that never existed, and doesn't count toward its sender's quota.
 - A lead can't remove themselves.
 - The sign-up code is checked before the name and password, and one that isn't text counts as missing. It never appears in a reply, the log or the stored data.
 - What was canceled for a member who has since been removed is on nobody's daily list.
-- If over about 1,000 follow-ups come due at once, the rest end in the seconds that follow, or about a minute for the largest team. Meanwhile a change to the team's follow-ups or events may get 503 `still_waking`.
+- If over about 1,000 follow-ups come due at once, the rest end in the seconds that follow, or about a minute for the largest team. Meanwhile a change to the team's follow-ups or events may get 503 `still_waking`, and those yet to end count as open.
 - Sizes: a name, title or account is 200 bytes, a note 2,000, a condition 50 parts, and a number of days 36,500.
 - Quotas, past which a request gets 409: 20 teams for a founder, and 1,000 unused invitations for a lead. A team has 1,000 members, 10,000 open follow-ups, 1,000 of them waiting for the same thing, 500,000 in all, and a million each of events and snoozes.
