@@ -7,7 +7,7 @@ import server/verbs { Verbs }
 import ./access
 import ./condition { Kind }
 import ./pages { Page, Wanted }
-import ./state { database, Event, Name, Note }
+import ./state { database, Event, Name, Note, account_key }
 import ./waking
 
 pub fn add_routes(edit router: http.Router<Text>) {
@@ -27,7 +27,7 @@ data EventView is Json {
 }
 
 fn event_view(id: Str, event: Event) -> EventView {
-  Event { account, kind, note, happened_at, logged_by } = event
+  Event { account, kind, note, happened_at, logged_by, number: _ } = event
   EventView { id, account, kind, note, happened_at, logged_by }
 }
 
@@ -41,7 +41,8 @@ fn log_event(caller: SignedIn<Text>, request: Request, team: Str, new: NewEvent)
 
     id = tx.new_id()
     NewEvent { account, kind, note, .. } = new
-    event = Event { account, kind, note, happened_at, logged_by: viewer.id }
+    number = state.log_size(team) + 1
+    event = Event { account, kind, note, happened_at, logged_by: viewer.id, number }
     state.events.insert(viewer.scope.key(id), Private(team, event))
     waking.with_catch_up(edit state, viewer.scope, tx.now, current => {
       waking.announce_event(edit current, viewer.scope, event, tx.now)
@@ -51,9 +52,24 @@ fn log_event(caller: SignedIn<Text>, request: Request, team: Str, new: NewEvent)
   })
 }
 
-fn list(caller: SignedIn<Text>, request: Request, team: Str, wanted: Wanted) -> Page<EventView> {
+data Filter is http.Query { account: Text? }
+
+fn list(
+  caller: SignedIn<Text>,
+  request: Request,
+  team: Str,
+  filter: Filter,
+  wanted: Wanted,
+) -> Page<EventView> {
   database.read(request, state => {
     viewer = access.viewer_for(state, caller, team)
+    if filter.account is some(account) {
+      rows = state.events.all_by(it => it.account).under((team, account_key(account))).reversed()
+      return pages.of(rows.page(wanted.from, wanted.limit, ((_, id), stored) => {
+        event_view(id, viewer.scope.open(stored))
+      }))
+    }
+
     rows = state.events.all().under(team).reversed()
     pages.of(rows.page(wanted.from, wanted.limit, ((_, id), stored) => {
       event_view(id, viewer.scope.open(stored))

@@ -1,5 +1,5 @@
 import server/scenarios { day, wait }
-import ./clients { TestTeam, done, new_team }
+import ./clients { TestTeam, done, ids, new_team }
 import ./main { with_server }
 
 with scenarios
@@ -148,5 +148,26 @@ test "the log lists events as they were given, the last logged first" {
     expect events.text_at("items.0.happened_at") == "1970-01-01T00:00:00.000Z"
     expect events.text_at("items.1.note") == "Wants a call"
     expect events.text_at("items.1.logged_by") == team.manager_id
+  })
+}
+
+test "the log can be narrowed to one account, a page at a time" {
+  with_server(() => {
+    team = new_team()
+    logged = ["Acme", "Acme Inc", " acme", "Globex", "ACME "].map(
+      account => team.log("reply", account).text_at("id")
+    )
+    _ = new_team("south").log("reply")
+
+    log = "{team.path}/events"
+    first = team.manager.get("{log}?account=%20ACME&limit=2")
+    expect ids(first) == [logged[4], logged[2]]
+    expect ids(team.manager.get("{log}?account=acme&from={first.text_at("next")}")) == [logged[0]]
+    expect ids(team.manager.get("{log}?account=")) == logged.reversed()
+
+    // The last grows to many times its size as it's matched.
+    for unknown in ["Acm", "%20", "%EF%B7%BA".repeat(3_000)] {
+      expect ids(team.manager.get("{log}?account={unknown}")).is_empty()
+    }
   })
 }

@@ -52,7 +52,25 @@ pub InvitationIndexes is store.Indexes<Text, Invitation> {
 
 pub type Note = Text where it.size <= 2_000
 
-pub data Event { account: Name, kind: Kind, note: Note, happened_at: Moment, logged_by: Text }
+pub data Event {
+  account: Name,
+  kind: Kind,
+  note: Note,
+  happened_at: Moment,
+  logged_by: Text,
+
+  // Its place in the team's log, from 1. It's 0 if it was logged before events were numbered.
+  number: Int = 0,
+}
+
+pub data EventIndexes { account: store.Index<(Text, Text, Int)> }  // with the team and the number
+
+pub EventIndexes is store.Indexes<(Text, Text), Private<Event>> {
+  fn add_keys(edit self, key: (Text, Text), stored: Private<Event>) {
+    event = stored.read_for_index(@account)
+    @account.add((key.0, account_key(event.account), event.number))
+  }
+}
 
 // "Acme" and " ACME" are the same account.
 pub fn account_key(account: Str) -> Text { unicode.name_key(account) }
@@ -111,7 +129,8 @@ pub type State {
   pub invitations: store.Table<Text, Invitation, store.InMemory, InvitationIndexes> = store.Table(),
   pub follow_ups: store.Table<(Text, Text), Private<FollowUp>, store.InMemory, FollowUpIndexes> =
     store.Table(),
-  pub events: store.Table<(Text, Text), Private<Event>> = store.Table(),
+  pub events: store.Table<(Text, Text), Private<Event>, store.InMemory, EventIndexes> =
+    store.Table(),
 
   // By team, follow-up and the snooze's number.
   pub past_snoozes: store.Table<(Text, Text, Int), Private<PastSnooze>> = store.Table(),
@@ -124,6 +143,9 @@ pub type State {
 pub State is store.Tables
 
 pub fn State.round(self, team: Str) -> Int { @rounds.get(team) else 0 }
+
+// No event is ever removed, so this is also the number of the team's latest.
+pub fn State.log_size(self, team: Str) -> Int { @events.count_under(team) }
 
 pub const database = saved_state.Database<State>.new()
 
