@@ -43,8 +43,9 @@ fn log_event(caller: SignedIn<Text>, request: Request, team: Str, new: NewEvent)
     NewEvent { account, kind, note, .. } = new
     number = state.log_size(team) + 1
     event = Event { account, kind, note, happened_at, logged_by: viewer.id, number }
-    state.events.insert(viewer.scope.key(id), Private(team, event))
     waking.with_catch_up(edit state, viewer.scope, tx.now, current => {
+      // It joins the log only now, since the snoozes that were due ended without hearing it.
+      current.events.insert(viewer.scope.key(id), Private(team, event))
       waking.announce_event(edit current, viewer.scope, event, tx.now)
     })
 

@@ -26,9 +26,7 @@ pub fn Sleep.new(take snooze: Snooze, calendar: Calendar) -> Sleep {
 // changed anything.
 pub fn Sleep.hear(edit self, fact: Fact, now: Moment, calendar: Calendar) -> Bool {
   claim result or self == old self
-  claim @snooze.until == old @snooze.until
-    and @snooze.wake_by == old @snooze.wake_by
-    and @snooze.set_at == old @snooze.set_at
+  claim @snooze.has_terms_of(old @snooze)
 
   // An event that's logged late can't end it earlier than it was logged.
   claim if now <= old @ends_at { now <= @ends_at }
@@ -65,7 +63,8 @@ pub fn Sleep.hear(edit self, fact: Fact, now: Moment, calendar: Calendar) -> Boo
 
   is_backdated = fact.what is :event(_) and fact.at < calendar.time(now)
   at = if is_backdated { fact.at } else { @snooze.time_of_news(fact.at) }
-  if not @snooze.hear(Fact { ..fact, at }) { return false }
+  clock: TeamTime? = if is_backdated { none } else { fact.at }
+  if not @snooze.hear(Fact { ..fact, at, clock }) { return false }
   @ends_at = max(end_time(@snooze, calendar), min(now, @ends_at))
   true
 }

@@ -138,7 +138,8 @@ fn set_snooze(
     scope = viewer.scope
     until = new.until else :date(new.wake_by)
     longest = scope.team.longest_snooze_days
-    snooze = Snooze(until, new.wake_by, scope.calendar.time(now), longest) catch refusal {
+    log_size = state.log_size(team)
+    snooze = Snooze(until, new.wake_by, scope.calendar.time(now), longest, log_size) catch refusal {
       fail error.bad_request(refusal.message, code: "{refusal}")
     }
 

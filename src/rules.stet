@@ -17,7 +17,10 @@ pub fn keeps_its_snooze(before: FollowUp, after: FollowUp) -> Bool {
   :asleep(sleep) = after.status else return true
   :asleep(earlier) = before.status else return false
   (was, now) = (earlier.snooze, sleep.snooze)
-  now.until == was.until and now.wake_by == was.wake_by and now.set_at == was.set_at
+  now.until == was.until
+    and now.wake_by == was.wake_by
+    and now.set_at == was.set_at
+    and now.log_size == was.log_size
 }
 
 pub fn guard_teams(before: State, after: State, edit tx: Tx) {
@@ -203,6 +206,7 @@ pub fn guard_sleepers(
     Team { time_zone, longest_snooze_days, .. } = open_team(settings)
     now = Calendar(time_zone).time(tx.now)
     sleep.snooze.set_at == now
+      and sleep.snooze.log_size == after.log_size(team)
       and sleep.snooze.wake_by.day_number() - now.day <= longest_snooze_days
       and item.waits_on()
         .all(id => follow_ups.read((team, id), other => open(other).is_open()) == true)

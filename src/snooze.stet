@@ -14,6 +14,7 @@ pub type Snooze {
   pub readonly wake_by: Date,
   pub readonly set_at: TeamTime,
   pub readonly facts: List<Fact>,
+  pub readonly log_size: Int = 0,  // How many events the team had logged when it was set.
 }
   // It knows of nothing from before it was set.
   claim every fact in @facts { @set_at <= fact.at }
@@ -28,9 +29,18 @@ pub table Refusal     | message: error.Sentence {
   date_has_begun      | "a date in a condition must be after today"
 }
 
-pub fn Snooze.new(take until: Condition, wake_by: Date, now: TeamTime, longest: Days) -> Snooze {
+pub fn Snooze.new(
+  take until: Condition,
+  wake_by: Date,
+  now: TeamTime,
+  longest: Days,
+  log_size: Int,
+) -> Snooze {
   claim if succeeds {
-    result.until == until and result.set_at == now and result.facts.is_empty()
+    result.until == until
+      and result.set_at == now
+      and result.log_size == log_size
+      and result.facts.is_empty()
   }
 
   claim if succeeds {
@@ -66,7 +76,14 @@ pub fn Snooze.new(take until: Condition, wake_by: Date, now: TeamTime, longest: 
     if part is :date(date) and date.day_number() <= now.day { fail Refusal.date_has_begun }
   }
 
-  Snooze { until, wake_by, set_at: now, facts: [] }
+  Snooze { until, wake_by, set_at: now, facts: [], log_size }
+}
+
+pub fn Snooze.has_terms_of(self, other: Snooze) -> Bool {
+  @until == other.until
+    and @wake_by == other.wake_by
+    and @set_at == other.set_at
+    and @log_size == other.log_size
 }
 
 // Keeps the first time that each thing happened since the snooze was set. Events can be logged out
@@ -84,11 +101,13 @@ pub fn Snooze.hear(edit self, fact: Fact) -> Bool {
   }
 
   claim result == (self != old self)
-  claim @wake_by == old @wake_by and @set_at == old @set_at and @until == old @until
+  claim @has_terms_of(old self)
 
   if fact.at < @set_at { return false }
   if @facts.any(known => known.what == fact.what and known.at <= fact.at) { return false }
-  @facts.retain(known => known.what != fact.what)
+
+  // The log can't tell it again of an event that has no number, should this one be retracted.
+  @facts.retain(known => known.what != fact.what or known.event_number() is none)
   @facts.push(fact)
   true
 }
@@ -101,6 +120,20 @@ pub fn Snooze.time_of_news(self, now: TeamTime) -> TeamTime {
 
   latest = @facts.max_by(known => known.at)?.at else @set_at
   if latest <= now { now } else { TeamTime { ..latest, elapsed_ms: latest.elapsed_ms + 1 } }
+}
+
+// Carries on as if it had never heard the facts that are void. `stand_ins` are the events that it
+// passed over for them. It hears all of the rest again, in the order that they came.
+pub fn Snooze.forget(edit self, is_void: pure fn(Fact) -> Bool, stand_ins: [Fact]) {
+  claim @has_terms_of(old self)
+
+  // The sort is stable, so an event stays ahead of the closings that came before the next event.
+  news = stand_ins + @facts.filter(known => not is_void(known))
+  @facts.clear()
+  for fact in news.sorted_by(it => it.log_size) {
+    at = if fact.clock is some(now) { @time_of_news(now) } else { fact.at }
+    _ = @hear(Fact { ..fact, at })
+  }
 }
 
 pub type Why = condition_met | condition_impossible | last_date | unnecessary

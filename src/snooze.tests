@@ -1,5 +1,5 @@
 import random
-import ./condition { Delay, Unless }
+import ./condition { Delay, Kind, Unless }
 import ./model { Instant, Watcher, draw_condition }
 
 fn day(number: Int) -> Date { Date.from_day_number(number) }
@@ -8,7 +8,7 @@ fn at(number: Int, elapsed_ms: Size = 0) -> TeamTime { TeamTime { day: number, e
 
 // It's set just after day 0 begins.
 fn snooze(until: Condition, wake_by: Int = 9) -> Snooze {
-  Snooze(until, day(wake_by), at(0, 5), 30)
+  Snooze(until, day(wake_by), at(0, 5), 30, log_size: 0)
 }
 
 fn reply(when: TeamTime) -> Fact { Fact { what: :event("reply"), at: when } }
@@ -29,6 +29,42 @@ test "an event from before the snooze doesn't count, and the first one since doe
   expect waiting.ending().why == :last_date
   for when in [at(2), at(0, 5), at(3), at(0, 4)] { _ = waiting.hear(reply(when)) }
   expect waiting.ending().at == at(0, 5)
+}
+
+fn numbered(kind: Kind, number: Int, when: TeamTime) -> Fact {
+  Fact { what: :event(kind), at: when, log_size: number }
+}
+
+test "a snooze that forgets an event goes by the one that stands in for it" {
+  var waiting = snooze(:delay(Delay { days: 3, after: :event("reply") }))
+  _ = waiting.hear(numbered("reply", 1, at(1)))
+  waiting.forget(fact => fact.log_size == 1, [numbered("reply", 2, at(2))])
+  expect waiting.ending().at == at(5)
+  waiting.forget(fact => fact.log_size == 2, [numbered("reply", 3, at(0, 4))])
+  expect waiting.ending().why == :last_date
+}
+
+test "an event that has no number counts again, once an earlier one is forgotten" {
+  var waiting = snooze(:delay(Delay { days: 3, after: :event("reply") }))
+  _ = waiting.hear(reply(at(2)))
+  _ = waiting.hear(numbered("reply", 1, at(1)))
+  expect waiting.ending().at == at(4)
+  waiting.forget(fact => fact.log_size == 1, [])
+  expect waiting.ending().at == at(5)
+}
+
+test "a stand-in keeps its place among the news, even if the clock was set back" {
+  (number, why) = each((2, Why.condition_met), (4, Why.unnecessary))
+  var waiting = snooze(:unless(Unless { wait_for: :event("paid"), cancel_if: :event("reply") }))
+  _ = waiting.hear(Fact { ..numbered("paid", 1, at(1)), clock: at(1) })
+  _ = waiting.hear(Fact { ..numbered("reply", 3, at(2)), clock: at(2) })
+
+  // It was logged before the reply with a later time, or after it with an earlier one.
+  when = if number == 2 { at(3) } else { at(0, 1) }
+  waiting.forget(fact => fact.log_size == 1, [
+    Fact { ..numbered("paid", number, when), clock: when },
+  ])
+  expect waiting.ending().why == why
 }
 
 const names: List<Text> = ["a", "b", "c"]

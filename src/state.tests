@@ -189,9 +189,14 @@ test "a team has at most 10,000 open follow-ups" {
   ) == (count == 10_000)
 }
 
-fn some_snooze(until: Condition = :event("reply"), wake_by: Int = 9, set_on: Int = 0) -> Snooze {
+fn some_snooze(
+  until: Condition = :event("reply"),
+  wake_by: Int = 9,
+  set_on: Int = 0,
+  log_size: Int = 1,
+) -> Snooze {
   now = calendar.TeamTime { day: set_on, elapsed_ms: 0 }
-  Snooze(until, time.Date.from_day_number(wake_by), now, 36_500)
+  Snooze(until, time.Date.from_day_number(wake_by), now, 36_500, log_size)
 }
 
 fn asleep(snooze: Snooze = some_snooze(), ends_at: Moment = Moment.epoch()) -> Status {
@@ -261,7 +266,12 @@ test "a snooze that has ended can't sleep again, though a new one can" {
 }
 
 test "a snooze keeps its condition and its dates until a new one replaces it" {
-  other = each(some_snooze(:event("paid")), some_snooze(wake_by: 10), some_snooze(set_on: -1))
+  other = each(
+    some_snooze(:event("paid")),
+    some_snooze(wake_by: 10),
+    some_snooze(set_on: -1),
+    some_snooze(log_size: 0),
+  )
   expect not is_allowed(
     "bo",
     state => put_follow_up(edit state, "asleep", asleep(other), times_snoozed: 1),
@@ -275,6 +285,7 @@ test "a new snooze starts now, within the team's longest, and waits only on its 
     (some_snooze(wake_by: 366), false),
     (some_snooze(set_on: -1), false),
     (some_snooze(set_on: 1), false),
+    (some_snooze(log_size: 0), false),
     (some_snooze(:all([:done("woken"), :done("asleep")])), true),
     (some_snooze(:all([:done("woken"), :done("closed")])), false),
     (some_snooze(:all([:done("woken"), :done("unknown")])), false),

@@ -45,7 +45,7 @@ pub fn apply(edit state: State, scope: Scope, id: Str, move: Move, change: Chang
     :cancel => :canceled(id)
   }
 
-  fact = Fact { what, at: scope.calendar.time(change.at) }
+  fact = Fact { what, at: scope.calendar.time(change.at), log_size: state.log_size(scope.id()) }
   for (_, waiter) in state.follow_ups
       .all_with_key(it => it.awaited_follow_up, scope.key(id))
       .keys() {
@@ -67,7 +67,12 @@ fn file_snooze(edit state: State, scope: Scope, id: Str, item: FollowUp, end: En
 pub fn announce_event(edit state: State, scope: Scope, event: Event, now: Moment) {
   claim state.keeps_snoozes_of(old state)
 
-  fact = Fact { what: :event(event.kind), at: scope.calendar.time(event.happened_at) }
+  fact = Fact {
+    what: :event(event.kind),
+    at: scope.calendar.time(event.happened_at),
+    log_size: event.number,
+  }
+
   topic: (Text, Text, Text) = (scope.id(), account_key(event.account), event.kind)
   for (_, id) in state.follow_ups.all_with_key(it => it.awaited_event, topic).keys() {
     tell(edit state, scope, id, fact, now)

@@ -417,6 +417,6 @@ fn add_sleeper(
   set_at: Moment = Moment.epoch(),
 ) {
   add_awake(edit state, scope, id)
-  snooze = Snooze(until, Date.from_day_number(9), scope.calendar.time(set_at), 365)
+  snooze = Snooze(until, Date.from_day_number(9), scope.calendar.time(set_at), 365, log_size: 0)
   put_to_sleep(edit state, scope, id, snooze, created)
 }
