@@ -4,31 +4,41 @@ import json { Json }
 import server/http { Created, Reply, Request, Response, SignedIn }
 import server/private_rows { Private }
 import server/verbs { Verbs }
-import ./access
+import ./access { Scope }
 import ./condition { Kind }
 import ./pages { Page, Wanted }
-import ./state { database, Event, Name, Note, account_key }
+import ./retraction
+import ./state { database, Event, Name, Note, State, account_key }
 import ./waking
 
 pub fn add_routes(edit router: http.Router<Text>) {
-  router.with(waking.route_options, group => group.write("POST /teams/:team/events", log_event))
+  router.with(waking.route_options, group => {
+    group.write("POST /teams/:team/events", log_event)
+    group.write("POST /teams/:team/events/:id/retract", retract)
+  })
+
   router.read("GET /teams/:team/events", list)
 }
 
 data NewEvent is Json { account: Name, kind: Kind, note: Note = "", happened_at: Moment? }
 
-data EventView is Json {
+data EventView {
   id: Text,
   account: Text,
   kind: Text,
   note: Text,
   happened_at: Moment,
   logged_by: Text,
+  retracted_at: Moment?,
+  retracted_by: Text?,
 }
 
+EventView is Json { writes_null = true }
+
 fn event_view(id: Str, event: Event) -> EventView {
-  Event { account, kind, note, happened_at, logged_by, number: _ } = event
-  EventView { id, account, kind, note, happened_at, logged_by }
+  Event { account, kind, note, happened_at, logged_by, retraction, .. } = event
+  (retracted_at, retracted_by) = (retraction?.at, retraction?.by)
+  EventView { id, account, kind, note, happened_at, logged_by, retracted_at, retracted_by }
 }
 
 fn log_event(caller: SignedIn<Text>, request: Request, team: Str, new: NewEvent) -> Response {
@@ -42,7 +52,16 @@ fn log_event(caller: SignedIn<Text>, request: Request, team: Str, new: NewEvent)
     id = tx.new_id()
     NewEvent { account, kind, note, .. } = new
     number = state.log_size(team) + 1
-    event = Event { account, kind, note, happened_at, logged_by: viewer.id, number }
+    event = Event {
+      account,
+      kind,
+      note,
+      happened_at,
+      logged_by: viewer.id,
+      number,
+      is_backdated: happened_at < tx.now,
+    }
+
     waking.with_catch_up(edit state, viewer.scope, tx.now, current => {
       // It joins the log only now, since the snoozes that were due ended without hearing it.
       current.events.insert(viewer.scope.key(id), Private(team, event))
@@ -51,6 +70,34 @@ fn log_event(caller: SignedIn<Text>, request: Request, team: Str, new: NewEvent)
 
     Created(event_view(id, event)).respond()
   })
+}
+
+fn retract(caller: SignedIn<Text>, request: Request, team: Str, id: Str) -> Response {
+  database.write(request, caller, (state, tx) => {
+    viewer = access.viewer_for(state, caller, team)
+    event = find(state, viewer.scope, id)
+    viewer.must_act_for(event.logged_by)
+    check_can_retract(event)
+    waking.with_catch_up(edit state, viewer.scope, tx.now, current => {
+      retraction.retract(edit current, viewer, id, event, tx.now)
+    })
+
+    http.json_of(200, event_view(id, find(state, viewer.scope, id)))
+  })
+}
+
+fn find(state: State, scope: Scope, id: Str) -> Event {
+  scope.open(error.found(state.events.get(scope.key(id))))
+}
+
+fn check_can_retract(event: Event) {
+  if event.retraction is not none {
+    fail error.conflict("it has already been taken back", code: "already_retracted")
+  }
+
+  if event.number <= 0 {
+    fail error.conflict("it was logged before events could be taken back", code: "cannot_retract")
+  }
 }
 
 data Filter is http.Query { account: Text? }

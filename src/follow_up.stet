@@ -69,6 +69,24 @@ pub fn Sleep.hear(edit self, fact: Fact, now: Moment, calendar: Calendar) -> Boo
   true
 }
 
+// Has the snooze forget the facts that are void at the time `now`, and moves its end to suit.
+pub fn Sleep.forget(
+  edit self,
+  is_void: pure fn(Fact) -> Bool,
+  stand_ins: [Fact],
+  now: Moment,
+  calendar: Calendar,
+) {
+  claim @snooze.has_terms_of(old @snooze)
+
+  // It ends at the time of its new ending, or now if that has passed.
+  claim if now <= old @ends_at { @ends_at == max(end_time(@snooze, calendar), now) }
+  claim @ends_at <= max(old @ends_at, calendar.moment(start_of(@snooze.wake_by)))
+
+  @snooze.forget(is_void, stand_ins)
+  @ends_at = max(end_time(@snooze, calendar), min(now, @ends_at))
+}
+
 fn end_time(snooze: Snooze, calendar: Calendar) -> Moment {
   claim result <= calendar.moment(start_of(snooze.wake_by))
 

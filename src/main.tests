@@ -29,6 +29,7 @@ fn set_up_customer(name: Str) -> Customer {
   )
   _ = team.snooze(call, `{"event":"reply"}`)
   _ = team.log("sample_arrived")
+  _ = team.lead.post("{team.path}/events/{team.log("paid").text_at("id")}/retract", "")
   spare = log_in("{name}-lead")
   leaver = sign_up("{name}-leaver")
   _ = clients.accept(leaver, clients.invite(team.lead, team.path, "lead"))

@@ -15,6 +15,24 @@ pub fn explain(state: State, scope: Scope, end: End, reason: Reason) -> List<Tex
   }
 }
 
+// Says who took back each of the events that a reason gives, if anyone has.
+pub fn retractions(state: State, scope: Scope, reason: Reason) -> List<Text> {
+  :snooze_ended(ending) = reason else return []
+  var sentences = List<Text>()
+  for cause in ending.causes {
+    :fact(fact) = cause else continue
+    key: (Text, Int) = (scope.id(), fact.event_number() else continue)
+    (_, stored) = state.events.find(it => it.retracted, key) else continue
+    event = scope.open(stored)
+    retraction = event.retraction else panic("it's indexed as retracted")
+    sentences.push_unique(taken_back(event.kind, retraction.by_name))
+  }
+
+  sentences
+}
+
+fn taken_back(kind: Str, name: Str) -> Text { "The event {kind} was taken back by {name}." }
+
 fn headline(ending: Ending) -> List<Text> {
   match ending.why {
     :condition_met => []

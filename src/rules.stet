@@ -5,7 +5,7 @@ import server/saved_state { Tx }
 import ./calendar { Calendar, start_of }
 import ./circles
 import ./follow_up { FollowUp }
-import ./state { State, Team, account_key }
+import ./state { Event, State, Team, account_key }
 
 // Snoozes are numbered, so one that has ended can only be followed by another with a higher number.
 // Until then, it keeps the terms that it was set with.
@@ -21,6 +21,10 @@ pub fn keeps_its_snooze(before: FollowUp, after: FollowUp) -> Bool {
     and now.wake_by == was.wake_by
     and now.set_at == was.set_at
     and now.log_size == was.log_size
+}
+
+pub fn is_only_retracted(before: Event, after: Event) -> Bool {
+  before.number > 0 and before == Event { ..after, retraction: none }
 }
 
 pub fn guard_teams(before: State, after: State, edit tx: Tx) {
@@ -55,7 +59,7 @@ pub fn guard_teams(before: State, after: State, edit tx: Tx) {
   )
 
   tx.guard_rule(
-    "only its members log a team's events",
+    "only its members log or retract a team's events",
     events.all_changes(before.events, ((team, _), _, _) => seats.has((team, tx.user_id))),
   )
 

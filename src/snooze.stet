@@ -86,6 +86,9 @@ pub fn Snooze.has_terms_of(self, other: Snooze) -> Bool {
     and @log_size == other.log_size
 }
 
+// The events that it goes by, apart from any that have no number.
+pub fn Snooze.event_numbers(self) -> List<Int> { @facts.filter_map(fact => fact.event_number()) }
+
 // Keeps the first time that each thing happened since the snooze was set. Events can be logged out
 // of order, so that needn't be the first that it hears of. Returns whether it kept this fact.
 pub fn Snooze.hear(edit self, fact: Fact) -> Bool {

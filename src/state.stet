@@ -59,16 +59,27 @@ pub data Event {
   happened_at: Moment,
   logged_by: Text,
 
-  // Its place in the team's log, from 1. It's 0 if it was logged before events were numbered.
+  // Its place in the team's log, from 1. It's 0 if it was logged before events were numbered,
+  // and then it can't be retracted, since nothing says which snoozes heard it.
   number: Int = 0,
+  is_backdated: Bool = false,
+  retraction: Retraction? = none,
 }
 
-pub data EventIndexes { account: store.Index<(Text, Text, Int)> }  // with the team and the number
+// `by` is a member's id. Their name is kept too, since they may leave the team.
+pub data Retraction { at: Moment, by: Text, by_name: Text }
+
+// Each key begins with the team, and ends with the event's number.
+pub data EventIndexes {
+  account: store.Index<(Text, Text, Int)>,
+  retracted: store.Index<(Text, Int)>,
+}
 
 pub EventIndexes is store.Indexes<(Text, Text), Private<Event>> {
   fn add_keys(edit self, key: (Text, Text), stored: Private<Event>) {
     event = stored.read_for_index(@account)
     @account.add((key.0, account_key(event.account), event.number))
+    if event.retraction is not none { @retracted.add_unique((key.0, event.number)) }
   }
 }
 
@@ -166,8 +177,16 @@ pub State is saved_state.Stored {
     kept_settings = tx.keeps_rule("a team's settings are fixed", settings_are_fixed)
     proved require kept_settings
 
-    log_is_fixed = events.all_old_rows(before.events, _ => false)
-    kept_log = tx.keeps_rule("an event is never changed or removed", log_is_fixed)
+    log_is_fixed = events.all_changes(before.events, (_, old_row, new_row) => {
+      earlier = old_row else return true
+      stored = new_row else return false
+      rules.is_only_retracted(open(earlier), open(stored))
+    })
+
+    kept_log = tx.keeps_rule(
+      "an event is never removed, and only changes by being retracted, once",
+      log_is_fixed,
+    )
     proved require kept_log
 
     terms_are_fixed = follow_ups.all_changes(before.follow_ups, (_, old_row, new_row) => {

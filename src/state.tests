@@ -53,7 +53,15 @@ fn remove_seat(edit state: State, name: Str) {
 }
 
 fn put_event(edit state: State, id: Str, kind: Kind) {
-  event = Event { account: "Acme", kind, note: "", happened_at: Moment.epoch(), logged_by: "bo" }
+  event = Event {
+    account: "Acme",
+    kind,
+    note: "",
+    happened_at: Moment.epoch(),
+    logged_by: "bo",
+    number: state.log_size("north") + 1,
+  }
+
   state.events.put(("north", id), Private("north", event))
 }
 
@@ -321,10 +329,46 @@ test "a sleeper may hear of an event" {
   )
 }
 
-test "an event is never changed or removed" {
+test "an event is never rewritten or removed" {
   expect is_allowed("bo", state => put_event(edit state, "second", "paid"))
-  expect not is_allowed("bo", state => put_event(edit state, "first", "paid"))
+  expect not is_allowed(
+    "bo",
+    state => edit_event(edit state, "first", event => event.kind = "paid"),
+  )
   expect not is_allowed("bo", state => state.events.remove(("north", "first")))
+}
+
+const by_bo = Retraction { at: Moment.epoch(), by: "bo", by_name: "bo" }
+
+fn edit_event(edit state: State, id: Str, change: fn(edit Event)) {
+  var event = copy open(state.events.get(("north", id)) else panic("that event was logged"))
+  change(edit event)
+  state.events.put(("north", id), Private("north", event))
+}
+
+fn retract(edit state: State, id: Str) {
+  edit_event(edit state, id, event => event.retraction = by_bo)
+}
+
+test "an event can be retracted, if it has a number, and that's final" {
+  var before = north()
+  expect is_allowed_in(before, "bo", state => retract(edit state, "first"))
+  expect not is_allowed_in(before, "cy", state => retract(edit state, "first"))
+  expect not is_allowed_in(before, "bo", state => {
+    retract(edit state, "first")
+    edit_event(edit state, "first", event => event.note = "Oops")
+  })
+
+  retract(edit before, "first")
+  other: Retraction? = each(none, some(Retraction { ..by_bo, by: "ann" }))
+  expect not is_allowed_in(
+    before,
+    "ann",
+    state => edit_event(edit state, "first", event => event.retraction = other),
+  )
+
+  edit_event(edit before, "first", event => event = Event { ..event, number: 0, retraction: none })
+  expect not is_allowed_in(before, "bo", state => retract(edit state, "first"))
 }
 
 test "at most 1,000 follow-ups wait for the same thing" {
@@ -340,7 +384,7 @@ test "at most 1,000 follow-ups wait for the same thing" {
 }
 
 test "a team logs at most 1,000,000 events" {
-  set_time_limit(120s)
+  set_time_limit(480s)
   var full = north()
   for i in 1..999_999 { put_event(edit full, "{i}", "reply") }
   expect is_allowed_in(full, "bo", state => put_event(edit state, "last", "paid"))

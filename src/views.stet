@@ -3,7 +3,7 @@ import json { Json }
 import time { Date }
 import ./access { Scope }
 import ./follow_up { End, FollowUp, PastSnooze, Stage }
-import ./reasons { explain }
+import ./reasons { explain, retractions }
 import ./snooze { Snooze }
 import ./state { State }
 
@@ -54,7 +54,8 @@ pub fn follow_up_view(state: State, scope: Scope, id: Str) -> FollowUpView {
     }
   }
 
-  FollowUpView { ..view, since: latest.at, reasons: explain(state, scope, end, latest.reason) }
+  reasons = explain(state, scope, end, latest.reason) + retractions(state, scope, latest.reason)
+  FollowUpView { ..view, since: latest.at, reasons }
 }
 
 pub data PastSnoozeView { snooze: SnoozeView, end: End, ended_at: Moment, reasons: List<Text> }

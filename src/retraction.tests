@@ -1,0 +1,195 @@
+import arrays
+import json
+import time
+import server/scenarios { Reply, TestClient, day, wait }
+import ./clients { TestTeam, accept, all, any, done, ids, invite, sign_up, unless }
+import ./main { with_server }
+
+with scenarios
+
+const reply = `{"event":"reply"}`
+const order = `{"event":"order"}`
+const sample = `{"event":"sample_arrived"}`
+const after_sample = `{"delay":{"days":3,"after":{"event":"sample_arrived"}}}`
+
+// Ann leads the team. Bob owns its follow-ups, and Cy logs its events.
+data Office { team: TestTeam, cy: TestClient, cy_id: Text }
+
+fn with_office(scene: fn(Office)) {
+  with_server(() => {
+    (ann, bob, cy) = (sign_up("ann"), sign_up("bob"), sign_up("cy"))
+    path = "/teams/{ann.post("/teams", `{"name":"North"}`).text_at("id")}"
+    for member in [bob, cy] { _ = accept(member, invite(ann, path)) }
+    members = ids(ann.get("{path}/members"))
+    team = TestTeam { path, lead: ann, manager: bob, manager_id: members[1] }
+    scene(Office { team, cy, cy_id: members[2] })
+  })
+}
+
+// Adds a follow-up that sleeps until 31 March at the latest.
+fn Office.sleeper(self, until: Str) -> Text {
+  id = @team.add("Call")
+  expect @team.act(id, "snooze", `{"wake_by":"2027-03-31","until":` + until + "}").status() == 200
+  id
+}
+
+fn Office.log(self, kind: Str, happened_at: Str? = none, account: Str = "Acme") -> Text {
+  var event = json.object().put("account", account).put("kind", kind)
+  if happened_at is some(at) { event = event.put("happened_at", at) }
+  @cy.post("{@team.path}/events", event.finish()).text_at("id")
+}
+
+fn Office.retract_as(self, member: TestClient, event: Str) -> Reply {
+  member.post("{@team.path}/events/{event}/retract", "")
+}
+
+fn Office.retract(self, event: Str) -> Reply { @retract_as(@cy, event) }
+
+// The day at whose start a sleeper ends.
+fn Office.ends_on(self, id: Str) -> Text {
+  @team.show(id).text_at("ends_at").trim_suffix("T00:00:00.000Z")
+}
+
+fn march(number: Int) -> Text {
+  json.object().put("date", "2027-03-{number.zero_pad(2)}").finish()
+}
+
+test "a retracted event stays in the log, which says when and by whom" {
+  with_office(office => {
+    (event, log) = (office.log("reply"), "{office.team.path}/events")
+    logged = office.cy.get(log).json_at("items.0")
+    nulls = `"retracted_at":null,"retracted_by":null`
+    expect logged.contains(nulls)
+
+    wait(day)
+    began = Clock.now()
+    at = office.retract(event).text_at("retracted_at")
+    expect time.parse(at) is some(moment) and began - 1ms <= moment <= Clock.now()
+    marked = logged.replace(nulls, "\"retracted_at\":\"{at}\",\"retracted_by\":\"{office.cy_id}\"")
+    expect office.cy.get(log).json_at("items.0") == marked
+
+    again = office.retract_as(office.team.lead, event)
+    expect (again.status(), again.text_at("error")) == (409, "already_retracted")
+    expect office.cy.get(log).json_at("items.0") == marked
+  })
+}
+
+test "only whoever logged an event, or a lead, retracts it" {
+  with_office(office => {
+    (event, ann) = (office.log("reply"), office.team.lead)
+    expect office.retract_as(office.team.manager, event).status() == 403
+    expect office.retract_as(sign_up("di"), event).status() == 404
+    expect office.retract("nothing").status() == 404
+    south = ann.post("/teams", `{"name":"South"}`).text_at("id")
+    expect ann.post("/teams/{south}/events/{event}/retract", "").status() == 404
+    expect office.retract_as(ann, event).status() == 200
+  })
+}
+
+test "a sleeper's delay counts from the next event that counts for it" {
+  with_office(office => {
+    _ = office.log("sample_arrived")
+    a = office.sleeper(after_sample)
+    wait(day)
+    second = office.log("sample_arrived")
+    wait(day)
+    third = office.log("sample_arrived")
+    _ = office.log("sample_arrived", "2027-02-28T12:00:00Z")
+    expect office.ends_on(a) == "2027-03-05"
+
+    wait(day)
+    expect office.retract(second).status() == 200
+    expect office.ends_on(a) == "2027-03-06"
+    expect office.retract(third).status() == 200
+    expect office.ends_on(a) == "2027-03-31"
+  })
+}
+
+test "the event that stands in is the earliest to have happened, on that account and of that kind" {
+  with_office(office => {
+    a = office.sleeper(`{"delay":{"days":10,"after":{"event":"sample_arrived"}}}`)
+    wait(day * 5)
+    _ = office.log("order", "2027-03-02T12:00:00Z")
+    _ = office.log("sample_arrived", "2027-03-02T12:00:00Z", "Globex")
+    sixth = office.log("sample_arrived", account: "ACME")
+    [fifth, third, fourth, second] = arrays.map(
+      [5, 3, 4, 2],
+      number => office.log("sample_arrived", "2027-03-0{number}T12:00:00Z"),
+    )
+    for (event, ends_on) in [(third, 12), (second, 14), (fourth, 15), (fifth, 16), (sixth, 31)] {
+      expect office.retract(event).status() == 200
+      expect office.ends_on(a) == "2027-03-{ends_on}"
+    }
+  })
+}
+
+test "with the clock set back, what stands in is what was logged since the snooze was set" {
+  with_office(office => {
+    wait(day)
+    _ = office.log("sample_arrived")
+    scenarios.move_clock(-10m)
+    a = office.sleeper(after_sample)
+    first = office.log("sample_arrived")
+    scenarios.move_clock(day * -1)
+    second = office.log("sample_arrived")
+    _ = office.retract(first)
+    expect office.ends_on(a) == "2027-03-05"
+    _ = office.retract(second)
+    expect office.ends_on(a) == "2027-03-31"
+  })
+}
+
+test "a sleeper that should already have ended does so as the event is retracted" {
+  with_office(office => {
+    team = office.team
+    a = office.sleeper(any([unless(march(3), reply), order]))
+    b = office.sleeper(all([unless(sample, reply), march(20)]))
+    wait(day)
+    arrived = office.log("sample_arrived")
+    wait(1m)
+    replied = office.log("reply")
+    wait(day * 2)
+    expect (team.status(a), team.status(b)) == ("asleep", "asleep")
+
+    at = office.retract(arrived).text_at("retracted_at")
+    expect (team.status(b), team.show(b).text_at("since")) == ("canceled", at)
+    wait(1m)
+    second = office.retract(replied)
+    expect (team.status(a), team.show(a).text_at("since"))
+      == ("awake", second.text_at("retracted_at"))
+  })
+}
+
+test "a follow-up that the event woke stays awake, and its reasons say who took that back" {
+  with_office(office => {
+    team = office.team
+    a = office.sleeper(any([sample, sample]))
+    wait(day)
+    arrived = office.log("sample_arrived")
+    other = office.log("sample_arrived")
+    (since, history) = (team.since(a), "{team.path}/follow-ups/{a}/history")
+    (reasons, past) = (team.reasons(a), office.cy.get(history).body)
+    wait(day)
+    _ = office.retract(other)
+    expect team.reasons(a) == reasons
+
+    expect office.retract_as(team.lead, arrived).status() == 200
+    expect (team.status(a), team.since(a)) == ("awake", since)
+    expect team.reasons(a) == reasons + ["The event sample_arrived was taken back by ann."]
+    _ = office.log("sample_arrived")
+    expect team.ends(a) == ["woken"] and office.cy.get(history).body == past
+  })
+}
+
+test "nothing changes for one that was closed by hand, or snoozed again" {
+  action = each("done", "cancel", "snooze")
+  with_office(office => {
+    team = office.team
+    (woken, asleep) = (office.sleeper(sample), office.sleeper(unless(march(20), after_sample)))
+    event = office.log("sample_arrived")
+    body = if action == "snooze" { `{"wake_by":"2027-03-31","until":` + sample + "}" } else { "" }
+    shown = [woken, asleep].map(id => team.act(id, action, body).body)
+    expect office.retract(event).status() == 200
+    expect [woken, asleep].map(id => team.show(id).body) == shown
+  })
+}
