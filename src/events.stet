@@ -1,5 +1,6 @@
 // The routes for logging what happens on an account, such as a reply or a delivery.
 import error
+import format
 import json { Json }
 import server/http { Created, Reply, Request, Response, SignedIn }
 import server/private_rows { Private }
@@ -72,17 +73,22 @@ fn log_event(caller: SignedIn<Text>, request: Request, team: Str, new: NewEvent)
   })
 }
 
+data Retracted { event: format.Flat<EventView>, reopened: List<Text> }
+Retracted is Json { writes_null = true }
+
 fn retract(caller: SignedIn<Text>, request: Request, team: Str, id: Str) -> Response {
   database.write(request, caller, (state, tx) => {
     viewer = access.viewer_for(state, caller, team)
     event = find(state, viewer.scope, id)
     viewer.must_act_for(event.logged_by)
     check_can_retract(event)
+    var reopened = List<Text>()
     waking.with_catch_up(edit state, viewer.scope, tx.now, current => {
-      retraction.retract(edit current, viewer, id, event, tx.now)
+      reopened = retraction.retract(edit current, viewer, id, event, tx.now)
     })
 
-    http.json_of(200, event_view(id, find(state, viewer.scope, id)))
+    view = event_view(id, find(state, viewer.scope, id))
+    http.json_of(200, Retracted { event: format.Flat(view), reopened })
   })
 }
 

@@ -1,7 +1,8 @@
 // A follow-up: one promise to one account, and where it stands.
 import ./calendar { Calendar, TeamTime, start_of }
+import ./condition { Kind }
 import ./forecast { Fact }
-import ./meaning { has_happened }
+import ./meaning { has_happened, has_objection }
 import ./snooze { Ending, Snooze }
 import ./state { Name }
 
@@ -9,6 +10,7 @@ pub type Reason =
   | created
   | by_hand(Text)  // The name of the member who did it.
   | snooze_ended(Ending)
+  | reopened(kind: Kind, by: Text)  // The member with that name retracted such an event.
 
 // When and why a follow-up got its status.
 pub data Change { at: Moment, reason: Reason }
@@ -142,3 +144,23 @@ pub table End | label: Str {
 }
 
 pub data PastSnooze { snooze: Snooze, end: End, change: Change }
+
+// What the service canceled a follow-up on, which a retraction may put in doubt. The snooze starts
+// as the one in the history, but forgets the events that are retracted.
+pub data Grounds {
+  snooze: Snooze,
+  ended_at: TeamTime,
+  log_size: Int,  // How many events the team had logged by then.
+}
+
+// Whether the snooze would still have canceled its follow-up by the time that it did.
+pub fn Grounds.hold(self) -> Bool {
+  claim if result {
+    any then: TeamTime {
+      then <= @ended_at and has_objection(@snooze.until, @snooze.facts, then)
+    }
+  }
+
+  ending = @snooze.ending()
+  ending.why is :unnecessary and ending.at <= @ended_at
+}

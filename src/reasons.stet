@@ -12,6 +12,7 @@ pub fn explain(state: State, scope: Scope, end: End, reason: Reason) -> List<Tex
     :by_hand(name) => ["{end.label} by {name}."]
     :snooze_ended(ending) =>
       headline(ending) + ending.causes.map(cause => sentence(state, scope, cause))
+    :reopened(kind, by) => ["It had been canceled, and is open again.", taken_back(kind, by)]
   }
 }
 

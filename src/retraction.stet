@@ -1,18 +1,30 @@
 // Takes back an event, and undoes what can be undone of its effect on the follow-ups that heard it.
 import server/private_rows { Private }
 import ./access { Scope, Viewer }
+import ./follow_up { Change }
 import ./stand_ins { StandIns }
 import ./state { Event, Retraction, State, account_key }
 
 // The event has to be a numbered one that still counts. Snoozes that should have ended by now are
-// left due, so this goes inside `waking.with_catch_up`.
-pub fn retract(edit state: State, viewer: Viewer, id: Str, event: Event, now: Moment) {
+// left due, so this goes inside `waking.with_catch_up`. Returns the follow-ups that came back.
+pub fn retract(
+  edit state: State,
+  viewer: Viewer,
+  id: Str,
+  event: Event,
+  now: Moment,
+) -> List<Text> {
   scope = viewer.scope
   retraction = Retraction { at: now, by: viewer.id, by_name: viewer.name }
   state.events.put(scope.key(id), Private(scope.id(), Event { ..event, retraction }))
 
   stand_ins = StandIns(state, scope, event)
   correct_sleepers(edit state, scope, event, stand_ins, now)
+  reopened = judge_again(edit state, scope, event, stand_ins)
+  change = Change { at: now, reason: :reopened(kind: event.kind, by: viewer.name) }
+  for item in reopened { reopen(edit state, viewer, item, change) }
+  forget_cancellations(edit state, scope, reopened, now)
+  reopened
 }
 
 fn correct_sleepers(
@@ -30,6 +42,56 @@ fn correct_sleepers(
     if not sleep.snooze.event_numbers().has(event.number) { continue }
     others = stand_ins.for_snooze(sleep.snooze, log_size, scope.calendar)
     sleep.forget(fact => fact.event_number() == event.number, others, now, scope.calendar)
+    scope.save(edit state, id, item)
+  }
+}
+
+// Takes the event out of the grounds for each cancellation, and returns those that no longer hold.
+fn judge_again(edit state: State, scope: Scope, event: Event, stand_ins: StandIns) -> List<Text> {
+  var overturned = List<Text>()
+  for (key, stored) in state.grounds
+      .all_with_key(it => it.event, (scope.id(), event.number))
+      .to_list() {
+    var grounds = copy scope.open(stored)
+    others = stand_ins.for_snooze(grounds.snooze, grounds.log_size, scope.calendar)
+    grounds.snooze.forget(fact => fact.event_number() == event.number, others)
+    if grounds.hold() {
+      state.grounds.put(key, Private(scope.id(), grounds))
+    } else {
+      state.grounds.remove(key)
+      overturned.push(key.1)
+    }
+  }
+
+  overturned
+}
+
+fn reopen(edit state: State, viewer: Viewer, id: Str, change: Change) {
+  var item = viewer.scope.follow_up(state, id)
+  item.status = :awake(change)
+  if not state.seats.has(viewer.scope.key(item.owner)) { item.owner = viewer.id }
+  viewer.scope.save(edit state, id, item)
+}
+
+// A sleeper may name many of those that came back, so each is corrected once for all of them.
+fn forget_cancellations(edit state: State, scope: Scope, reopened: [Text], now: Moment) {
+  var waiters = Set<Text>()
+  for id in reopened {
+    state.follow_ups.scan_ids_by(it => it.awaited_follow_up, scope.key(id), ((_, waiter)) => {
+      _ = waiters.add(waiter)
+    })
+  }
+
+  is_back = Set.of(reopened)
+  for id in waiters {
+    var item = scope.follow_up(state, id)
+    :asleep(sleep) = edit item.status else panic("only a sleeper waits for something")
+    sleep.forget(
+      fact => fact.what is :canceled(other) and is_back.has(other),
+      [],
+      now,
+      scope.calendar,
+    )
     scope.save(edit state, id, item)
   }
 }

@@ -1,7 +1,7 @@
 import arrays
 import json
 import time
-import server/scenarios { Reply, TestClient, day, wait }
+import server/scenarios { Reply, TestClient, day, kill, start, wait }
 import ./clients { TestTeam, accept, all, any, done, ids, invite, sign_up, unless }
 import ./main { with_server }
 
@@ -45,6 +45,14 @@ fn Office.retract_as(self, member: TestClient, event: Str) -> Reply {
 
 fn Office.retract(self, event: Str) -> Reply { @retract_as(@cy, event) }
 
+// Retracts the event, and returns the follow-ups that came back.
+fn Office.reopened_by(self, event: Str) -> List<Text> { reopened(@retract(event)) }
+
+fn reopened(answer: Reply) -> List<Text> {
+  expect answer.status() == 200
+  List.filled_by(answer.int_at("reopened.size"), i => answer.text_at("reopened.{i}")).sorted()
+}
+
 // The day at whose start a sleeper ends.
 fn Office.ends_on(self, id: Str) -> Text {
   @team.show(id).text_at("ends_at").trim_suffix("T00:00:00.000Z")
@@ -63,10 +71,12 @@ test "a retracted event stays in the log, which says when and by whom" {
 
     wait(day)
     began = Clock.now()
-    at = office.retract(event).text_at("retracted_at")
+    answer = office.retract(event)
+    at = answer.text_at("retracted_at")
     expect time.parse(at) is some(moment) and began - 1ms <= moment <= Clock.now()
     marked = logged.replace(nulls, "\"retracted_at\":\"{at}\",\"retracted_by\":\"{office.cy_id}\"")
     expect office.cy.get(log).json_at("items.0") == marked
+    expect answer.body == marked.trim_suffix("}") + `,"reopened":[]}`
 
     again = office.retract_as(office.team.lead, event)
     expect (again.status(), again.text_at("error")) == (409, "already_retracted")
@@ -98,9 +108,9 @@ test "a sleeper's delay counts from the next event that counts for it" {
     expect office.ends_on(a) == "2027-03-05"
 
     wait(day)
-    expect office.retract(second).status() == 200
+    expect office.reopened_by(second).is_empty()
     expect office.ends_on(a) == "2027-03-06"
-    expect office.retract(third).status() == 200
+    expect office.reopened_by(third).is_empty()
     expect office.ends_on(a) == "2027-03-31"
   })
 }
@@ -117,7 +127,7 @@ test "the event that stands in is the earliest to have happened, on that account
       number => office.log("sample_arrived", "2027-03-0{number}T12:00:00Z"),
     )
     for (event, ends_on) in [(third, 12), (second, 14), (fourth, 15), (fifth, 16), (sixth, 31)] {
-      expect office.retract(event).status() == 200
+      expect office.reopened_by(event).is_empty()
       expect office.ends_on(a) == "2027-03-{ends_on}"
     }
   })
@@ -155,6 +165,7 @@ test "a sleeper that should already have ended does so as the event is retracted
     expect (team.status(b), team.show(b).text_at("since")) == ("canceled", at)
     wait(1m)
     second = office.retract(replied)
+    expect reopened(second) == [b]
     expect (team.status(a), team.show(a).text_at("since"))
       == ("awake", second.text_at("retracted_at"))
   })
@@ -173,7 +184,7 @@ test "a follow-up that the event woke stays awake, and its reasons say who took 
     _ = office.retract(other)
     expect team.reasons(a) == reasons
 
-    expect office.retract_as(team.lead, arrived).status() == 200
+    expect reopened(office.retract_as(team.lead, arrived)).is_empty()
     expect (team.status(a), team.since(a)) == ("awake", since)
     expect team.reasons(a) == reasons + ["The event sample_arrived was taken back by ann."]
     _ = office.log("sample_arrived")
@@ -189,7 +200,156 @@ test "nothing changes for one that was closed by hand, or snoozed again" {
     event = office.log("sample_arrived")
     body = if action == "snooze" { `{"wake_by":"2027-03-31","until":` + sample + "}" } else { "" }
     shown = [woken, asleep].map(id => team.act(id, action, body).body)
-    expect office.retract(event).status() == 200
+    expect office.reopened_by(event).is_empty()
     expect [woken, asleep].map(id => team.show(id).body) == shown
+  })
+}
+
+test "a follow-up that the event canceled comes back, and one that this woke stays awake" {
+  with_office(office => {
+    team = office.team
+    a = office.sleeper(unless(march(5), reply))
+    b = office.sleeper(done(a))
+    wait(day)
+    event = office.log("reply")
+    history = "{team.path}/follow-ups/{a}/history"
+    (woken, past) = (team.show(b).body, office.cy.get(history).body)
+    expect (team.status(a), team.status(b)) == ("canceled", "awake")
+
+    wait(day)
+    answer = office.retract(event)
+    expect reopened(answer) == [a]
+    for _ in 0..2 {
+      today = team.manager.get("{team.path}/today")
+      expect ids(today, "awake.items") == [b, a] and ids(today, "canceled.items").is_empty()
+      expect team.reasons(a)
+        == ["It had been canceled, and is open again.", "The event reply was taken back by cy."]
+      expect team.show(a).text_at("since") == answer.text_at("retracted_at")
+      expect team.show(a).int_at("times_snoozed") == 1
+      expect team.ends(a) == ["canceled"] and office.cy.get(history).body == past
+      expect team.show(b).body == woken
+      again = office.retract(event)
+      expect (again.status(), again.text_at("error")) == (409, "already_retracted")
+      kill()
+      start([])
+    }
+  })
+}
+
+test "a sleeper forgets that one which came back was canceled, and hears when it next closes" {
+  action = each("done", "cancel")
+  with_office(office => {
+    team = office.team
+    a = office.sleeper(unless(march(5), reply))
+    c = office.sleeper(any([done(a), order]))
+    d = office.sleeper(any([done(a), unless(order, march(10))]))
+    event = office.log("reply")
+    expect (office.ends_on(c), office.ends_on(d)) == ("2027-03-31", "2027-03-10")
+    expect office.reopened_by(event) == [a]
+    expect office.ends_on(d) == "2027-03-31"
+    expect team.snooze(a, done(c)).text_at("message")
+      == "Follow-ups can't wait on one another in a circle."
+
+    _ = team.act(a, action)
+    if action == "done" {
+      expect (team.status(c), team.status(d)) == ("awake", "awake")
+    } else {
+      expect (office.ends_on(c), office.ends_on(d)) == ("2027-03-31", "2027-03-10")
+    }
+  })
+}
+
+test "a cancellation is judged again on the rest of what it had heard when it ended" {
+  with_office(office => {
+    a = office.sleeper(unless(march(20), all([reply, order])))
+    events = ["reply", "reply", "order"].map(kind => {
+      wait(1m)
+      office.log(kind)
+    })
+
+    canceled = office.team.show(a).body
+    expect office.reopened_by(events[0]).is_empty()
+    expect office.team.status(a) == "canceled" and office.team.show(a).body == canceled
+    _ = office.log("reply")
+    _ = office.log("reply", "2027-03-01T09:01:30Z")  // Nor does one that's dated before it ended.
+    expect office.reopened_by(events[1]) == [a]
+  })
+}
+
+test "it only stays canceled if it would have been by then, and its reasons then say on what" {
+  with_office(office => {
+    team = office.team
+    a = office.sleeper(unless(march(20), after_sample))
+    b = office.sleeper(unless(march(20), all([sample, march(4)])))
+    first = office.log("sample_arrived")
+    wait(day)
+    _ = office.log("sample_arrived")
+    wait(day * 9)
+    expect office.reopened_by(first) == [a]
+    expect team.show(b).text_at("since") == "2027-03-04T00:00:00.000Z"
+    expect team.reasons(b) == [
+      "It's no longer needed.",
+      "The event sample_arrived happened on 2027-03-02.",
+      "The date 2027-03-04 came.",
+    ]
+  })
+}
+
+test "an event that comes just after a cancellation is due isn't among its grounds" {
+  with_office(office => {
+    a = office.sleeper(unless(march(20), all([reply, march(2)])))
+    wait(1m)
+    first = office.log("reply")
+    scenarios.move_clock(day)  // The timer hasn't run yet.
+    _ = office.log("reply", "2027-03-01T12:00:00Z")
+    expect office.reopened_by(first) == [a]
+  })
+}
+
+test "one that came back can be snoozed, canceled and brought back again" {
+  with_office(office => {
+    a = office.sleeper(unless(march(5), reply))
+    for _ in 0..2 {
+      expect office.reopened_by(office.log("reply")) == [a]
+      expect office.team.snooze(a, unless(march(5), reply)).status() == 200
+    }
+
+    expect office.team.ends(a) == ["canceled", "canceled"]
+  })
+}
+
+test "one whose owner has left goes to whoever retracts, and one canceled by hand stays so" {
+  with_office(office => {
+    team = office.team
+    a = office.sleeper(unless(march(5), reply))
+    d = office.sleeper(`{"delay":{"days":2,"after":{"event":"reply"}}}`)
+    event = office.log("reply")
+    _ = team.act(d, "cancel")
+    expect team.lead.delete("{team.path}/members/{team.manager_id}").status() == 204
+
+    expect office.reopened_by(event) == [a]
+    today = office.cy.get("{team.path}/today")
+    expect ids(today, "awake.items") == [a] and today.text_at("awake.items.0.owner") == office.cy_id
+    expect office.cy.get("{team.path}/follow-ups/{d}").text_at("status") == "canceled"
+  })
+}
+
+test "a retraction that would take the team over its quota changes nothing" {
+  set_time_limit(480s)
+  with_office(office => {
+    team = office.team
+    a = office.sleeper(unless(march(5), reply))
+    event = office.log("reply")
+    _ = office.log("reply", account: "Globex")
+    others = List.filled_by(10_000, _ => team.add("Call"))
+    log = "{team.path}/events?account=%20ACME"
+    expect office.retract(event).status() == 409
+    expect team.status(a) == "canceled"
+    expect office.cy.get(log).json_at("items.0.retracted_at") == "null"
+
+    _ = team.act(others[0], "done")
+    expect office.reopened_by(event) == [a]
+    expect ids(office.cy.get(log)) == [event]
+    expect office.cy.get(log).text_at("items.0.retracted_by") == office.cy_id
   })
 }

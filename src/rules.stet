@@ -80,10 +80,15 @@ pub fn guard_follow_ups(
   State { follow_ups, past_snoozes, seats, .. } = after
 
   closing_is_final = follow_ups.all_changes(before.follow_ups, (_, old_row, new_row) => {
-    new_row is not none and not (old_row is some(stored) and not open(stored).is_open())
+    item = open(new_row else return false)
+    was = open(old_row else return true)
+    was.is_open() or is_reopening(was, item)
   })
 
-  tx.guard_rule("a follow-up is never removed, or changed once it's closed", closing_is_final)
+  tx.guard_rule(
+    "a follow-up is never removed, or changed once it's closed, except to undo the service's own cancellation",
+    closing_is_final,
+  )
 
   // The timer has no user, and only deals with those that are asleep.
   changed_by_members = follow_ups.all_changes(before.follow_ups, ((team, _), old_row, _) => {
@@ -162,8 +167,8 @@ pub fn guard_follow_ups(
 
   within_quota = follow_ups.all_new_values(
     before.follow_ups,
-    row => row.owner,
-    team => {
+    row => (row.owner, open(row).is_open()),
+    ((team, _)) => {
       follow_ups.count_by(it => it.open, team) <= 10_000 and follow_ups.count_under(team) <= 500_000
     },
   )
@@ -237,6 +242,14 @@ pub fn guard_sleepers(
     "a snooze never ends itself early, and wakes its follow-up unless that's unnecessary",
     ends_fairly,
   )
+}
+
+fn is_reopening(was: FollowUp, item: FollowUp) -> Bool {
+  was.status is :canceled(closing)
+    and closing.reason is :snooze_ended(_)
+    and item.status is :awake(change)
+    and change.reason is :reopened(_, _)
+    and item == FollowUp { ..was, status: item.status, owner: item.owner }
 }
 
 fn joins_a_crowd(state: State, team: Str, item: FollowUp) -> Bool {

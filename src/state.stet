@@ -4,7 +4,7 @@ import server/private_rows { Private }
 import server/saved_state { Tx }
 import server/store
 import ./condition { Kind }
-import ./follow_up { FollowUp, PastSnooze }
+import ./follow_up { FollowUp, Grounds, PastSnooze }
 import ./rules
 import ./calendar { Days, ZoneName }
 
@@ -133,6 +133,16 @@ pub FollowUpIndexes is store.Indexes<(Text, Text), Private<FollowUp>> {
   }
 }
 
+pub data GroundsIndexes { event: store.Index<(Text, Int)> }  // by team and number
+
+pub GroundsIndexes is store.Indexes<(Text, Text), Private<Grounds>> {
+  fn add_keys(edit self, key: (Text, Text), stored: Private<Grounds>) {
+    for number in stored.read_for_index(@event).snooze.event_numbers() {
+      @event.add((key.0, number))
+    }
+  }
+}
+
 // Each `Private` row is owned by its team, whose id begins its key.
 pub type State {
   pub teams: store.Table<Text, Private<Team>, store.InMemory, TeamIndexes> = store.Table(),
@@ -145,6 +155,10 @@ pub type State {
 
   // By team, follow-up and the snooze's number.
   pub past_snoozes: store.Table<(Text, Text, Int), Private<PastSnooze>> = store.Table(),
+
+  // By team and follow-up, for those that the service canceled after they heard a numbered event.
+  pub grounds: store.Table<(Text, Text), Private<Grounds>, store.InMemory, GroundsIndexes> =
+    store.Table(),
 
   // By team. Each removal of a member begins a new round of invitations, which ends the earlier
   // ones. There may be a million of those, which is too many to remove in one change.
@@ -165,7 +179,8 @@ pub State is saved_state.Stored {
 
   fn rules(before: State, after: State, edit tx: Tx) {
     // A new table won't compile until it's listed here.
-    State { teams, seats, invitations, follow_ups, events, past_snoozes, rounds } = after
+    State { teams, seats, invitations, follow_ups, events, past_snoozes, grounds: _, rounds } =
+      after
 
     // A rule that's proved of every route has to be in this function.
     history_is_fixed = past_snoozes.all_old_rows(before.past_snoozes, _ => false)

@@ -167,10 +167,26 @@ fn put_follow_up(
   state.follow_ups.put(("north", id), Private("north", item))
 }
 
-test "a follow-up is never removed or reopened" {
+test "a follow-up is never removed, or reopened once it's done" {
   expect is_allowed("bo", state => put_follow_up(edit state, "open", :done(created)))
   expect not is_allowed("bo", state => put_follow_up(edit state, "closed", :awake(created)))
   expect not is_allowed("bo", state => state.follow_ups.remove(("north", "open")))
+}
+
+test "only the service's own cancellation is undone, and only by reopening it" {
+  reopened = Change { at: Moment.epoch(), reason: :reopened(kind: "reply", by: "bo") }
+  by_hand = Change { at: Moment.epoch(), reason: :by_hand("bo") }
+  (was, is_by_service) = each(
+    (Status.canceled(ended_after(0ms, :unnecessary)), true),
+    (Status.canceled(by_hand), false),
+    (Status.done(by_hand), false),
+  )
+  status = each(Status.awake(reopened), Status.awake(by_hand), Status.done(reopened))
+  var before = north()
+  end_sleep(edit before, "chase", was)
+  expect (is_by_service and status == :awake(reopened)) == is_allowed_in(before, "bo", state => {
+    put_follow_up(edit state, "chase", status, times_snoozed: 1)
+  })
 }
 
 test "only its members change a team's work, and the timer only its sleepers" {

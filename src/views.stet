@@ -2,7 +2,7 @@
 import json { Json }
 import time { Date }
 import ./access { Scope }
-import ./follow_up { End, FollowUp, PastSnooze, Stage }
+import ./follow_up { End, FollowUp, PastSnooze, Reason, Stage }
 import ./reasons { explain, retractions }
 import ./snooze { Snooze }
 import ./state { State }
@@ -54,7 +54,12 @@ pub fn follow_up_view(state: State, scope: Scope, id: Str) -> FollowUpView {
     }
   }
 
-  reasons = explain(state, scope, end, latest.reason) + retractions(state, scope, latest.reason)
+  // A cancellation that has outlasted a retraction rests on other events than it first did.
+  reason: Reason = state.grounds.read(
+    scope.key(id),
+    stored => Reason.snooze_ended(scope.open(stored).snooze.ending()),
+  ) else latest.reason
+  reasons = explain(state, scope, end, reason) + retractions(state, scope, reason)
   FollowUpView { ..view, since: latest.at, reasons }
 }
 

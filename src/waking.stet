@@ -1,10 +1,11 @@
-// Puts follow-ups to sleep, and ends their snoozes. Every change of status goes through here.
+// Puts follow-ups to sleep, and ends their snoozes. Every change of status goes through here,
+// apart from reopening, which is in retraction.stet.
 import error
 import server/http
 import server/private_rows { Private }
 import server/saved_state { Tx }
 import ./access { Scope }
-import ./follow_up { Change, End, FollowUp, PastSnooze, Sleep, Status }
+import ./follow_up { Change, End, FollowUp, Grounds, PastSnooze, Sleep, Status }
 import ./rules
 import ./snooze { Snooze }
 import ./forecast { Fact, Happening }
@@ -161,4 +162,10 @@ fn end_snooze(edit state: State, scope: Scope, id: Str) {
   ending = sleep.snooze.ending()
   move: Move = if ending.why is :unnecessary { :cancel } else { :wake }
   apply(edit state, scope, id, move, Change { at: sleep.ends_at, reason: :snooze_ended(ending) })
+  if move is :cancel and not sleep.snooze.event_numbers().is_empty() {
+    // A zone's rules may have changed since the timer was set.
+    ended_at = max(ending.at, scope.calendar.time(sleep.ends_at))
+    grounds = Grounds { snooze: sleep.snooze, ended_at, log_size: state.log_size(scope.id()) }
+    state.grounds.insert(scope.key(id), Private(scope.id(), grounds))
+  }
 }
