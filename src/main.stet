@@ -8,6 +8,9 @@
 // - A snooze misses its condition, or a promise is dropped with no `unless`. `Snooze.ending` claims
 //   that neither happens, in the terms of meaning.stet.
 // - A follow-up wakes on nobody's list. rules.stet keeps its owner in the team.
+// - A retracted event still counts, or a promise stays canceled by one. rules.stet refuses a
+//   retraction that leaves it in a sleeper, or leaves a cancellation whose `Grounds` don't hold.
+// - What a person closed comes back. rules.stet only lets the service's own cancellation be undone.
 // - An outsider sees a team's work. Rows are `Private`, and the claim below says who opens them.
 // - An outsider changes it. rules.stet refuses anyone but its members and the timer.
 // - An invitation outlives a removal from its team. `State.rules` is proved of every route.

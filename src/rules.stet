@@ -4,7 +4,8 @@ import server/private_rows { Private }
 import server/saved_state { Tx }
 import ./calendar { Calendar, start_of }
 import ./circles
-import ./follow_up { FollowUp }
+import ./follow_up { FollowUp, Grounds }
+import ./snooze { Snooze }
 import ./state { Event, State, Team, account_key }
 
 // Snoozes are numbered, so one that has ended can only be followed by another with a higher number.
@@ -242,6 +243,51 @@ pub fn guard_sleepers(
     "a snooze never ends itself early, and wakes its follow-up unless that's unnecessary",
     ends_fairly,
   )
+}
+
+// What a retraction has to leave behind, and that nothing else reopens a follow-up.
+pub fn guard_retractions(
+  before: State,
+  after: State,
+  edit tx: Tx,
+  open: pure fn(Private<FollowUp>) -> read FollowUp,
+  open_event: pure fn(Private<Event>) -> read Event,
+  open_grounds: pure fn(Private<Grounds>) -> read Grounds,
+) {
+  State { events, follow_ups, grounds, .. } = after
+
+  is_forgotten = events.all_changes(before.events, ((team, _), _, new_row) => {
+    event = open_event(new_row else return true)
+    if event.retraction is none { return true }
+    topic: (Text, Text, Text) = (team, account_key(event.account), event.kind)
+    sleepers = follow_ups.all_with_key(it => it.awaited_event, topic)
+    grounds.count_by(it => it.event, (team, event.number)) == 0 and not sleepers.any(row => {
+      open(row.value()).status is :asleep(sleep) and goes_by_retracted(after, team, sleep.snooze)
+    })
+  })
+
+  tx.guard_rule("no sleeper or cancellation goes on counting a retracted event", is_forgotten)
+
+  grounds_hold = grounds.all_changes(before.grounds, (key, _, new_row) => {
+    is_open = follow_ups.read(key, stored => open(stored).is_open()) else return false
+    current = open_grounds(new_row else return is_open)
+    not is_open and current.hold() and not goes_by_retracted(after, key.0, current.snooze)
+  })
+
+  tx.guard_rule("a follow-up only stays canceled on grounds that still hold", grounds_hold)
+
+  reopens_fairly = follow_ups.all_changes(before.follow_ups, (key, old_row, _) => {
+    if open(old_row else return true).is_open() { return true }
+    earlier = before.grounds.get(key) else return false
+    not grounds.has(key) and goes_by_retracted(after, key.0, open_grounds(earlier).snooze)
+  })
+
+  tx.guard_rule("a follow-up only reopens when an event that it heard is retracted", reopens_fairly)
+}
+
+fn goes_by_retracted(state: State, team: Str, snooze: Snooze) -> Bool {
+  snooze.event_numbers()
+    .any(number => state.events.count_by(it => it.retracted, (team, number)) > 0)
 }
 
 fn is_reopening(was: FollowUp, item: FollowUp) -> Bool {

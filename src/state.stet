@@ -251,6 +251,14 @@ pub State is saved_state.Stored {
 
     rules.guard_teams(before, after, edit tx)
     rules.guard_follow_ups(before, after, edit tx, stored => open(stored))
+    rules.guard_retractions(
+      before,
+      after,
+      edit tx,
+      stored => open(stored),
+      stored => open(stored),
+      stored => open(stored),
+    )
     rules.guard_sleepers(before, after, edit tx, stored => open(stored), stored => open(stored))
   }
 }

@@ -174,7 +174,6 @@ test "a follow-up is never removed, or reopened once it's done" {
 }
 
 test "only the service's own cancellation is undone, and only by reopening it" {
-  reopened = Change { at: Moment.epoch(), reason: :reopened(kind: "reply", by: "bo") }
   by_hand = Change { at: Moment.epoch(), reason: :by_hand("bo") }
   (was, is_by_service) = each(
     (Status.canceled(ended_after(0ms, :unnecessary)), true),
@@ -182,10 +181,70 @@ test "only the service's own cancellation is undone, and only by reopening it" {
     (Status.done(by_hand), false),
   )
   status = each(Status.awake(reopened), Status.awake(by_hand), Status.done(reopened))
-  var before = north()
+  var before = canceled_by_reply()
   end_sleep(edit before, "chase", was)
   expect (is_by_service and status == :awake(reopened)) == is_allowed_in(before, "bo", state => {
+    retract(edit state, "second")
+    state.grounds.remove(("north", "chase"))
     put_follow_up(edit state, "chase", status, times_snoozed: 1)
+  })
+}
+
+const reopened = Change { at: Moment.epoch(), reason: :reopened(kind: "reply", by: "bo") }
+
+// A snooze that the reply with this number has made unnecessary.
+fn ruled_out_by(number: Int) -> Snooze {
+  var snooze = some_snooze(:unless(Unless { wait_for: :event("paid"), cancel_if: :event("reply") }))
+  _ = snooze.hear(forecast.Fact { what: :event("reply"), at: snooze.set_at, log_size: number })
+  snooze
+}
+
+fn put_grounds(edit state: State, take snooze: Snooze) {
+  grounds = Grounds { ended_at: snooze.set_at, snooze, log_size: 4 }
+  state.grounds.put(("north", "chase"), Private("north", grounds))
+}
+
+// The second of four replies has canceled "chase", and the fourth has been retracted.
+fn canceled_by_reply() -> State {
+  var state = north()
+  for id in ["second", "third", "fourth"] { put_event(edit state, id, "reply") }
+  retract(edit state, "fourth")
+  end_sleep(edit state, "chase", :canceled(ended_after(0ms, :unnecessary)))
+  put_grounds(edit state, ruled_out_by(2))
+  state
+}
+
+test "a follow-up only reopens when an event that it heard is retracted" {
+  event = each("second", "third")
+  expect (event == "second") == is_allowed_in(canceled_by_reply(), "bo", state => {
+    retract(edit state, event)
+    state.grounds.remove(("north", "chase"))
+    put_follow_up(edit state, "chase", :awake(reopened), times_snoozed: 1)
+  })
+}
+
+test "a follow-up only stays canceled on grounds that still hold" {
+  (snooze, is_fair) = each<(Snooze?, Bool)>(
+    (some(ruled_out_by(3)), true),
+    (some(ruled_out_by(2)), false),
+    (some(ruled_out_by(4)), false),
+    (some(some_snooze()), false),
+    (none, false),
+  )
+  expect is_fair == is_allowed_in(canceled_by_reply(), "bo", state => {
+    retract(edit state, "second")
+    state.grounds.remove(("north", "chase"))
+    if snooze is some(kept) { put_grounds(edit state, kept) }
+  })
+}
+
+test "no sleeper goes on counting a retracted event" {
+  number = each(2, 3, 4)
+  var before = canceled_by_reply()
+  put_follow_up(edit before, "asleep", asleep(ruled_out_by(3)), times_snoozed: 1)
+  expect (number == 2) == is_allowed_in(before, "bo", state => {
+    retract(edit state, "third")
+    put_follow_up(edit state, "asleep", asleep(ruled_out_by(number)), times_snoozed: 1)
   })
 }
 
