@@ -79,6 +79,16 @@ pub fn TestTeam.log(self, kind: Str, account: Str = "Acme") -> Reply {
   @lead.post("{@path}/events", json.object().put("account", account).put("kind", kind).finish())
 }
 
+pub fn TestTeam.retract(self, event: Str) -> Reply {
+  @lead.post("{@path}/events/{event}/retract", "")
+}
+
+// The follow-ups that a retraction brought back, in order.
+pub fn reopened(reply: Reply) -> List<Text> {
+  expect reply.status() == 200
+  List.filled_by(reply.int_at("reopened.size"), i => reply.text_at("reopened.{i}")).sorted()
+}
+
 // The condition that a follow-up is done.
 pub fn done(id: Str) -> Text { json.object().put("done", id).finish() }
 

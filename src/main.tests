@@ -29,7 +29,7 @@ fn set_up_customer(name: Str) -> Customer {
   )
   _ = team.snooze(call, `{"event":"reply"}`)
   _ = team.log("sample_arrived")
-  _ = team.lead.post("{team.path}/events/{team.log("paid").text_at("id")}/retract", "")
+  _ = team.retract(team.log("paid").text_at("id"))
   spare = log_in("{name}-lead")
   leaver = sign_up("{name}-leaver")
   _ = clients.accept(leaver, clients.invite(team.lead, team.path, "lead"))
@@ -77,6 +77,43 @@ test "whatever fails, an event and all that it wakes are saved together, and onc
     expect call.send().status() == 201
     expect team.lead.get(log).int_at("items.size") == 1
     expect team.ends(chase) == ["canceled"] and team.ends(visit) == ["woken"]
+  })
+}
+
+test "whatever fails, a retraction happens whole or not at all, and once" with scenarios {
+  with_server(() => {
+    team = new_team()
+    (chase, visit) = (team.add("Chase"), team.add("Visit"))
+    _ = team.snooze(chase, clients.unless(`{"date":"2027-03-05"}`, `{"event":"reply"}`))
+    _ = team.snooze(visit, `{"delay":{"days":2,"after":{"event":"reply"}}}`)
+    (lead, log) = (team.lead.with_header("idempotency-key", "k"), "{team.path}/events")
+    call = lead.new_request("POST", "{log}/{team.log("reply").text_at("id")}/retract", "")
+
+    reply = simulate(() => call.send())
+    is_saved = team.lead.get(log).json_at("items.0.retracted_at") != "null"
+    if reply.end is :status(200) { expect is_saved }
+    expect team.status(chase) == if is_saved { "awake" } else { "canceled" }
+    expect team.show(visit)
+      .text_at("ends_at")
+      .starts_with(if is_saved { "2027-03-15" } else { "2027-03-03" })
+
+    expect clients.reopened(call.send()) == [chase]
+  })
+}
+
+test "of retractions that race, one takes each event back, and one reopens the follow-up"
+    with scenarios {
+  with_server(() => {
+    team = new_team()
+    id = team.add("Chase")
+    both = clients.all([`{"event":"reply"}`, `{"event":"paid"}`])
+    _ = team.snooze(id, clients.unless(`{"date":"2027-03-05"}`, both))
+    events = ["reply", "reply", "paid"].map(kind => team.log(kind).text_at("id"))
+    replies = simulate(only: [], () => tasks.map_index(3, i => team.retract(events[i % 2])))
+    expect replies.map(reply => reply.status()).sorted() == [200, 200, 409]
+    expect replies.filter(reply => reply.status() == 200).flat_map(reply => clients.reopened(reply))
+      == [id]
+    expect team.status(id) == "awake"
   })
 }
 
@@ -133,6 +170,24 @@ test "when two events and its owner race to wake a follow-up, it wakes once" wit
   })
 }
 
+fn log_event(team: TestTeam, edit expected: ModelTeam, kind: Str) {
+  reply = team.log(kind)
+  expect reply.status() == 201
+  expected.events.push(reply.text_at("id"))
+  expected.pass(Instant { day: expected.today, events: [kind], event_id: reply.text_at("id") })
+}
+
+// Logs an event, or retracts one of the last few.
+fn make_or_mend_mistake(edit rng: random.Rng, team: TestTeam, edit expected: ModelTeam) {
+  if expected.events.is_empty() or rng.below(2) == 0 {
+    return log_event(team, edit expected, model.kinds[rng.below(model.kinds.size)])
+  }
+
+  recent = expected.events.last_items(6)
+  event = copy recent[rng.below(recent.size)]
+  expect clients.reopened(team.retract(event)) == expected.retract(event).sorted()
+}
+
 fn take_random_step(edit rng: random.Rng, team: TestTeam, edit expected: ModelTeam) {
   today = expected.today
   open = expected.statuses.filter((_, status) => status is "awake" | "asleep").keys()
@@ -146,8 +201,7 @@ fn take_random_step(edit rng: random.Rng, team: TestTeam, edit expected: ModelTe
     }
     2 | 3 => {
       kind = model.kinds[rng.below(model.kinds.size)]
-      expect team.log(kind).status() == 201
-      expected.pass(Instant { day: today, events: [kind] })
+      log_event(team, edit expected, kind)
     }
     4 => {
       expect team.act(id, "done").status() == 200
@@ -178,15 +232,25 @@ fn take_random_step(edit rng: random.Rng, team: TestTeam, edit expected: ModelTe
 }
 
 test "weeks of a team's work go as the model says" with scenarios {
-  set_time_limit(120s)
-  seed = each(0..8)
+  set_time_limit(480s)
+  (seed, has_mistakes) = (each(0..8), each(false, true))
   with_server(() => {
-    team = new_team()
+    var team = new_team()
     var rng = random.new(u64(seed))
     var expected = ModelTeam { today: time.date(Clock.now()).day_number() }
-    for _ in 0..120 {
+    for step in 0..if has_mistakes { 360 } else { 120 } {
+      // A session only lasts a month.
+      if step % 60 == 59 {
+        (team.lead, team.manager) = (log_in("north-lead"), log_in("north-manager"))
+      }
+
       wait(1s)
-      take_random_step(edit rng, team, edit expected)
+      if has_mistakes and rng.below(5) < 2 {
+        make_or_mend_mistake(edit rng, team, edit expected)
+      } else {
+        take_random_step(edit rng, team, edit expected)
+      }
+
       shown = team.lead.get("{team.path}/follow-ups?limit=200")
       statuses = List.filled_by(shown.int_at("items.size"), i => shown.text_at("items.{i}.status"))
       expect statuses == expected.statuses.values()

@@ -10,6 +10,7 @@ pub type Standing = waiting | came_true(Int) | never_can | not_needed
 pub data Instant {
   day: Int,
   events: List<Text> = [],
+  event_id: Text = "",  // if it has one event, which may be retracted
   done: List<Text> = [],
   canceled: List<Text> = [],
 }
@@ -92,6 +93,10 @@ pub data ModelTeam {
   today: Int,
   statuses: Map<Text, Text> = Map(),
   snoozes: Map<Text, ModelSnooze> = Map(),
+  events: List<Text> = [],  // The ids of those that haven't been retracted.
+
+  // The snoozes of those that the service canceled, as they were when they ended.
+  unnecessary: Map<Text, ModelSnooze> = Map(),
 }
 
 pub data ModelSnooze { until: Condition, wake_by: Int, seen: List<Instant> = [] }
@@ -113,8 +118,34 @@ pub fn ModelTeam.pass(edit self, instant: Instant) {
   while @first_to_end() is some((id, status)) {
     @statuses[id] = status
     if status != "canceled" { continue }
+    @unnecessary[id] = @snoozes.get(id) else panic("a sleeper has a snooze")
     for _, edit snooze in @snoozes { snooze.seen[snooze.seen.size - 1].canceled.push(id) }
   }
+}
+
+fn ModelSnooze.leave_out(edit self, event: Str) {
+  for edit instant in @seen {
+    if instant.event_id == event { instant.events.clear() }
+  }
+}
+
+// Takes an event back, and returns the follow-ups that come back.
+pub fn ModelTeam.retract(edit self, event: Str) -> List<Text> {
+  @events.retain(id => id != event)
+  for _, edit snooze in @unnecessary { snooze.leave_out(event) }
+  reopened = @unnecessary.filter((_, snooze) => snooze.status() != "canceled").keys()
+  for id in reopened {
+    @statuses[id] = "awake"
+    _ = @unnecessary.swap_remove(id)
+  }
+
+  for _, edit snooze in @snoozes {
+    snooze.leave_out(event)
+    for edit instant in snooze.seen { instant.canceled.retain(id => not reopened.has(id)) }
+  }
+
+  @pass(Instant { day: @today })
+  reopened
 }
 
 fn ModelTeam.first_to_end(self) -> (Text, Text)? {

@@ -2,7 +2,7 @@ import arrays
 import json
 import time
 import server/scenarios { Reply, TestClient, day, kill, start, wait }
-import ./clients { TestTeam, accept, all, any, done, ids, invite, sign_up, unless }
+import ./clients { TestTeam, accept, all, any, done, ids, invite, reopened, sign_up, unless }
 import ./main { with_server }
 
 with scenarios
@@ -47,11 +47,6 @@ fn Office.retract(self, event: Str) -> Reply { @retract_as(@cy, event) }
 
 // Retracts the event, and returns the follow-ups that came back.
 fn Office.reopened_by(self, event: Str) -> List<Text> { reopened(@retract(event)) }
-
-fn reopened(answer: Reply) -> List<Text> {
-  expect answer.status() == 200
-  List.filled_by(answer.int_at("reopened.size"), i => answer.text_at("reopened.{i}")).sorted()
-}
 
 // The day at whose start a sleeper ends.
 fn Office.ends_on(self, id: Str) -> Text {

@@ -362,10 +362,12 @@ test "a change never gets ahead of a backlog of due snoozes" {
     team = new_team()
     ids = List.filled_by(1_500, _ => team.add("Call"))
     for id in ids { _ = team.snooze(id, `{"date":"2027-03-02"}`) }
-    last = ids[ids.size - 1]
+    (last, event) = (ids[ids.size - 1], team.log("reply").text_at("id"))
     scenarios.move_clock(day)
     expect team.act(last, "done").status() == 503
+    expect team.retract(event).text_at("error") == "still_waking"
     wait(2m)
+    expect team.retract(event).status() == 200
     expect team.act(last, "done").status() == 200
     expect team.ends(last) == ["woken"]
   })
