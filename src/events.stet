@@ -9,7 +9,7 @@ import ./access { Scope }
 import ./condition { Kind }
 import ./pages { Page, Wanted }
 import ./retraction
-import ./state { database, Event, Name, Note, State, account_key }
+import ./state { database, Event, Name, Note, Retraction, State, account_key }
 import ./waking
 
 pub fn add_routes(edit router: http.Router<Text>) {
@@ -82,9 +82,10 @@ fn retract(caller: SignedIn<Text>, request: Request, team: Str, id: Str) -> Resp
     event = find(state, viewer.scope, id)
     viewer.must_act_for(event.logged_by)
     check_can_retract(event)
+    by_viewer = Retraction { at: tx.now, by: viewer.id, by_name: viewer.name }
     var reopened = List<Text>()
     waking.with_catch_up(edit state, viewer.scope, tx.now, current => {
-      reopened = retraction.retract(edit current, viewer, id, event, tx.now)
+      reopened = retraction.retract(edit current, viewer.scope, id, event, by_viewer)
     })
 
     view = event_view(id, find(state, viewer.scope, id))

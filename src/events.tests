@@ -171,3 +171,16 @@ test "the log can be narrowed to one account, a page at a time" {
     }
   })
 }
+
+test "an event from before they were numbered can't be retracted" {
+  old_event = Event {
+    account: "Acme",
+    kind: "reply",
+    note: "",
+    happened_at: Moment.epoch(),
+    logged_by: "cy",
+  }
+
+  expect check_can_retract(old_event) fails error.Error { status: 409, code: "cannot_retract", .. }
+  check_can_retract(Event { ..old_event, number: 1 })
+}

@@ -1,6 +1,6 @@
 // Takes back an event, and undoes what can be undone of its effect on the follow-ups that heard it.
 import server/private_rows { Private }
-import ./access { Scope, Viewer }
+import ./access { Scope }
 import ./follow_up { Change }
 import ./stand_ins { StandIns }
 import ./state { Event, Retraction, State, account_key }
@@ -9,20 +9,19 @@ import ./state { Event, Retraction, State, account_key }
 // left due, so this goes inside `waking.with_catch_up`. Returns the follow-ups that came back.
 pub fn retract(
   edit state: State,
-  viewer: Viewer,
+  scope: Scope,
   id: Str,
   event: Event,
-  now: Moment,
+  retraction: Retraction,
 ) -> List<Text> {
-  scope = viewer.scope
-  retraction = Retraction { at: now, by: viewer.id, by_name: viewer.name }
+  now = retraction.at
   state.events.put(scope.key(id), Private(scope.id(), Event { ..event, retraction }))
 
   stand_ins = StandIns(state, scope, event)
   correct_sleepers(edit state, scope, event, stand_ins, now)
   reopened = judge_again(edit state, scope, event, stand_ins)
-  change = Change { at: now, reason: :reopened(kind: event.kind, by: viewer.name) }
-  for item in reopened { reopen(edit state, viewer, item, change) }
+  change = Change { at: now, reason: :reopened(kind: event.kind, by: retraction.by_name) }
+  for item in reopened { reopen(edit state, scope, item, change, heir: retraction.by) }
   forget_cancellations(edit state, scope, reopened, now)
   reopened
 }
@@ -66,11 +65,12 @@ fn judge_again(edit state: State, scope: Scope, event: Event, stand_ins: StandIn
   overturned
 }
 
-fn reopen(edit state: State, viewer: Viewer, id: Str, change: Change) {
-  var item = viewer.scope.follow_up(state, id)
+// It goes to `heir` if its owner has left the team.
+fn reopen(edit state: State, scope: Scope, id: Str, change: Change, heir: Str) {
+  var item = scope.follow_up(state, id)
   item.status = :awake(change)
-  if not state.seats.has(viewer.scope.key(item.owner)) { item.owner = viewer.id }
-  viewer.scope.save(edit state, id, item)
+  if not state.seats.has(scope.key(item.owner)) { item.owner = heir }
+  scope.save(edit state, id, item)
 }
 
 // A sleeper may name many of those that came back, so each is corrected once for all of them.

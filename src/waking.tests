@@ -4,9 +4,11 @@ import tasks
 import time { Date }
 import server/scenarios { day, hour, kill, start, wait }
 import ./clients { all, any, done, new_team, unless }
-import ./condition { Condition, Unless }
+import ./condition { Condition, Kind, Unless }
 import ./model { Instant }
-import ./state { Team }
+import ./calendar { TeamTime }
+import ./retraction
+import ./state { Retraction, Team }
 import ./main { with_server }
 
 with scenarios
@@ -419,6 +421,93 @@ fn add_sleeper(
   set_at: Moment = Moment.epoch(),
 ) {
   add_awake(edit state, scope, id)
-  snooze = Snooze(until, Date.from_day_number(9), scope.calendar.time(set_at), 365, log_size: 0)
+  log_size = state.log_size("north")
+  snooze = Snooze(until, Date.from_day_number(9), scope.calendar.time(set_at), 365, log_size)
   put_to_sleep(edit state, scope, id, snooze, created)
+}
+
+// Logs an event without ending the snoozes that it makes due, and returns it with its number.
+fn log(edit state: State, scope: Scope, id: Str, event: Event, now: Moment) -> Event {
+  numbered = Event {
+    ..event,
+    number: state.log_size("north") + 1,
+    is_backdated: event.happened_at < now,
+  }
+
+  state.events.insert(scope.key(id), Private("north", numbered))
+  announce_event(edit state, scope, numbered, now)
+  numbered
+}
+
+fn happened(kind: Kind, at: Moment) -> Event {
+  Event { account: "Acme", kind, note: "", happened_at: at, logged_by: "ann" }
+}
+
+fn take_back(edit state: State, scope: Scope, id: Str, event: Event, now: Moment) -> List<Text> {
+  retraction.retract(edit state, scope, id, event, Retraction {
+    at: now,
+    by: "ann",
+    by_name: "ann",
+  })
+}
+
+// What a sleeper has heard, and when it holds that each thing happened.
+fn heard(state: State, scope: Scope, id: Str) -> List<(Text, TeamTime)> {
+  :asleep(sleep) = scope.follow_up(state, id).status else panic("nothing has ended it")
+  sleep.snooze.facts.map(fact => ("{fact.what}", fact.at)).sorted()
+}
+
+test "a sleeper is left just as if the retracted events had never been logged" {
+  // Either the clock jumps about, or events are logged late. Times often tie.
+  does_clock_jump = each(true, false)
+  for seed in 0..1_000 {
+    var rng = random.new(u64(seed)), mistaken = State {}, clean = State {}
+    (scope, _) = (add_team(edit mistaken), add_team(edit clean))
+    until = Condition.all(model.kinds.map(kind => Condition.event(kind)))
+    var now = Moment.epoch() + 12h, mistakes = List<(Text, Event)>()
+    for step in 0..14 {
+      if step == 3 {
+        add_sleeper(edit mistaken, scope, "call", until, now)
+        add_sleeper(edit clean, scope, "call", until, now)
+      }
+
+      now = now + 1h * if does_clock_jump { rng.below(3) - 1 } else { rng.below(2) }
+      lateness = if does_clock_jump { 0h } else { 1h * rng.below(4) }
+      event = happened(model.kinds[rng.below(model.kinds.size)], now - lateness)
+      logged = log(edit mistaken, scope, "{step}", event, now)
+      if rng.below(2) == 0 {
+        mistakes.push(("{step}", logged))
+      } else {
+        _ = log(edit clean, scope, "{step}", event, now)
+      }
+    }
+
+    rng.shuffle(edit mistakes)
+    for (id, event) in mistakes { _ = take_back(edit mistaken, scope, id, event, now) }
+    expect heard(mistaken, scope, "call") == heard(clean, scope, "call")
+  }
+}
+
+test "an event from before they were numbered goes on counting, but only for those that heard it" {
+  var state = State {}
+  scope = add_team(edit state)
+  until = Condition.unless(Unless {
+    wait_for: :date(Date.from_day_number(8)),
+    cancel_if: :all([:event("reply"), :event("order")]),
+  })
+
+  add_sleeper(edit state, scope, "heard", until)
+  old_reply = happened("reply", Moment.epoch() + 2h)
+  announce_event(edit state, scope, old_reply, old_reply.happened_at)
+
+  // Snoozes that were set then don't know where the log stood.
+  add_sleeper(edit state, scope, "missed", until)
+  state.events.insert(scope.key("old"), Private("north", old_reply))
+
+  now = Moment.epoch() + 3h
+  reply = log(edit state, scope, "reply", happened("reply", Moment.epoch() + 1h), now)
+  _ = log(edit state, scope, "order", happened("order", now), now)
+  expect end_some_due(edit state, scope, now)
+  expect take_back(edit state, scope, "reply", reply, now) == ["missed"]
+  expect scope.follow_up(state, "heard").stage() == :canceled
 }
