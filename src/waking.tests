@@ -5,7 +5,7 @@ import time { Date }
 import server/scenarios { day, hour, kill, start, wait }
 import ./clients { all, any, done, new_team, unless }
 import ./condition { Condition, Kind, Unless }
-import ./model { Instant }
+import ./model { Instant, ModelSnooze, ModelTeam }
 import ./calendar { TeamTime }
 import ./retraction
 import ./state { Retraction, Team }
@@ -510,4 +510,68 @@ test "an event from before they were numbered goes on counting, but only for tho
   expect end_some_due(edit state, scope, now)
   expect take_back(edit state, scope, "reply", reply, now) == ["missed"]
   expect scope.follow_up(state, "heard").stage() == :canceled
+}
+
+// The model test in main.tests seldom reopens anything, so here every snooze has an `unless`.
+test "cancellations are judged again as the model says" {
+  set_time_limit(120s)
+  var reopenings = 0
+  for seed in 0..1_500 {
+    var rng = random.new(u64(seed)), state = State {}, expected = ModelTeam { today: 0 }
+    scope = add_team(edit state)
+    add_awake(edit state, scope, "0")
+    expected.statuses["0"] = "awake"
+    for i in 1..6 {
+      earlier = expected.statuses.keys()
+      until = Condition.unless(Unless {
+        wait_for: model.draw_condition(edit rng, 2, 0, earlier),
+        cancel_if: model.draw_condition(edit rng, 2, 0, earlier),
+      })
+
+      add_sleeper(edit state, scope, "{i}", until)
+      expected.statuses["{i}"] = "asleep"
+      expected.snoozes["{i}"] = ModelSnooze { until, wake_by: 9 }
+    }
+
+    for step in 1..20 {
+      if rng.below(5) == 0 {
+        expected.today += 1
+        expected.pass(Instant { day: expected.today })
+      }
+
+      now = Moment.epoch() + day * expected.today + 1s * step
+      with_catch_up(edit state, scope, now, current => {
+        reopenings += log_or_take_back(edit rng, edit current, scope, edit expected, now)
+      })
+
+      for id, status in expected.statuses {
+        expect scope.follow_up(state, id).stage().name == status
+      }
+    }
+  }
+
+  expect reopenings > 1_000
+}
+
+// Returns how many follow-ups that reopened.
+fn log_or_take_back(
+  edit rng: random.Rng,
+  edit state: State,
+  scope: Scope,
+  edit expected: ModelTeam,
+  now: Moment,
+) -> Int {
+  if expected.events.is_empty() or rng.below(5) < 3 {
+    (id, kind) = ("{now}", model.kinds[rng.below(model.kinds.size)])
+    _ = log(edit state, scope, id, happened(kind, now), now)
+    expected.events.push(id)
+    expected.pass(Instant { day: expected.today, events: [kind], event_id: id })
+    return 0
+  }
+
+  id = copy expected.events[rng.below(expected.events.size)]
+  event = copy scope.open(state.events.get(scope.key(id)) else panic("it was logged"))
+  reopened = take_back(edit state, scope, id, event, now)
+  expect reopened == expected.retract(id).sorted()
+  reopened.size
 }
