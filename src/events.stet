@@ -13,8 +13,10 @@ import ./state { database, Event, Name, Note, Retraction, State, account_key }
 import ./waking
 
 pub fn add_routes(edit router: http.Router<Text>) {
-  router.with(waking.route_options, group => {
-    group.write("POST /teams/:team/events", log_event)
+  router.with(waking.route_options, group => group.write("POST /teams/:team/events", log_event))
+
+  // This may read all of the team's events, and rewrite every open follow-up.
+  router.with(http.Options { cpu: 30s }, group => {
     group.write("POST /teams/:team/events/:id/retract", retract)
   })
 

@@ -73,9 +73,12 @@ fn main() {
     logged_params: ["id"],  // The log shows each write's :id, so it mustn't be a secret.
   }
 
+  // A retraction may rewrite 10,000 of the largest snoozes, and end some, in one change.
+  store_options = saved_state.Options { max_change_bytes: 256 << 20 }
+
   // Check the settings first, since opening the data may upgrade it, and that can't be undone.
   http_config.validate(host)
-  with saved_state.Store = database.open(), settings.Given = settings.give(sign_up) {
+  with saved_state.Store = database.open(store_options), settings.Given = settings.give(sign_up) {
     // Up to four cores serve requests. They share what's provided above, and each has its own
     // copy of anything that's created inside this call.
     cores.each(config.core_count(port), _ => {
