@@ -4,6 +4,7 @@ import server/http
 import server/private_rows { Private, Reader }
 import ./calendar { Calendar }
 import ./follow_up { FollowUp }
+import ./rules
 import ./state { Role, Seat, State, Team }
 
 // The right to read one team's rows.
@@ -43,6 +44,10 @@ pub fn Scope.add(self, edit state: State, id: Str, take item: FollowUp) {
 }
 
 pub fn Scope.save(self, edit state: State, id: Str, take item: FollowUp) {
+  claim if @find(old state, id) is some(was) and rules.keeps_its_snooze(was, old item) {
+    state.keeps_snoozes_of(old state)
+  }
+
   state.follow_ups.put(@key(id), Private(@id(), item))
 }
 

@@ -2,6 +2,8 @@
 import server/private_rows { Private }
 import ./access { Scope }
 import ./follow_up { Change }
+import ./forecast { Fact }
+import ./rules
 import ./stand_ins { StandIns }
 import ./state { Event, Retraction, State, account_key }
 
@@ -14,9 +16,19 @@ pub fn retract(
   event: Event,
   retraction: Retraction,
 ) -> List<Text> {
-  now = retraction.at
   state.events.put(scope.key(id), Private(scope.id(), Event { ..event, retraction }))
+  undo_effects(edit state, scope, event, retraction)
+}
 
+fn undo_effects(
+  edit state: State,
+  scope: Scope,
+  event: Event,
+  retraction: Retraction,
+) -> List<Text> {
+  claim state.keeps_snoozes_of(old state)
+
+  now = retraction.at
   stand_ins = StandIns(state, scope, event)
   correct_sleepers(edit state, scope, event, stand_ins, now)
   reopened = judge_again(edit state, scope, event, stand_ins)
@@ -33,20 +45,25 @@ fn correct_sleepers(
   stand_ins: StandIns,
   now: Moment,
 ) {
+  claim state.keeps_snoozes_of(old state)
+
   log_size = state.log_size(scope.id())
   topic: (Text, Text, Text) = (scope.id(), account_key(event.account), event.kind)
   for (_, id) in state.follow_ups.all_with_key(it => it.awaited_event, topic).keys() {
-    var item = scope.follow_up(state, id)
-    :asleep(sleep) = edit item.status else panic("only a sleeper waits for something")
+    invariant state.keeps_snoozes_of(old state)
+
+    :asleep(sleep) =
+      scope.follow_up(state, id).status else panic("only a sleeper waits for something")
     if not sleep.snooze.event_numbers().has(event.number) { continue }
     others = stand_ins.for_snooze(sleep.snooze, log_size, scope.calendar)
-    sleep.forget(fact => fact.event_number() == event.number, others, now, scope.calendar)
-    scope.save(edit state, id, item)
+    forget(edit state, scope, id, fact => fact.event_number() == event.number, others, now)
   }
 }
 
 // Takes the event out of the grounds for each cancellation, and returns those that no longer hold.
 fn judge_again(edit state: State, scope: Scope, event: Event, stand_ins: StandIns) -> List<Text> {
+  claim identical(state, State { ..old state, grounds: state.grounds })
+
   var overturned = List<Text>()
   for (key, stored) in state.grounds
       .all_with_key(it => it.event, (scope.id(), event.number))
@@ -67,6 +84,8 @@ fn judge_again(edit state: State, scope: Scope, event: Event, stand_ins: StandIn
 
 // It goes to `heir` if its owner has left the team.
 fn reopen(edit state: State, scope: Scope, id: Str, change: Change, heir: Str) {
+  claim state.keeps_snoozes_of(old state)
+
   var item = scope.follow_up(state, id)
   item.status = :awake(change)
   if not state.seats.has(scope.key(item.owner)) { item.owner = heir }
@@ -75,6 +94,8 @@ fn reopen(edit state: State, scope: Scope, id: Str, change: Change, heir: Str) {
 
 // A sleeper may name many of those that came back, so each is corrected once for all of them.
 fn forget_cancellations(edit state: State, scope: Scope, reopened: [Text], now: Moment) {
+  claim state.keeps_snoozes_of(old state)
+
   var waiters = Set<Text>()
   for id in reopened {
     state.follow_ups.scan_ids_by(it => it.awaited_follow_up, scope.key(id), ((_, waiter)) => {
@@ -84,14 +105,34 @@ fn forget_cancellations(edit state: State, scope: Scope, reopened: [Text], now: 
 
   is_back = Set.of(reopened)
   for id in waiters {
-    var item = scope.follow_up(state, id)
-    :asleep(sleep) = edit item.status else panic("only a sleeper waits for something")
-    sleep.forget(
+    invariant state.keeps_snoozes_of(old state)
+
+    forget(
+      edit state,
+      scope,
+      id,
       fact => fact.what is :canceled(other) and is_back.has(other),
       [],
       now,
-      scope.calendar,
     )
-    scope.save(edit state, id, item)
   }
+}
+
+// Like `waking.tell`, this only moves the snooze's end.
+fn forget(
+  edit state: State,
+  scope: Scope,
+  id: Str,
+  is_void: pure fn(Fact) -> Bool,
+  stand_ins: [Fact],
+  now: Moment,
+) {
+  claim state.keeps_snoozes_of(old state)
+
+  var item = scope.follow_up(state, id)
+  spec before = item
+  :asleep(sleep) = edit item.status else panic("only a sleeper waits for something")
+  sleep.forget(is_void, stand_ins, now, scope.calendar)
+  prove rules.keeps_its_snooze(before, item)
+  scope.save(edit state, id, item)
 }

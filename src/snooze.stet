@@ -130,12 +130,51 @@ pub fn Snooze.time_of_news(self, now: TeamTime) -> TeamTime {
 pub fn Snooze.forget(edit self, is_void: pure fn(Fact) -> Bool, stand_ins: [Fact]) {
   claim @has_terms_of(old self)
 
+  // All that it then knows is a stand-in, or something that it had heard and that isn't void.
+  claim every known in @facts {
+    (any fact in stand_ins { is_same_news(known, fact) })
+      or any fact in old @facts { not is_void(fact) and is_same_news(known, fact) }
+  }
+
+  // It misses none of those, apart from a stand-in that's dated before it was set.
+  claim every fact in old @facts {
+    if not is_void(fact) { @knows_of(fact) }
+  }
+
+  claim every fact in stand_ins {
+    if fact.clock is not none or @set_at <= fact.at { @knows_of(fact) }
+  }
+
   // The sort is stable, so an event stays ahead of the closings that came before the next event.
   news = stand_ins + @facts.filter(known => not is_void(known))
+  in_order = news.sorted_by(it => it.log_size)
   @facts.clear()
-  for fact in news.sorted_by(it => it.log_size) {
+  for done, fact in in_order {
+    invariant @has_terms_of(old self)
+    invariant every known in @facts {
+      any told in in_order { is_same_news(known, told) }
+    }
+
+    invariant every i in 0..done {
+      if in_order[i].clock is not none or @set_at <= in_order[i].at { @knows_of(in_order[i]) }
+    }
+
     at = if fact.clock is some(now) { @time_of_news(now) } else { fact.at }
     _ = @hear(Fact { ..fact, at })
+  }
+}
+
+// Whether `known` is `told`, at its own time or at one that's no earlier than the clock said.
+spec fn is_same_news(known: Fact, told: Fact) -> Bool {
+  known.what == told.what
+    and known.log_size == told.log_size
+    and if told.clock is some(now) { now <= known.at } else { known.at == told.at }
+}
+
+// Whether it knows of such a thing, and by the fact's own time if that was backdated.
+spec fn Snooze.knows_of(self, fact: Fact) -> Bool {
+  any known in @facts {
+    known.what == fact.what and (fact.clock is not none or known.at <= fact.at)
   }
 }
 
@@ -157,6 +196,11 @@ pub fn Snooze.ending(self) -> Ending {
   // No reason is something from before it was set.
   claim every fact: Fact {
     if result.causes.has(:fact(fact)) { @set_at <= fact.at }
+  }
+
+  // Nor is any something that it doesn't know of, such as an event that it has forgotten.
+  claim every fact: Fact {
+    if result.causes.has(:fact(fact)) { @facts.has(fact) }
   }
 
   // Once its condition comes true it has woken, unless its last date came first, and it never wakes
