@@ -276,3 +276,12 @@ pub spec fn State.keeps_snoozes_of(self, before: State) -> Bool {
     }
   }
 }
+
+// The same for the rule on the history.
+pub spec fn State.keeps_history_of(self, before: State) -> Bool {
+  every key: (Text, Text, Int) {
+    if before.past_snoozes.row(key) is some(earlier) {
+      @past_snoozes.row(key) is some(stored) and identical(stored, earlier)
+    }
+  }
+}

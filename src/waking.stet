@@ -28,6 +28,7 @@ pub type Move = wake | finish | cancel
 // wait on it are told.
 pub fn apply(edit state: State, scope: Scope, id: Str, move: Move, change: Change) {
   claim state.keeps_snoozes_of(old state)
+  claim state.keeps_history_of(old state)
 
   var item = scope.follow_up(state, id)
   (end, status) = match move {
@@ -119,6 +120,7 @@ pub const route_options = http.Options { cpu: 5s }
 // Returns whether that left none due.
 fn end_some_due(edit state: State, scope: Scope, now: Moment) -> Bool {
   claim state.keeps_snoozes_of(old state)
+  claim state.keeps_history_of(old state)
 
   var rows = 0
   while next_due(state, scope, now) is some(id) {
@@ -157,6 +159,7 @@ fn next_due(state: State, scope: Scope, now: Moment) -> Text? {
 
 fn end_snooze(edit state: State, scope: Scope, id: Str) {
   claim state.keeps_snoozes_of(old state)
+  claim state.keeps_history_of(old state)
 
   :asleep(sleep) = scope.follow_up(state, id).status else panic("only a sleeper is ever due")
   ending = sleep.snooze.ending()
