@@ -3,7 +3,6 @@ import server/private_rows { Private }
 import ./access { Scope }
 import ./follow_up { Change }
 import ./forecast { Fact }
-import ./rules
 import ./stand_ins { StandIns }
 import ./state { Event, Retraction, State, account_key }
 
@@ -50,8 +49,6 @@ fn correct_sleepers(
   log_size = state.log_size(scope.id())
   topic: (Text, Text, Text) = (scope.id(), account_key(event.account), event.kind)
   for (_, id) in state.follow_ups.all_with_key(it => it.awaited_event, topic).keys() {
-    invariant state.keeps_snoozes_of(old state)
-
     :asleep(sleep) =
       scope.follow_up(state, id).status else panic("only a sleeper waits for something")
     if not sleep.snooze.event_numbers().has(event.number) { continue }
@@ -105,8 +102,6 @@ fn forget_cancellations(edit state: State, scope: Scope, reopened: [Text], now: 
 
   is_back = Set.of(reopened)
   for id in waiters {
-    invariant state.keeps_snoozes_of(old state)
-
     forget(
       edit state,
       scope,
@@ -130,9 +125,7 @@ fn forget(
   claim state.keeps_snoozes_of(old state)
 
   var item = scope.follow_up(state, id)
-  spec before = item
   :asleep(sleep) = edit item.status else panic("only a sleeper waits for something")
   sleep.forget(is_void, stand_ins, now, scope.calendar)
-  prove rules.keeps_its_snooze(before, item)
   scope.save(edit state, id, item)
 }

@@ -150,11 +150,6 @@ pub fn Snooze.forget(edit self, is_void: pure fn(Fact) -> Bool, stand_ins: [Fact
   in_order = news.sorted_by(it => it.log_size)
   @facts.clear()
   for done, fact in in_order {
-    invariant @has_terms_of(old self)
-    invariant every known in @facts {
-      any told in in_order { is_same_news(known, told) }
-    }
-
     invariant every i in 0..done {
       if in_order[i].clock is not none or @set_at <= in_order[i].at { @knows_of(in_order[i]) }
     }

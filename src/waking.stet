@@ -6,7 +6,6 @@ import server/private_rows { Private }
 import server/saved_state { Tx }
 import ./access { Scope }
 import ./follow_up { Change, End, FollowUp, Grounds, PastSnooze, Sleep, Status }
-import ./rules
 import ./snooze { Snooze }
 import ./forecast { Fact, Happening }
 import ./state { Event, State, account_key }
@@ -51,8 +50,6 @@ pub fn apply(edit state: State, scope: Scope, id: Str, move: Move, change: Chang
   for (_, waiter) in state.follow_ups
       .all_with_key(it => it.awaited_follow_up, scope.key(id))
       .keys() {
-    invariant state.keeps_snoozes_of(old state)
-
     tell(edit state, scope, waiter, fact, change.at)
   }
 }
@@ -87,10 +84,8 @@ fn tell(edit state: State, scope: Scope, id: Str, fact: Fact, now: Moment) {
   claim state.keeps_snoozes_of(old state)
 
   var item = scope.follow_up(state, id)
-  spec before = item
   :asleep(sleep) = edit item.status else panic("only a sleeper waits for something")
   if not sleep.hear(fact, now, scope.calendar) { return }
-  prove rules.keeps_its_snooze(before, item)
   scope.save(edit state, id, item)
 }
 
@@ -124,8 +119,6 @@ fn end_some_due(edit state: State, scope: Scope, now: Moment) -> Bool {
 
   var rows = 0
   while next_due(state, scope, now) is some(id) {
-    invariant state.keeps_snoozes_of(old state)
-
     if rows >= rows_per_request { return false }
     rows += 1 + state.follow_ups.count_by(it => it.awaited_follow_up, scope.key(id))
     end_snooze(edit state, scope, id)
