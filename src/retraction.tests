@@ -301,6 +301,16 @@ test "an event that comes just after a cancellation is due isn't among its groun
   })
 }
 
+test "one whose cancellation is due, but not yet made, comes back too" {
+  with_office(office => {
+    a = office.sleeper(unless(march(20), all([reply, march(2)])))
+    event = office.log("reply")
+    scenarios.move_clock(day)  // The timer hasn't run yet.
+    expect office.reopened_by(event) == [a]
+    expect office.team.status(a) == "awake" and office.team.ends(a) == ["canceled"]
+  })
+}
+
 test "one that came back can be snoozed, canceled and brought back again" {
   with_office(office => {
     a = office.sleeper(unless(march(5), reply))
