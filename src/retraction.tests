@@ -1,4 +1,3 @@
-import arrays
 import json
 import time
 import server/scenarios { Reply, TestClient, day, kill, start, wait }
@@ -117,11 +116,9 @@ test "the event that stands in is the earliest to have happened, on that account
     _ = office.log("order", "2027-03-02T12:00:00Z")
     _ = office.log("sample_arrived", "2027-03-02T12:00:00Z", "Globex")
     sixth = office.log("sample_arrived", account: "ACME")
-    [fifth, third, fourth, second] = arrays.map(
-      [5, 3, 4, 2],
-      number => office.log("sample_arrived", "2027-03-0{number}T12:00:00Z"),
-    )
-    for (event, ends_on) in [(third, 12), (second, 14), (fourth, 15), (fifth, 16), (sixth, 31)] {
+    dated = Map.of([5, 3, 4, 2], n => (n, office.log("sample_arrived", "2027-03-0{n}T12:00:00Z")))
+    for (number, ends_on) in [(3, 12), (2, 14), (4, 15), (5, 16), (6, 31)] {
+      event = dated.get(number) else sixth
       expect office.reopened_by(event).is_empty()
       expect office.ends_on(a) == "2027-03-{ends_on}"
     }
