@@ -85,6 +85,7 @@ def remove_with_the_most_invitations(data):
         team = found(ann)
         for_each(leads[1:], lambda lead: accept(lead, invite(ann, team)))
         codes = for_each(leads, lambda lead: [invite(lead, team) for _ in range(MAX_UNUSED)])
+        connections.clear()  # The server closes one that has been idle for five minutes.
         invite(ann, team, 409)
         began = time.monotonic()
         remove(ann, team, bob)
