@@ -15,6 +15,8 @@ None.
 9. While a sign-up code is set, nobody gets an account without it.
 10. An event that I've taken back never again wakes or cancels anything, and no promise stays canceled because of it.
 11. What a person finished or canceled by hand stays closed.
+12. Once I've corrected a follow-up's account, nothing logged on the wrong one wakes or cancels it.
+13. A correction never counts as putting a follow-up off.
 
 ## Other rules
 - If a cancellation makes a wait impossible, its follow-up wakes at once and says why.
@@ -27,13 +29,18 @@ None.
 - A delay counts calendar days, from the first time that its event happened since the snooze was set.
 - An event has to have both happened and been logged since a snooze was set. It can't be dated in the future.
 - If the server's clock is set back, a closing or an event with no `happened_at` still counts, as coming just after all that a snooze has heard. The snooze may not end until the clock is back at that time.
-- A new snooze knows nothing that the one before it heard. Each counts as putting the follow-up off, even if it only corrects the last.
+- A new snooze knows nothing that the one before it heard. Each counts as putting the follow-up off, even if it only mends a slip in the last.
 - Accounts match whatever their case, or spaces at either end. A kind of event is up to 64 lower-case letters, digits and underscores.
 - A closed follow-up only reopens by a retraction. A retraction can't be undone, and a team's settings can't be changed.
 - An event that takes a retracted one's place counts from when it happened, even if it was logged late, after the snooze would have woken without them both.
 - A canceled follow-up is judged again on all else that it had heard, even the cancellation of one that has since come back. If it stays canceled, its reasons give the events that now count.
 - A retraction changes nothing in a follow-up's history, not even the reasons there.
 - What a person did about a mistaken event still counts. If they finished a follow-up that it woke, and that canceled another, the other stays canceled.
+- A corrected sleeper catches up on the right account's events since its snooze was set, apart from retracted ones. Each counts from when it happened, even if it was logged late, after the snooze would have woken on that account.
+- A snooze that was due before a correction has ended first, on the account that it had, even if the timer hadn't run yet.
+- A corrected sleeper still hears of the follow-ups that it names, even one that an event on its old account cancels.
+- A correction that ends a snooze leaves it waiting for nothing, so the quota of 1,000 doesn't refuse it.
+- In a correction, a `title` or `account` that's null gets 400, as it does when adding a follow-up.
 - An invitation that has ended gets the same 404 as one that never existed, and doesn't count toward its sender's quota.
 - A lead can't remove themselves.
 - The sign-up code is checked before the name and password, and one that isn't text counts as missing. It never appears in a reply, the log or the stored data.
