@@ -28,7 +28,7 @@ fn undo_effects(
   claim state.keeps_snoozes_of(old state)
 
   now = retraction.at
-  stand_ins = StandIns(state, scope, event)
+  stand_ins = StandIns(state, scope, event.account, [event.kind])
   correct_sleepers(edit state, scope, event, stand_ins, now)
   reopened = judge_again(edit state, scope, event, stand_ins)
   change = Change { at: now, reason: :reopened(kind: event.kind, by: retraction.by_name) }
