@@ -4,7 +4,7 @@ import ./condition { Kind }
 import ./forecast { Fact }
 import ./meaning { has_happened, has_objection }
 import ./snooze { Ending, Snooze }
-import ./state { Name }
+import ./state { Name, account_key }
 
 pub type Reason =
   | created
@@ -126,6 +126,11 @@ pub fn FollowUp.stage(self) -> Stage {
 }
 
 pub fn FollowUp.is_open(self) -> Bool { @status is :awake(_) | :asleep(_) }
+
+// Whether that's its account, however it's spelled.
+pub fn FollowUp.is_on(self, account: Str) -> Bool {
+  @account == account or account_key(@account) == account_key(account)
+}
 
 pub fn FollowUp.waits_on(self) -> List<Text> {
   claim every id: Text {

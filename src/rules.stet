@@ -140,7 +140,9 @@ pub fn guard_follow_ups(
   // All who wait for one thing are told in one change, which has to fit in a step of the timer.
   no_crowds = follow_ups.all_changes(before.follow_ups, ((team, _), old_row, new_row) => {
     item = open(new_row else return true)
-    if old_row is some(earlier) and open(earlier).times_snoozed == item.times_snoozed {
+    if old_row is some(earlier)
+        and open(earlier).times_snoozed == item.times_snoozed
+        and open(earlier).is_on(item.account) {
       return true
     }
 

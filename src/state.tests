@@ -458,6 +458,25 @@ test "at most 1,000 follow-ups wait for the same thing" {
   })
 }
 
+fn edit_follow_up(edit state: State, id: Str, change: fn(edit FollowUp)) {
+  var item = copy open(state.follow_ups.get(("north", id)) else panic("that follow-up was added"))
+  change(edit item)
+  state.follow_ups.put(("north", id), Private("north", item))
+}
+
+test "a sleeper can't join 1,000 others by a change of account" {
+  count = each(1_000, 1_001)
+  var before = north()
+  for i in 1..count {
+    put_follow_up(edit before, "{i}", asleep(), times_snoozed: 1)
+  }
+
+  edit_follow_up(edit before, "asleep", item => item.account = "Acne")
+  expect (count == 1_000) == is_allowed_in(before, "bo", state => {
+    edit_follow_up(edit state, "asleep", item => item.account = "ACME")
+  })
+}
+
 test "a team logs at most 1,000,000 events" {
   set_time_limit(480s)
   var full = north()
