@@ -36,14 +36,19 @@ pub fn accept(client: TestClient, code: Str) -> Reply {
   client.post("/invitations/accept", json.object().put("code", code).finish())
 }
 
-// Gives the manager a follow-up for Acme, and returns its id.
-pub fn TestTeam.add(self, title: Str) -> Text {
-  body = json.object().put("title", title).put("account", "Acme").finish()
+// Gives the manager a follow-up, and returns its id.
+pub fn TestTeam.add(self, title: Str, account: Str = "Acme") -> Text {
+  body = json.object().put("title", title).put("account", account).finish()
   @manager.post("{@path}/follow-ups", body).text_at("id")
 }
 
 pub fn TestTeam.act(self, id: Str, action: Str, body: Str = "") -> Reply {
   @manager.post("{@path}/follow-ups/{id}/{action}", body)
+}
+
+// Corrects its account.
+pub fn TestTeam.move(self, id: Str, account: Str) -> Reply {
+  @manager.patch("{@path}/follow-ups/{id}", json.object().put("account", account).finish())
 }
 
 pub fn TestTeam.show(self, id: Str) -> Reply { @manager.get("{@path}/follow-ups/{id}") }

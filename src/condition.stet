@@ -55,6 +55,11 @@ pub fn Condition.follow_ups(self) -> List<Text> {
   @parts().filter_map(part => if part is :done(id) { some(copy id) } else { none })
 }
 
+// The kinds of event that it names, even in a `cancel_if`.
+pub fn Condition.kinds(self) -> List<Kind> {
+  @parts().filter_map(part => if part is :event(kind) { some(copy kind) } else { none })
+}
+
 pub spec fn Condition.has_unless(self) -> Bool {
   match self {
     :date(_) | :event(_) | :done(_) => false

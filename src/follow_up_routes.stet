@@ -1,4 +1,4 @@
-// The routes that make, show, snooze and close follow-ups.
+// The routes that make, show, correct, snooze and close follow-ups.
 import error
 import json { Json }
 import time { Date }
@@ -7,6 +7,7 @@ import server/verbs { Verbs }
 import ./access { Viewer }
 import ./follow_up { Change, FollowUp, Stage, Status }
 import ./condition { Condition }
+import ./correction
 import ./snooze { Snooze }
 import ./waking
 import ./pages { Page, Wanted }
@@ -24,6 +25,11 @@ pub fn add_routes(edit router: http.Router<Text>) {
     group.write("POST /teams/:team/follow-ups/:id/wake", wake)
     group.write("POST /teams/:team/follow-ups/:id/done", finish)
     group.write("POST /teams/:team/follow-ups/:id/cancel", cancel)
+  })
+
+  // This may also read all of the team's events.
+  router.with(http.Options { cpu: 30s }, group => {
+    group.write("PATCH /teams/:team/follow-ups/:id", correct)
   })
 }
 
@@ -117,6 +123,26 @@ fn reassign(
       code: "not_a_member",
     )
     viewer.scope.reassign(edit state, id, new.owner)
+  })
+}
+
+data Correction { title: Name?, account: Name? }
+Correction is Json { null_is_none = false }
+
+fn correct(
+  caller: SignedIn<Text>,
+  request: Request,
+  team: Str,
+  id: Str,
+  new: Correction,
+) -> Response {
+  error.check(
+    new.title is not none or new.account is not none,
+    "give a title, an account or both",
+    code: "nothing_to_correct",
+  )
+  change_open(caller, request, team, id, (state, viewer, now) => {
+    correction.correct(edit state, viewer.scope, id, new.title, new.account, now)
   })
 }
 

@@ -24,8 +24,8 @@ pub fn with_office(scene: fn(Office)) {
 }
 
 // Adds a follow-up that sleeps until 31 March at the latest.
-pub fn Office.sleeper(self, until: Str) -> Text {
-  id = @team.add("Call")
+pub fn Office.sleeper(self, until: Str, account: Str = "Acme") -> Text {
+  id = @team.add("Call", account)
   expect @team.act(id, "snooze", `{"wake_by":"2027-03-31","until":` + until + "}").status() == 200
   id
 }

@@ -368,6 +368,7 @@ test "a change never gets ahead of a backlog of due snoozes" {
     scenarios.move_clock(day)
     expect team.act(last, "done").status() == 503
     expect team.retract(event).text_at("error") == "still_waking"
+    expect team.move(last, "Globex").text_at("error") == "still_waking"
     wait(2m)
     expect team.retract(event).status() == 200
     expect team.act(last, "done").status() == 200
