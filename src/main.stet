@@ -11,6 +11,8 @@
 // - A retracted event still counts, or a promise stays canceled by one. rules.stet refuses a
 //   retraction that leaves it in a sleeper, or leaves a cancellation whose `Grounds` don't hold.
 // - What a person closed comes back. rules.stet only lets the service's own cancellation be undone.
+// - A corrected follow-up goes by its old account's events, or counts as put off. rules.stet
+//   refuses a correction that leaves such an event in a sleeper, or that comes with a new snooze.
 // - An outsider sees a team's work. Rows are `Private`, and the claim below says who opens them.
 // - An outsider changes it. rules.stet refuses anyone but its members and the timer.
 // - An invitation outlives a removal from its team. `State.rules` is proved of every route.

@@ -287,6 +287,42 @@ pub fn guard_retractions(
   tx.guard_rule("a follow-up only reopens when an event that it heard is retracted", reopens_fairly)
 }
 
+// What a change of title or account has to leave behind.
+pub fn guard_corrections(
+  before: State,
+  after: State,
+  edit tx: Tx,
+  open: pure fn(Private<FollowUp>) -> read FollowUp,
+) {
+  is_not_put_off = after.follow_ups.all_changes(before.follow_ups, (_, old_row, new_row) => {
+    was = open(old_row else return true)
+    item = open(new_row else return true)
+    item.times_snoozed == was.times_snoozed
+      or (item.title == was.title and item.account == was.account)
+  })
+
+  tx.guard_rule("a correction never counts as putting a follow-up off", is_not_put_off)
+
+  is_forgotten = after.follow_ups.all_changes(before.follow_ups, ((team, _), old_row, new_row) => {
+    item = open(new_row else return true)
+    :asleep(sleep) = item.status else return true
+    open(old_row else return true).is_on(item.account)
+      or goes_only_by(after, team, item.account, sleep.snooze)
+  })
+
+  tx.guard_rule("a sleeper that changes account only counts the new one's events", is_forgotten)
+}
+
+// Whether every event that the snooze knows of is one of that account's, and still counts.
+fn goes_only_by(state: State, team: Str, account: Str, snooze: Snooze) -> Bool {
+  key = account_key(account)
+  not goes_by_retracted(state, team, snooze) and snooze.facts.all(fact => {
+    if fact.what is not :event(_) { return true }
+    number = fact.event_number() else return false
+    state.events.count_by(it => it.account, (team, key, number)) > 0
+  })
+}
+
 fn goes_by_retracted(state: State, team: Str, snooze: Snooze) -> Bool {
   snooze.event_numbers()
     .any(number => state.events.count_by(it => it.retracted, (team, number)) > 0)

@@ -259,6 +259,7 @@ pub State is saved_state.Stored {
       stored => open(stored),
       stored => open(stored),
     )
+    rules.guard_corrections(before, after, edit tx, stored => open(stored))
     rules.guard_sleepers(before, after, edit tx, stored => open(stored), stored => open(stored))
   }
 }

@@ -477,6 +477,30 @@ test "a sleeper can't join 1,000 others by a change of account" {
   })
 }
 
+test "a correction never counts as putting a follow-up off" {
+  (title, account) = (each("Call", "Visit"), each("Acme", "ACME", "Globex"))
+  is_snoozed = each(true, false)
+  expect (not is_snoozed or (title == "Call" and account == "Acme")) == is_allowed("bo", state => {
+    if is_snoozed {
+      put_follow_up(edit state, "open", asleep(), times_snoozed: 1)
+    }
+
+    edit_follow_up(edit state, "open", item => item = FollowUp { ..item, title, account })
+  })
+}
+
+// Of Acme's replies, the third counts and the fourth has been retracted. 0 is one with no number.
+test "a sleeper that changes account only counts the new one's events" {
+  (number, account) = (each(0, 3, 4), each("Acme", "ACNE", "Globex"))
+  var before = canceled_by_reply()
+  put_follow_up(edit before, "asleep", asleep(ruled_out_by(number)), times_snoozed: 1)
+  edit_follow_up(edit before, "asleep", item => item.account = "Acne")
+  is_fair = account == "ACNE" or (account == "Acme" and number == 3)
+  expect is_fair == is_allowed_in(before, "bo", state => {
+    edit_follow_up(edit state, "asleep", item => item.account = account)
+  })
+}
+
 test "a team logs at most 1,000,000 events" {
   set_time_limit(480s)
   var full = north()
