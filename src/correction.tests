@@ -168,3 +168,89 @@ test "a correction that would make 1,001 wait for the same thing changes nothing
     expect team.show(a).body == asleep.replace("Call", "Chase the quote").replace("Acne", "Acme")
   })
 }
+
+test "reasons give a follow-up's new title, even in a history" {
+  with_office(office => {
+    team = office.team
+    a = team.add("Qoute")
+    b = office.sleeper(unless(reply, done(a)))
+    _ = office.log("reply")
+    history = "{team.path}/follow-ups/{b}/history"
+    shown = [team.show(b).body, office.cy.get(history).body]
+    expect shown.all(text => text.contains("'Qoute' being done"))
+
+    _ = office.correct_as(team.manager, a, `{"title":"Quote"}`)
+    expect [team.show(b).body, office.cy.get(history).body]
+      == shown.map(text => text.replace("Qoute", "Quote"))
+  })
+}
+
+test "one that the wrong account's event has woken stays awake, with the same reasons" {
+  with_office(office => {
+    a = office.mistyped(unless(order, reply))
+    _ = office.log("reply")
+    _ = office.log("order", account: "Acne")
+    woken = office.team.show(a).body
+    wait(day)
+    expect office.move(a, "Acme").body == woken.replace("Acne", "Acme")
+  })
+}
+
+test "a snooze that's due before a correction ends first, even if the timer hasn't run" {
+  with_office(office => {
+    a = office.mistyped(after_sample)
+    _ = office.log("sample_arrived", account: "Acne")
+    scenarios.move_clock(day * 3)
+    expect office.move(a, "Acme").text_at("since") == "2027-03-04T00:00:00.000Z"
+  })
+}
+
+test "a sleeper doesn't catch up on an event that's from before its snooze, or was taken back" {
+  with_office(office => {
+    _ = office.log("reply")
+    a = office.mistyped(reply)
+    _ = office.log("reply", "2027-02-28T12:00:00Z")
+    _ = office.retract(office.log("reply"))
+    _ = office.log("order")
+    expect office.move(a, "Acme").text_at("status") == "asleep"
+    expect office.ends_on(a) == "2027-03-31"
+  })
+}
+
+test "a sleeper catches up on an event that was logged late from when it happened" {
+  with_office(office => {
+    a = office.mistyped(unless(order, reply))
+    wait(day * 2)
+    _ = office.log("order")
+    _ = office.log("reply", "2027-03-02T12:00:00Z")
+    _ = office.move(a, "Acme")
+    expect office.team.reasons(a)
+      == ["It's no longer needed.", "The event reply happened on 2027-03-02."]
+  })
+}
+
+test "what a correction canceled comes back once the new account's events are taken back" {
+  with_office(office => {
+    a = office.mistyped(unless(march(10), all([reply, order])))
+    wrong = office.log("reply", account: "Acne")
+    (first, _) = (office.log("reply"), office.log("order"))
+    wait(day)
+    second = office.log("reply")
+    wait(day)
+    expect office.move(a, "Acme").text_at("status") == "canceled"
+    expect office.reopened_by(first).is_empty()
+    expect office.reopened_by(second) == [a]
+    expect office.reopened_by(wrong).is_empty()
+    expect office.move(a, "Globex").text_at("status") == "awake"
+  })
+}
+
+test "a correction that ends a snooze isn't refused for the 1,000 that it would have joined" {
+  set_time_limit(120s)
+  with_office(office => {
+    a = office.mistyped(reply)
+    _ = office.log("reply")
+    for _ in 0..1_000 { _ = office.sleeper(reply) }
+    expect office.move(a, "Acme").text_at("status") == "awake"
+  })
+}

@@ -7,6 +7,7 @@ import ./clients { all, any, done, new_team, unless }
 import ./condition { Condition, Kind, Unless }
 import ./model { Instant, ModelSnooze, ModelTeam }
 import ./calendar { TeamTime }
+import ./correction
 import ./retraction
 import ./state { Retraction, Team }
 import ./main { with_server }
@@ -511,6 +512,58 @@ test "an event from before they were numbered goes on counting, but only for tho
   expect end_some_due(edit state, scope, now)
   expect take_back(edit state, scope, "reply", reply, now) == ["missed"]
   expect scope.follow_up(state, "heard").stage() == :canceled
+}
+
+fn move_to(edit state: State, scope: Scope, id: Str, account: Text, now: Moment) {
+  correction.correct(edit state, scope, id, title: none, account: account, now: now)
+}
+
+const accounts: List<Text> = ["Acme", "ACME", "Acne", "Globex"]
+
+test "a corrected sleeper is left just as if it had always been on its account" {
+  // Either the clock jumps about, or events are logged late. Times often tie.
+  does_clock_jump = each(true, false)
+  for seed in 0..1_000 {
+    var rng = random.new(u64(seed)), state = State {}, now = Moment.epoch() + 12h
+    scope = add_team(edit state)
+    add_awake(edit state, scope, "quote")
+    until = Condition.all(model.kinds.map(kind => Condition.event(kind)) + [:done("quote")])
+    closing_step = 4 + rng.below(20)
+    for step in 0..24 {
+      if step == 3 {
+        for id in ["moved", "steady"] { add_sleeper(edit state, scope, id, until, now) }
+      }
+
+      now = now + 30m * if does_clock_jump { rng.below(3) - 1 } else { rng.below(2) }
+      lateness = if does_clock_jump { 0h } else { 30m * rng.below(4) }
+      event = happened(model.kinds[rng.below(model.kinds.size)], now - lateness)
+      _ = log(edit state, scope, "{step}", Event { ..event, account: accounts[rng.below(4)] }, now)
+      if step == closing_step {
+        apply(edit state, scope, "quote", :finish, Change { at: now, reason: :by_hand("ann") })
+      }
+
+      if step >= 3 and rng.below(4) == 0 {
+        move_to(edit state, scope, "moved", accounts[rng.below(4)], now)
+      }
+    }
+
+    move_to(edit state, scope, "moved", "Acme", now)
+    expect heard(state, scope, "moved") == heard(state, scope, "steady")
+  }
+}
+
+test "an event from before they were numbered outlasts a new spelling, but not a new account" {
+  var state = State {}
+  scope = add_team(edit state)
+  add_sleeper(edit state, scope, "call", :all([:event("reply"), :event("order")]))
+  now = Moment.epoch() + 2h
+  old_reply = happened("reply", now)
+  state.events.insert(scope.key("old"), Private("north", old_reply))
+  announce_event(edit state, scope, old_reply, now)
+  for (account, known) in [("ACME", 1), ("Acne", 0), ("Acme", 0)] {
+    move_to(edit state, scope, "call", account, now)
+    expect heard(state, scope, "call").size == known
+  }
 }
 
 // The model test in main.tests seldom reopens anything, so here every snooze has an `unless`.
