@@ -117,6 +117,45 @@ test "of retractions that race, one takes each event back, and one reopens the f
   })
 }
 
+test "whatever fails, a correction happens whole or not at all" with scenarios {
+  with_server(() => {
+    team = new_team()
+    (chase, visit) = (team.add("Chase", "Acne"), team.add("Visit"))
+    _ = team.snooze(chase, clients.unless(`{"date":"2027-03-05"}`, `{"event":"reply"}`))
+    _ = team.snooze(visit, clients.done(chase))
+    _ = team.log("reply")
+    (lead, path) = (team.lead.with_header("idempotency-key", "k"), "{team.path}/follow-ups/{chase}")
+    call = lead.new_request("PATCH", path, `{"title":"Ask","account":"Acme"}`)
+
+    reply = simulate(() => call.send())
+    is_saved = team.show(chase).text_at("account") == "Acme"
+    if reply.end is :status(200) { expect is_saved }
+    expect (team.show(chase).text_at("title"), team.status(chase), team.status(visit))
+      == if is_saved { ("Ask", "canceled", "awake") } else { ("Chase", "asleep", "asleep") }
+
+    expect call.send().status() == 200
+    expect team.ends(chase) == ["canceled"] and team.ends(visit) == ["woken"]
+  })
+}
+
+test "when corrections race with events, a sleeper hears just its new account's" with scenarios {
+  with_server(() => {
+    team = new_team()
+    id = team.add("Call", "Acne")
+    _ = team.snooze(id, clients.all([`{"event":"reply"}`, `{"event":"paid"}`]))
+    _ = simulate(only: [], () => tasks.map_index(4, i => match i {
+      0 => team.log("reply")
+      1 => team.log("paid", "Acne")
+      2 => team.lead.patch("{team.path}/follow-ups/{id}", `{"title":"Ask"}`)
+      else => team.move(id, "Acme")
+    }))
+
+    expect (team.status(id), team.show(id).text_at("title")) == ("asleep", "Ask")
+    _ = team.log("paid")
+    expect team.ends(id) == ["woken"]
+  })
+}
+
 // Lets the next midnight pass with faults, and then gives the timer time to recover. A simulation
 // only tries so many, so the kinds are shared between two, which then try them all.
 fn pass_midnight_with_faults() {
@@ -170,11 +209,24 @@ test "when two events and its owner race to wake a follow-up, it wakes once" wit
   })
 }
 
-fn log_event(team: TestTeam, edit expected: ModelTeam, kind: Str) {
-  reply = team.log(kind)
+fn log_event(team: TestTeam, edit expected: ModelTeam, kind: Str, account: Str = "Acme") {
+  reply = team.log(kind, account)
   expect reply.status() == 201
-  expected.events.push(reply.text_at("id"))
-  expected.pass(Instant { day: expected.today, events: [kind], event_id: reply.text_at("id") })
+  event_id = reply.text_at("id")
+  expected.events.push(event_id)
+  expected.pass(Instant { day: expected.today, events: [kind], account, event_id })
+}
+
+// Logs an event on any account, or moves an open follow-up to one.
+fn use_any_account(edit rng: random.Rng, team: TestTeam, edit expected: ModelTeam) {
+  (account, open) = (model.draw_account(edit rng), expected.open())
+  if open.is_empty() or rng.below(2) == 0 {
+    return log_event(team, edit expected, model.kinds[rng.below(model.kinds.size)], account)
+  }
+
+  id = open[rng.below(open.size)]
+  expect team.move(id, account).status() == 200
+  expected.correct(id, account)
 }
 
 // Logs an event, or retracts one of the last few.
@@ -190,7 +242,7 @@ fn make_or_mend_mistake(edit rng: random.Rng, team: TestTeam, edit expected: Mod
 
 fn take_random_step(edit rng: random.Rng, team: TestTeam, edit expected: ModelTeam) {
   today = expected.today
-  open = expected.statuses.filter((_, status) => status is "awake" | "asleep").keys()
+  open = expected.open()
   if open.size < 6 { return expected.statuses.put(team.add("Call"), "awake") }
   id = open[rng.below(open.size)]
   match rng.below(12) {
@@ -233,7 +285,15 @@ fn take_random_step(edit rng: random.Rng, team: TestTeam, edit expected: ModelTe
 
 test "weeks of a team's work go as the model says" with scenarios {
   set_time_limit(480s)
-  (seed, has_mistakes) = (each(0..8), each(false, true))
+  work_for_weeks(each(0..8), has_mistakes: each(false, true), has_corrections: false)
+}
+
+test "weeks of work with corrections go as the model says" with scenarios {
+  set_time_limit(480s)
+  work_for_weeks(each(0..6), has_mistakes: true, has_corrections: true)
+}
+
+fn work_for_weeks(seed: Int, has_mistakes: Bool, has_corrections: Bool) {
   with_server(() => {
     var team = new_team()
     var rng = random.new(u64(seed))
@@ -245,7 +305,9 @@ test "weeks of a team's work go as the model says" with scenarios {
       }
 
       wait(1s)
-      if has_mistakes and rng.below(5) < 2 {
+      if has_corrections and rng.below(5) < 2 {
+        use_any_account(edit rng, team, edit expected)
+      } else if has_mistakes and rng.below(5) < 2 {
         make_or_mend_mistake(edit rng, team, edit expected)
       } else {
         take_random_step(edit rng, team, edit expected)

@@ -10,7 +10,8 @@ pub type Standing = waiting | came_true(Int) | never_can | not_needed
 pub data Instant {
   day: Int,
   events: List<Text> = [],
-  event_id: Text = "",  // if it has one event, which may be retracted
+  account: Text = "Acme",  // that its events are on
+  event_id: Text = "",     // if it has one event, which may be retracted
   done: List<Text> = [],
   canceled: List<Text> = [],
 }
@@ -71,6 +72,10 @@ fn true_if(holds: Bool, now: Instant) -> Standing {
 
 pub const kinds: List<Text> = ["a", "b", "c"]
 
+const accounts: List<Text> = ["Acme", "ACME", "Acne", "Globex"]
+
+pub fn draw_account(edit rng: random.Rng) -> Text { accounts[rng.below(accounts.size)] }
+
 pub fn draw_condition(edit rng: random.Rng, depth: Int, today: Int, ids: [Text]) -> Condition {
   shape = rng.below(if depth == 0 { 3 } else { 9 })
   parts = List.filled_by(
@@ -88,10 +93,11 @@ pub fn draw_condition(edit rng: random.Rng, depth: Int, today: Int, ids: [Text])
   }
 }
 
-// A model of a whole team, whose follow-ups are all for one account.
+// A model of a whole team.
 pub data ModelTeam {
   today: Int,
   statuses: Map<Text, Text> = Map(),
+  accounts: Map<Text, Text> = Map(),  // Of those that were corrected. The rest are for Acme.
   snoozes: Map<Text, ModelSnooze> = Map(),
   events: List<Text> = [],  // The ids of those that haven't been retracted.
 
@@ -101,10 +107,17 @@ pub data ModelTeam {
 
 pub data ModelSnooze { until: Condition, wake_by: Int, seen: List<Instant> = [] }
 
-fn ModelSnooze.status(self) -> Text {
+// A snooze sees all that happens in its team, and only heeds the events on this account.
+fn ModelSnooze.status(self, account: Str) -> Text {
   var watcher = Watcher {}
   for instant in @seen {
-    standing = watcher.look(@until, instant)
+    is_heeded = instant.account.lower_ascii() == account.lower_ascii()
+    standing = if is_heeded {
+      watcher.look(@until, instant)
+    } else {
+      watcher.look(@until, Instant { ..instant, events: [] })
+    }
+
     if standing is :came_true(_) | :never_can or instant.day == @wake_by { return "awake" }
     if standing is :not_needed { return "canceled" }
   }
@@ -133,7 +146,7 @@ fn ModelSnooze.leave_out(edit self, event: Str) {
 pub fn ModelTeam.retract(edit self, event: Str) -> List<Text> {
   @events.retain(id => id != event)
   for _, edit snooze in @unnecessary { snooze.leave_out(event) }
-  reopened = @unnecessary.filter((_, snooze) => snooze.status() != "canceled").keys()
+  reopened = @unnecessary.filter((id, snooze) => snooze.status(@account(id)) != "canceled").keys()
   for id in reopened {
     @statuses[id] = "awake"
     _ = @unnecessary.swap_remove(id)
@@ -148,10 +161,21 @@ pub fn ModelTeam.retract(edit self, event: Str) -> List<Text> {
   reopened
 }
 
+fn ModelTeam.account(self, id: Str) -> Text { @accounts.get(id) else "Acme" }
+
+pub fn ModelTeam.correct(edit self, id: Str, account: Str) {
+  @accounts[id] = account
+  @pass(Instant { day: @today })
+}
+
+pub fn ModelTeam.open(self) -> List<Text> {
+  @statuses.filter((_, status) => status is "awake" | "asleep").keys()
+}
+
 fn ModelTeam.first_to_end(self) -> (Text, Text)? {
   for id, status in @statuses {
     if status != "asleep" { continue }
-    now = (@snoozes.get(id) else panic("a sleeper has a snooze")).status()
+    now = (@snoozes.get(id) else panic("a sleeper has a snooze")).status(@account(id))
     if now != "asleep" { return (id, now) }
   }
 

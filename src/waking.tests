@@ -5,7 +5,7 @@ import time { Date }
 import server/scenarios { day, hour, kill, start, wait }
 import ./clients { all, any, done, new_team, unless }
 import ./condition { Condition, Kind, Unless }
-import ./model { Instant, ModelSnooze, ModelTeam }
+import ./model { Instant, ModelSnooze, ModelTeam, draw_account }
 import ./calendar { TeamTime }
 import ./correction
 import ./retraction
@@ -518,8 +518,6 @@ fn move_to(edit state: State, scope: Scope, id: Str, account: Text, now: Moment)
   correction.correct(edit state, scope, id, title: none, account: account, now: now)
 }
 
-const accounts: List<Text> = ["Acme", "ACME", "Acne", "Globex"]
-
 test "a corrected sleeper is left just as if it had always been on its account" {
   // Either the clock jumps about, or events are logged late. Times often tie.
   does_clock_jump = each(true, false)
@@ -537,13 +535,13 @@ test "a corrected sleeper is left just as if it had always been on its account" 
       now = now + 30m * if does_clock_jump { rng.below(3) - 1 } else { rng.below(2) }
       lateness = if does_clock_jump { 0h } else { 30m * rng.below(4) }
       event = happened(model.kinds[rng.below(model.kinds.size)], now - lateness)
-      _ = log(edit state, scope, "{step}", Event { ..event, account: accounts[rng.below(4)] }, now)
+      _ = log(edit state, scope, "{step}", Event { ..event, account: draw_account(edit rng) }, now)
       if step == closing_step {
         apply(edit state, scope, "quote", :finish, Change { at: now, reason: :by_hand("ann") })
       }
 
       if step >= 3 and rng.below(4) == 0 {
-        move_to(edit state, scope, "moved", accounts[rng.below(4)], now)
+        move_to(edit state, scope, "moved", draw_account(edit rng), now)
       }
     }
 
@@ -568,7 +566,8 @@ test "an event from before they were numbered outlasts a new spelling, but not a
 
 // The model test in main.tests seldom reopens anything, so here every snooze has an `unless`.
 test "cancellations are judged again as the model says" {
-  set_time_limit(120s)
+  set_time_limit(240s)
+  has_corrections = each(false, true)
   var reopenings = 0
   for seed in 0..1_500 {
     var rng = random.new(u64(seed)), state = State {}, expected = ModelTeam { today: 0 }
@@ -595,7 +594,11 @@ test "cancellations are judged again as the model says" {
 
       now = Moment.epoch() + day * expected.today + 1s * step
       with_catch_up(edit state, scope, now, current => {
-        reopenings += log_or_take_back(edit rng, edit current, scope, edit expected, now)
+        if has_corrections and rng.below(3) == 0 {
+          use_any_account(edit rng, edit current, scope, edit expected, now)
+        } else {
+          reopenings += log_or_take_back(edit rng, edit current, scope, edit expected, now)
+        }
       })
 
       for id, status in expected.statuses {
@@ -604,7 +607,28 @@ test "cancellations are judged again as the model says" {
     }
   }
 
-  expect reopenings > 1_000
+  expect reopenings > if has_corrections { 500 } else { 1_000 }
+}
+
+// Logs an event on any account, or moves an open follow-up to one.
+fn use_any_account(
+  edit rng: random.Rng,
+  edit state: State,
+  scope: Scope,
+  edit expected: ModelTeam,
+  now: Moment,
+) {
+  (account, open) = (draw_account(edit rng), expected.open())
+  if rng.below(2) == 0 {
+    (id, kind) = ("{now}", model.kinds[rng.below(model.kinds.size)])
+    _ = log(edit state, scope, id, Event { ..happened(kind, now), account }, now)
+    expected.events.push(id)
+    return expected.pass(Instant { day: expected.today, events: [kind], account, event_id: id })
+  }
+
+  id = open[rng.below(open.size)]
+  move_to(edit state, scope, id, account, now)
+  expected.correct(id, account)
 }
 
 // Returns how many follow-ups that reopened.
