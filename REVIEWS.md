@@ -67,3 +67,66 @@ Each is as NOTES.md or README.md says, was tried, and could hurt a user.
 - The deepest conditions, a circle of 10,000, and removing the owner of 10,000 of the largest snoozes.
 - A real midnight with 10,000 linked endings, and a kill five seconds in. Each ended once, within 61
   seconds, and another team's writes took at most 0.2 seconds.
+
+## 2027-01-07, at cae8a6e
+A second look at the same code, mostly at what the review above left out: outages, a disk that can't be
+written, a clock that's wrong, and runs of many days. One new bug, seen in the built server with its clock
+shifted. The two above haven't been mended, and weren't tried again.
+
+### 1. After an outage, one large team's backlog holds up every team for minutes
+**Input.** On 1 March, add 10,000 follow-ups to Ann's team, on UTC and spread over ten accounts. Snooze
+each with `wake_by` 31 March.
+1. The first 1,000 wait for `{"unless": {"wait_for": {"event": "order"}, "cancel_if": {"date": "2027-03-02"}}}`.
+2. Each of the other 9,000 waits for `{"any": [{"date": "2027-03-03"}, {"all": [{"done": ID}, …]}]}`.
+   Counting from 0, number i names 47 of the first 1,000: those from i to i + 46, modulo 1,000.
+3. Stop the server, and start it at 08:00 on 3 March. Bob, in a team of his own, logs an event every half
+   second.
+
+**Right answer.** The backlog ends in "about a minute for the largest team", as NOTES.md says, and other
+teams carry on. With no outage, the same snoozes ended in 40 to 44 seconds over the two midnights, and
+Bob never waited over 0.05 seconds.
+
+**What it did.** It took about 110 seconds, in each of four runs. Bob's writes waited 10 seconds at a
+time, and 90 seconds in all. Logging in took up to 10 seconds, and Ann's events got 503 `still_waking`
+throughout. The log said eight times that "due is stuck … it took too long, so it wasn't saved". Every
+snooze did end at last.
+
+It takes a team near its limits. Longer titles and more dates took 196 and 223 seconds. With 20 names in
+place of 47, it was over in 6 seconds, and Bob waited 2. It can happen briefly with no outage: when a
+reply canceled the 1,000 five seconds before 3 March, Bob waited 9 seconds, once.
+
+### For the owner to decide
+Each was tried, breaks no rule in NOTES.md or README.md, and could hurt a user.
+- **One manager can use up a team's quotas for good.** A million events and 500,000 follow-ups took three
+  and a half minutes. Even once he was removed, logging a real reply got 409. So "5 March unless `reply`"
+  woke, and said that no reply had come. Nothing frees either quota.
+- **After an outage of over a week, a cancellation may be on no daily list.** One was due on 2 March, and
+  the server came back on the 10th. It was canceled then, as of the 2nd, and `canceled` was empty.
+- **While the disk can't be written, the daily list looks normal.** It gave 200, without a follow-up whose
+  last date had begun, and `/healthz` gave 200 too. Only writes (507) and the log showed anything wrong.
+- **A clock that was fast loses a dated reply.** Snooze until a `reply` while the clock is three days
+  ahead, and put it right. A reply with a true `happened_at` gets 201 and never counts. One with no
+  `happened_at` wakes the follow-up three days late, and the reason gives that day as the reply's.
+- **A clock that jumps ahead cancels for good.** Three seconds in the wrong year canceled "`order` unless
+  20 March". With the clock put right it stayed canceled, and there's no event to retract.
+- **A team with 10,000 open follow-ups can't take back an event that canceled one** (409). Until it closes
+  something, its other sleepers go on counting that event.
+- **Putting off only the last date loses what was heard.** "Three days after `sample_arrived`" had heard
+  the sample. Snoozed again with a later `wake_by`, its `ends_at` went from 12 March to 30 April.
+
+### Tried, with nothing found
+- 100 random runs of 150 steps, against a new model, over weeks and in nine time zones as their clocks
+  change. They had outages, backdated events, retractions and corrections, and compared statuses, `since`,
+  `ends_at`, the events that reasons give, and both lists. 98 agreed. Two stopped at Havana's midnight,
+  which the next line explains.
+- Midnight in 598 zones, around each change of the clocks for three years. Thirteen names in Canada, Cuba
+  and Morocco differed by an hour from Python's zone data, which is older (2025b, against 2026f).
+- A disk that refuses writes across midnight, by a limit on the size of files. Nothing was lost, and the
+  timer caught up within two seconds of there being room.
+- Each data file cut short, emptied, removed or damaged: the server either refused to start or lost
+  nothing. A second server on the same data, and data reached through a link.
+- A retraction, a correction and a restart while the clock is set back.
+- Lists in a team with 500,000 follow-ups and a million events, paging through ties, a repeated retraction
+  that reopens 1,000, and a condition that names the same thing twice.
+- The deepest conditions across restarts, and 9,000 of them in a retraction and a removal. A century's
+  snooze, 50 clients retrying through a midnight of 10,000 endings, and odd ways to send the sign-up code.
