@@ -6,6 +6,7 @@ import server/account
 import server/http { Anyone, NoLimit, Request, Response, SignedIn }
 import server/members
 import server/verbs { Verbs }
+import ./room
 import ./state { database }
 
 pub fn add_routes(edit router: http.Router<Text>) {
@@ -54,6 +55,7 @@ fn join(_: Anyone<NoLimit>, request: Request) -> Response {
     fail error.forbidden("signing up needs the right sign_up_code", code: "sign_up_code_needed")
   }
 
+  room.check_can_add()
   members.sign_up_by_name(request, database)
 }
 

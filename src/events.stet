@@ -9,6 +9,7 @@ import ./access { Scope }
 import ./condition { Kind }
 import ./pages { Page, Wanted }
 import ./retraction
+import ./room
 import ./state { database, Event, Name, Note, Retraction, State, account_key }
 import ./waking
 
@@ -45,7 +46,7 @@ fn event_view(id: Str, event: Event) -> EventView {
 }
 
 fn log_event(caller: SignedIn<Text>, request: Request, team: Str, new: NewEvent) -> Response {
-  database.write(request, caller, (state, tx) => {
+  room.write(:addition, request, caller, (state, tx) => {
     viewer = access.viewer_for(state, caller, team)
     happened_at = new.happened_at else tx.now
     if not (Moment.epoch() <= happened_at <= tx.now) {
@@ -79,7 +80,7 @@ data Retracted { event: format.Flat<EventView>, reopened: List<Text> }
 Retracted is Json { writes_null = true }
 
 fn retract(caller: SignedIn<Text>, request: Request, team: Str, id: Str) -> Response {
-  database.write(request, caller, (state, tx) => {
+  room.write(:upkeep, request, caller, (state, tx) => {
     viewer = access.viewer_for(state, caller, team)
     event = find(state, viewer.scope, id)
     viewer.must_act_for(event.logged_by)

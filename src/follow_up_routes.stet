@@ -8,6 +8,7 @@ import ./access { Viewer }
 import ./follow_up { Change, FollowUp, Stage, Status }
 import ./condition { Condition }
 import ./correction
+import ./room
 import ./snooze { Snooze }
 import ./waking
 import ./pages { Page, Wanted }
@@ -36,7 +37,7 @@ pub fn add_routes(edit router: http.Router<Text>) {
 data NewFollowUp is Json { title: Name, account: Name }
 
 fn create(caller: SignedIn<Text>, request: Request, team: Str, new: NewFollowUp) -> Response {
-  database.write(request, caller, (state, tx) => {
+  room.write(:addition, request, caller, (state, tx) => {
     viewer = access.viewer_for(state, caller, team)
     id = tx.new_id()
     item = FollowUp {
@@ -85,13 +86,14 @@ fn show(caller: SignedIn<Text>, request: Request, team: Str, id: Str) -> FollowU
 
 // Makes a change to an open follow-up that the caller may act on, and replies with the result.
 fn change_open(
+  kind: room.Write,
   caller: SignedIn<Text>,
   request: Request,
   team: Str,
   id: Str,
   change: fn(edit State, Viewer, Moment) fails error.Error,
 ) -> Response {
-  database.write(request, caller, (state, tx) => {
+  room.write(kind, request, caller, (state, tx) => {
     viewer = access.viewer_for(state, caller, team)
     waking.with_catch_up(edit state, viewer.scope, tx.now, current => {
       item = error.found(viewer.scope.find(current, id))
@@ -116,7 +118,7 @@ fn reassign(
   id: Str,
   new: NewOwner,
 ) -> Response {
-  change_open(caller, request, team, id, (state, viewer, _) => {
+  change_open(:upkeep, caller, request, team, id, (state, viewer, _) => {
     error.check(
       state.seats.has((team, new.owner)),
       "the owner must be in the team",
@@ -141,7 +143,7 @@ fn correct(
     "give a title, an account or both",
     code: "nothing_to_correct",
   )
-  change_open(caller, request, team, id, (state, viewer, now) => {
+  change_open(:upkeep, caller, request, team, id, (state, viewer, now) => {
     correction.correct(edit state, viewer.scope, id, new.title, new.account, now)
   })
 }
@@ -160,7 +162,7 @@ fn set_snooze(
   id: Str,
   new: NewSnooze,
 ) -> Response {
-  change_open(caller, request, team, id, (state, viewer, now) => {
+  change_open(:addition, caller, request, team, id, (state, viewer, now) => {
     scope = viewer.scope
     until = new.until else :date(new.wake_by)
     longest = scope.team.longest_snooze_days
@@ -200,7 +202,7 @@ fn history(
 }
 
 fn wake(caller: SignedIn<Text>, request: Request, team: Str, id: Str) -> Response {
-  change_open(caller, request, team, id, (state, viewer, now) => {
+  change_open(:upkeep, caller, request, team, id, (state, viewer, now) => {
     if viewer.scope.follow_up(state, id).status is not :asleep(_) {
       fail error.conflict("it's already awake", code: "not_asleep")
     }
@@ -210,13 +212,13 @@ fn wake(caller: SignedIn<Text>, request: Request, team: Str, id: Str) -> Respons
 }
 
 fn finish(caller: SignedIn<Text>, request: Request, team: Str, id: Str) -> Response {
-  change_open(caller, request, team, id, (state, viewer, now) => {
+  change_open(:upkeep, caller, request, team, id, (state, viewer, now) => {
     waking.apply(edit state, viewer.scope, id, :finish, by_hand(viewer, now))
   })
 }
 
 fn cancel(caller: SignedIn<Text>, request: Request, team: Str, id: Str) -> Response {
-  change_open(caller, request, team, id, (state, viewer, now) => {
+  change_open(:upkeep, caller, request, team, id, (state, viewer, now) => {
     waking.apply(edit state, viewer.scope, id, :cancel, by_hand(viewer, now))
   })
 }

@@ -2,6 +2,8 @@
 //
 // What must never happen (NOTES.md), and what stops it:
 // - A follow-up sleeps past its last date. `Sleep` sets no later timer, and rules.stet refuses one.
+// - Memory is too full to end a snooze. room.stet keeps room for each, and a claim below sends
+//   every route's change through it.
 // - Follow-ups wait in a circle. rules.stet refuses the change, whichever route makes it.
 // - A snooze wakes twice, or its terms change. `State.rules` is proved of every route and timer.
 // - An old event satisfies a snooze. A `Snooze` can't hold a fact from before it was set.
@@ -34,6 +36,7 @@ import ./access
 import ./accounts
 import ./events
 import ./lists
+import ./room
 import ./teams
 import ./waking
 import ./follow_up_routes
@@ -41,6 +44,9 @@ import ./state { database }
 
 // A team's rows can only be read for one of its members, or by the timer or the rules.
 claim never uses private_rows.read_as except [access.viewer_for, waking.on_due, state.State.rules]
+
+// No request takes the memory that the timer needs. A removal adds nothing, and has to work anyway.
+claim never uses saved_state.Database.write except [room.write, teams.remove_member]
 
 // Joining is the only way to get an account.
 claim never uses account.sign_up_with_rules except [accounts.join]

@@ -5,6 +5,7 @@ import server/saved_state { Tx }
 import server/store
 import ./condition { Kind }
 import ./follow_up { FollowUp, Grounds, PastSnooze }
+import ./room
 import ./rules
 import ./calendar { Days, ZoneName }
 
@@ -86,7 +87,7 @@ pub EventIndexes is store.Indexes<(Text, Text), Private<Event>> {
 // "Acme" and " ACME" are the same account.
 pub fn account_key(account: Str) -> Text { unicode.name_key(account) }
 
-// Each key begins with the team, apart from the timer's.
+// Each key begins with the team, apart from those of `due` and `bytes_to_end`.
 pub data FollowUpIndexes {
   // Of those that are open.
   open: store.Index<Text>,
@@ -98,6 +99,7 @@ pub data FollowUpIndexes {
   due: store.Due,
   awaited_event: store.Index<(Text, Text, Text)>,
   awaited_follow_up: store.Index<(Text, Text)>,
+  bytes_to_end: store.Index<Int>,  // One total, under 0.
 
   // The two halves of each owner's daily list.
   awake_since: store.Index<(Text, Text, Moment)>,
@@ -119,7 +121,9 @@ pub FollowUpIndexes is store.Indexes<(Text, Text), Private<FollowUp>> {
         @ends_at.add((team, sleep.ends_at))
         @due.add(sleep.ends_at)
         account = account_key(item.account)
-        for part in sleep.snooze.until.parts() {
+        parts = sleep.snooze.until.parts()
+        @bytes_to_end.add_amount(0, room.bytes_to_end(parts))
+        for part in parts {
           if part is :event(kind) { @awaited_event.add((team, account, kind)) }
           if part is :done(other) { @awaited_follow_up.add((team, other)) }
         }
@@ -171,6 +175,9 @@ pub fn State.round(self, team: Str) -> Int { @rounds.get(team) else 0 }
 
 // No event is ever removed, so this is also the number of the team's latest.
 pub fn State.log_size(self, team: Str) -> Int { @events.count_under(team) }
+
+// The most memory that it could take to end every team's snoozes.
+pub fn State.bytes_to_end(self) -> Size { @follow_ups.sum_by(it => it.bytes_to_end, 0) }
 
 pub const database = saved_state.Database<State>.new()
 

@@ -10,6 +10,7 @@ import server/saved_state { Tx }
 import server/verbs { Verbs }
 import ./access
 import ./pages { Page, Wanted }
+import ./room
 import ./calendar { Days, ZoneName }
 import ./state { database, Invitation, Name, Role, Seat, State, Team }
 
@@ -40,7 +41,7 @@ fn team_view(id: Str, team: Team) -> TeamView {
 }
 
 fn create(caller: SignedIn<Text>, request: Request, new: NewTeam) -> Response {
-  database.write(request, caller, (state, tx) => {
+  room.write(:addition, request, caller, (state, tx) => {
     id = tx.new_id()
     NewTeam { name, time_zone, longest_snooze_days } = new
     team = Team { name, time_zone, longest_snooze_days, founder: tx.user_id }
@@ -73,7 +74,7 @@ fn create_invitation(
   team: Str,
   chosen: ChosenRole,
 ) -> Response {
-  database.write(request, caller, (state, tx) => {
+  room.write(:addition, request, caller, (state, tx) => {
     access.viewer_for(state, caller, team).must_lead()
     (code, expires_at) = (codec.hex(Random.bytes(16)), tx.now + invitation_lifetime)
     round = state.round(team)
@@ -93,7 +94,7 @@ fn drop_an_ended_invitation(edit state: State, team: Str) {
 }
 
 fn accept_invitation(caller: SignedIn<Text>, request: Request, given: GivenCode) -> Response {
-  database.write(request, caller, (state, tx) => {
+  room.write(:upkeep, request, caller, (state, tx) => {
     hash = hash_of(given.code)
     Invitation { team, role, expires_at, round, .. } = error.found(state.invitations.get(hash))
     if tx.now >= expires_at or round != state.round(team) { fail error.not_found() }
@@ -135,7 +136,7 @@ fn set_role(
   id: Str,
   chosen: ChosenRole,
 ) -> Response {
-  database.write(request, caller, (state, _) => {
+  room.write(:upkeep, request, caller, (state, _) => {
     viewer = access.viewer_for(state, caller, team)
     viewer.must_lead()
     stored = error.found(state.seats.get((team, id)))
@@ -148,7 +149,7 @@ fn set_role(
 
 // The lead takes over the member's open follow-ups, so that none wakes on nobody's list. All of the
 // team's invitations end, since the member may have kept any of their codes.
-fn remove_member(caller: SignedIn<Text>, request: Request, team: Str, id: Str) -> Response {
+pub fn remove_member(caller: SignedIn<Text>, request: Request, team: Str, id: Str) -> Response {
   database.write(request, caller, (state, tx) => {
     viewer = access.viewer_for(state, caller, team)
     viewer.must_lead()
