@@ -653,3 +653,59 @@ fn log_or_take_back(
   expect reopened == expected.retract(id).sorted()
   reopened.size
 }
+
+// Some follow-ups that are canceled on one of the first days, and many that each name two of them.
+fn draw_backlog(edit rng: random.Rng, edit state: State, scope: Scope) {
+  chasers = 6 + rng.below(40)
+  for i in 0..chasers {
+    add_sleeper(edit state, scope, "{i}", unless_day(:event("order"), 1 + rng.below(4)))
+  }
+
+  for i in chasers..2_500 {
+    named = Condition.all([i, i + 1].map(n => Condition.done("{n % chasers}")))
+    date = Condition.date(Date.from_day_number(1 + rng.below(8)))
+    until: Condition = if rng.below(2) == 0 { :any([date, named]) } else { :all([date, named]) }
+    add_sleeper(edit state, scope, "{i}", until)
+  }
+}
+
+fn rows_changed(before: State, after: State) -> Int {
+  var count = 0
+  _ = after.follow_ups.all_changes(before.follow_ups, (_, _, _) => {
+    count += 1
+    true
+  })
+
+  count
+}
+
+// Every team's writes wait for a change, so this is what keeps one team from holding up the rest.
+test "any backlog ends as it would have with no outage, in small changes that all count" {
+  set_time_limit(120s)
+  var rng = random.new(u64(each(0..4))), state = State {}
+  scope = add_team(edit state)
+  draw_backlog(edit rng, edit state, scope)
+
+  var steady = copy state
+  for today in 1..=9 {
+    while not end_some_due(edit steady, scope, Moment.epoch() + day * today) {}
+  }
+
+  var tx = saved_state.fake_tx("", Moment.epoch() + day * 9)
+  while next_due(state, scope, tx.now) is not none {
+    before = copy state
+    due = state.follow_ups.all_by(it => it.ends_at).keys()
+    on_due(edit state, edit tx, due[rng.below(due.size)])
+    expect 0 < rows_changed(before, state) <= 1_200
+
+    // A request that's refused saves nothing, so any work that it did would be wasted.
+    var tried = copy state
+    with_catch_up(edit tried, scope, tx.now, _ => {}) catch _ {
+      expect rows_changed(state, tried) == 0
+    }
+  }
+
+  for id in 0..2_500 {
+    expect scope.follow_up(state, "{id}") == scope.follow_up(steady, "{id}")
+  }
+}
