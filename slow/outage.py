@@ -27,10 +27,13 @@ def link_snoozes(ann):
             **{id: ("awake", start_of_march(3)) for id in waiters}}
 
 
-def work_until_ended(ann, bob, last):
-    """Bob logs an event every half second, until that follow-up of Ann's has ended."""
-    began, longest = time.monotonic(), 0
-    while ann.call("GET", f"/follow-ups/{last}")["status"] == "asleep":
+def work_until_ended(ann, bob, ids):
+    """Bob logs an event every half second, until those follow-ups of Ann's have ended."""
+    began, longest, pending = time.monotonic(), 0, sorted(ids)
+    while pending:
+        if ann.call("GET", f"/follow-ups/{pending[-1]}")["status"] != "asleep":
+            pending.pop()
+            continue
         sent = time.monotonic()
         bob.log("Acme", "note")
         longest = max(longest, time.monotonic() - sent)
@@ -53,8 +56,8 @@ def with_no_outage():
         endings, seconds = link_snoozes(ann), 0
         for day in [2, 3]:
             server.set_clock(f"2027-03-0{day}T00:00:00")
-            last = max(id for id, (_, since) in endings.items() if since == start_of_march(day))
-            seconds += work_until_ended(ann, bob, last)
+            due = [id for id, (_, since) in endings.items() if since == start_of_march(day)]
+            seconds += work_until_ended(ann, bob, due)
         assert ann.standings() == endings
         return seconds
 
@@ -68,7 +71,7 @@ def after_an_outage(retrying):
         server.start("2027-03-03T08:00:00")
         retries = [clients.submit(retry_until_logged, ann) for _ in range(retrying)]
         bobs_own = clients.submit(bob.wait_until_none_sleep, 5)
-        seconds = work_until_ended(ann, bob, max(endings))
+        seconds = work_until_ended(ann, bob, endings)
         for client in retries + [bobs_own]:
             client.result()
         assert ann.standings() == endings

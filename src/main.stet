@@ -4,6 +4,7 @@
 // - A follow-up sleeps past its last date. `Sleep` sets no later timer, and rules.stet refuses one.
 // - Memory is too full to end a snooze. room.stet keeps room for each, and a claim below sends
 //   every route's change through it.
+// - One team's backlog holds up the rest. timer.stet gives the teams short turns.
 // - Follow-ups wait in a circle. rules.stet refuses the change, whichever route makes it.
 // - A snooze wakes twice, or its terms change. `State.rules` is proved of every route and timer.
 // - An old event satisfies a snooze. A `Snooze` can't hold a fact from before it was set.
@@ -28,7 +29,6 @@ import server/account
 import server/auth
 import server/config
 import server/http
-import server/jobs
 import server/members
 import server/private_rows
 import server/saved_state
@@ -38,6 +38,7 @@ import ./events
 import ./lists
 import ./room
 import ./teams
+import ./timer
 import ./waking
 import ./follow_up_routes
 import ./state { database }
@@ -58,9 +59,7 @@ fn add_routes(edit router: http.Router<Text>) {
   follow_up_routes.add_routes(edit router)
   events.add_routes(edit router)
   lists.add_routes(edit router)
-  router.background(
-    () => jobs.when_due(database, s => s.follow_ups.times(it => it.due), waking.on_due)
-  )
+  router.background(() => timer.run())
   router.health("/healthz", () => true)
 }
 

@@ -96,7 +96,7 @@ pub data FollowUpIndexes {
 
   // Of those that are asleep.
   ends_at: store.Index<(Text, Moment)>,
-  due: store.Due,
+  due: store.Index<(Moment, Text)>,
   awaited_event: store.Index<(Text, Text, Text)>,
   awaited_follow_up: store.Index<(Text, Text)>,
   bytes_to_end: store.Index<Int>,  // One total, under 0.
@@ -119,7 +119,7 @@ pub FollowUpIndexes is store.Indexes<(Text, Text), Private<FollowUp>> {
     match item.status {
       :asleep(sleep) => {
         @ends_at.add((team, sleep.ends_at))
-        @due.add(sleep.ends_at)
+        @due.add((sleep.ends_at, team))
         account = account_key(item.account)
         parts = sleep.snooze.until.parts()
         @bytes_to_end.add_amount(0, room.bytes_to_end(parts))

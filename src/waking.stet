@@ -97,7 +97,7 @@ pub fn with_catch_up(
   now: Moment,
   change: fn(edit State) fails error.Error,
 ) {
-  if not end_some_due(edit state, scope, now) {
+  if has_backlog(state, scope, now) or not end_some_due(edit state, scope, now) {
     busy = error.unavailable("the team's follow-ups are still waking", code: "still_waking")
     fail error.with_retry_after(busy, 1s)
   }
@@ -112,42 +112,57 @@ const rows_per_request = 1_000
 // That many of the largest snoozes take longer than a request is usually given.
 pub const route_options = http.Options { cpu: 5s }
 
-// Returns whether that left none due.
-fn end_some_due(edit state: State, scope: Scope, now: Moment) -> Bool {
+// Other writers wait for the timer too, and it makes one change after another.
+const rows_per_turn = 200
+
+// The timer's turn for a team.
+pub fn on_due(edit state: State, edit tx: Tx, team: Str) {
+  claim state.keeps_snoozes_of(old state)
+
+  tx.allow_when_full()  // room.stet has kept room for this.
+  _ = end_some_due(edit state, access.scope_for_timer(state, team), tx.now, rows_per_turn)
+}
+
+// Ends them in order, since one ending can change the next. Returns whether that left none due.
+fn end_some_due(
+  edit state: State,
+  scope: Scope,
+  now: Moment,
+  most_rows: Int = rows_per_request,
+) -> Bool {
   claim state.keeps_snoozes_of(old state)
   claim state.keeps_history_of(old state)
 
   var rows = 0
-  while next_due(state, scope, now) is some(id) {
-    if rows >= rows_per_request { return false }
-    rows += 1 + state.follow_ups.count_by(it => it.awaited_follow_up, scope.key(id))
+  while first_due(state, scope, now, 1) is [(_, id)] {
+    if rows >= most_rows { return false }
+    rows += rows_to_end(state, scope, id)
     end_snooze(edit state, scope, id)
   }
 
   true
 }
 
-// The timer's step. Steps may come out of order, and one ending can change the next, so this first
-// ends the team's snoozes that were due sooner.
-pub fn on_due(edit state: State, edit _tx: Tx, key: (Text, Text)) {
-  claim state.keeps_snoozes_of(old state)
-
-  (team, id) = key
-  scope = access.scope_for_timer(state, team)
-  while scope.follow_up(state, id).status is :asleep(sleep) {
-    invariant state.keeps_snoozes_of(old state)
-
-    sooner = next_due(state, scope, sleep.ends_at - 1ms)
-    end_snooze(edit state, scope, sooner else id)
+// Whether more is due than a request may end. Finding that out by trying would hold up every other
+// writer, and the timer, for work that's then thrown away.
+fn has_backlog(state: State, scope: Scope, now: Moment) -> Bool {
+  var rows = 0
+  for (_, id) in first_due(state, scope, now, rows_per_request + 1) {
+    if rows >= rows_per_request { return true }
+    rows += rows_to_end(state, scope, id)
   }
+
+  false
 }
 
-// The team's sleeper that ends first, if it ends by `now`.
-fn next_due(state: State, scope: Scope, now: Moment) -> Text? {
+fn rows_to_end(state: State, scope: Scope, id: Str) -> Int {
+  1 + state.follow_ups.count_by(it => it.awaited_follow_up, scope.key(id))
+}
+
+// The keys of the team's sleepers that end first, of those that end by `now`.
+fn first_due(state: State, scope: Scope, now: Moment, most: Int) -> List<(Text, Text)> {
   team = scope.id()
-  due = state.follow_ups.all_by(it => it.ends_at).under(team).through((team, now)).limit(1).keys()
-  [(_, id)] = due else return none
-  id
+  state.follow_ups.all_by(it => it.ends_at).under(team).through((team, now)).limit(most).keys()
 }
 
 fn end_snooze(edit state: State, scope: Scope, id: Str) {

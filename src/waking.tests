@@ -377,14 +377,13 @@ test "a change never gets ahead of a backlog of due snoozes" {
   })
 }
 
-// The timer's steps usually come in order, so no scene gets here.
-test "a timer step that comes out of order first ends what was due sooner" {
+test "the timer first ends what was due sooner" {
   var state = State {}, tx = saved_state.fake_tx("", Moment.epoch() + day * 9)
   scope = add_team(edit state)
   add_sleeper(edit state, scope, "quote", unless_day(:event("reply"), 3))
   add_sleeper(edit state, scope, "call", unless_day(:done("quote"), 4))
 
-  on_due(edit state, edit tx, ("north", "call"))
+  on_due(edit state, edit tx, "north")
   expect scope.follow_up(state, "quote").stage() == :canceled
   expect scope.follow_up(state, "call").status is :awake(change)
     and change.at == Moment.epoch() + day * 3
@@ -692,10 +691,9 @@ test "any backlog ends as it would have with no outage, in small changes that al
   }
 
   var tx = saved_state.fake_tx("", Moment.epoch() + day * 9)
-  while next_due(state, scope, tx.now) is not none {
+  while not first_due(state, scope, tx.now, 1).is_empty() {
     before = copy state
-    due = state.follow_ups.all_by(it => it.ends_at).keys()
-    on_due(edit state, edit tx, due[rng.below(due.size)])
+    on_due(edit state, edit tx, "north")
     expect 0 < rows_changed(before, state) <= 1_200
 
     // A request that's refused saves nothing, so any work that it did would be wasted.

@@ -1,0 +1,42 @@
+import server/scenarios { day, kill, start, wait }
+import ./clients { new_team }
+import ./main { with_server }
+import ./office
+
+with scenarios
+
+test "a team's sleeper doesn't wait for the backlogs that were due before and after it" {
+  set_time_limit(120s)
+  with_server(() => {
+    (busy, quiet) = (new_team(), new_team("south"))
+    ids = List.filled_by(700, _ => busy.add("Call"))
+    for i, id in ids {
+      _ = busy.snooze(id, office.march(if i < 690 { 2 } else { 4 }))
+    }
+
+    call = quiet.add("Call")
+    _ = quiet.snooze(call, office.march(3))
+
+    scenarios.set_disk_fault(:slow(500ms))
+    scenarios.move_clock(day * 4)
+    expect scenarios.becomes_true(10s, () => quiet.status(call) == "awake")
+    expect busy.status(ids[689]) == "asleep"
+    wait(1m)
+    expect busy.status(ids[699]) == "awake"
+  })
+}
+
+test "the timer logs that it's stuck once, and catches up within seconds of there being room" {
+  with_server(() => {
+    team = new_team()
+    id = team.add("Call")
+    _ = team.snooze(id, office.march(2))
+    since = scenarios.checkpoint()
+    scenarios.set_disk_fault(:full)
+    wait(day)
+    expect since.log_lines().count(line => line.contains("snoozes are stuck")) == 1
+    scenarios.set_disk_fault(:ok)
+    wait(3s)
+    expect team.status(id) == "awake"
+  })
+}
