@@ -1,6 +1,7 @@
 import server/scenarios { day, wait }
 import ./clients { TestTeam, done, ids, new_team }
 import ./main { with_server }
+import ./office { reply, with_office }
 
 with scenarios
 
@@ -183,4 +184,60 @@ test "an event from before they were numbered can't be retracted" {
 
   expect check_can_retract(old_event) fails error.Error { status: 409, code: "cannot_retract", .. }
   check_can_retract(Event { ..old_event, number: 1 })
+}
+
+test "a reply wakes a follow-up on another spelling of its account, and no other" {
+  with_office(office => {
+    pairs: List<(Text, Text)> = [
+      ("İş Bankası", "İŞ BANKASI"),
+      ("İpek", "ipek"),
+      ("O'Neil", "O’Neil"),
+      ("Acme Corp", "Acme  Corp"),
+      ("Big Corp", "Big\u{a0}Corp"),
+    ]
+
+    team = office.team
+    sleepers = pairs.map(((account, _)) => office.sleeper(reply, account))
+    for i, (account, typed) in pairs {
+      event = office.log("reply", account: typed)
+      expect sleepers.filter(id => team.status(id) == "awake") == sleepers[..i + 1]
+      expect team.show(sleepers[i]).text_at("account") == account
+      for spelling in [account, typed] {
+        listed = office.cy.get("{team.path}/events?account={spelling.percent_encode()}")
+        expect ids(listed) == [event] and listed.text_at("items.0.account") == typed
+      }
+    }
+
+    others: List<(Text, Text)> = [
+      ("Οδός", "ΟΔΟΣ"),
+      ("Société", "SOCIETE"),
+      ("AcmeCorp", "Acme Corp"),
+    ]
+    for (account, typed) in others {
+      id = office.sleeper(reply, account)
+      _ = office.log("reply", account: typed)
+      expect team.status(id) == "asleep"
+    }
+  })
+}
+
+test "a sleeper that's corrected to Turkish capitals keeps its sample, until that's retracted" {
+  with_office(office => {
+    id = office.sleeper(after_sample, "Işık")
+    sample = office.log("sample_arrived", account: "Işık")
+    expect office.ends_on(id) == "2027-03-04"
+    expect office.team.move(id, "IŞIK").text_at("account") == "IŞIK"
+    expect office.ends_on(id) == "2027-03-04"
+    expect office.reopened_by(sample) == []
+    expect office.ends_on(id) == "2027-03-31"
+  })
+}
+
+test "user names that would be one account are still two people" {
+  with_office(_ => {
+    for name in ["ışık", "işik"] {
+      body = json.object().put("name", name).put("password", "a long password").finish()
+      expect scenarios.anonymous().post("/join", body).status() == 200
+    }
+  })
 }
