@@ -74,7 +74,17 @@ pub const kinds: List<Text> = ["a", "b", "c"]
 
 const accounts: List<Text> = ["Acme", "ACME", "Acne", "Globex"]
 
-pub fn draw_account(edit rng: random.Rng) -> Text { accounts[rng.below(accounts.size)] }
+// One more account, in two spellings.
+const turkish: List<Text> = ["İpek'in Işık", "ipek’in\u{a0} IŞIK"]
+
+fn is_same_account(one: Str, other: Str) -> Bool {
+  one.lower_ascii() == other.lower_ascii() or (turkish.has(one) and turkish.has(other))
+}
+
+pub fn draw_account(edit rng: random.Rng) -> Text {
+  choices = accounts + turkish
+  choices[rng.below(choices.size)]
+}
 
 pub fn draw_condition(edit rng: random.Rng, depth: Int, today: Int, ids: [Text]) -> Condition {
   shape = rng.below(if depth == 0 { 3 } else { 9 })
@@ -111,7 +121,7 @@ pub data ModelSnooze { until: Condition, wake_by: Int, seen: List<Instant> = [] 
 fn ModelSnooze.status(self, account: Str) -> Text {
   var watcher = Watcher {}
   for instant in @seen {
-    is_heeded = instant.account.lower_ascii() == account.lower_ascii()
+    is_heeded = is_same_account(instant.account, account)
     standing = if is_heeded {
       watcher.look(@until, instant)
     } else {
