@@ -18,6 +18,7 @@ None.
 12. Once I've corrected a follow-up's account, nothing logged on the wrong one wakes or cancels it.
 13. A correction never counts as putting a follow-up off.
 14. Neither full memory nor one team's backlog stops the service from ending the snoozes that are due.
+15. Two spellings of one account behave alike in everything.
 
 ## Other rules
 - If a cancellation makes a wait impossible, its follow-up wakes at once and says why.
@@ -31,7 +32,9 @@ None.
 - An event has to have both happened and been logged since a snooze was set. It can't be dated in the future.
 - If the server's clock is set back, a closing or an event with no `happened_at` still counts, as coming just after all that a snooze has heard. The snooze may not end until the clock is back at that time.
 - A new snooze knows nothing that the one before it heard. Each counts as putting the follow-up off, even if it only mends a slip in the last.
-- Accounts match whatever their case, or spaces at either end. A kind of event is up to 64 lower-case letters, digits and underscores.
+- A sleeper isn't told of an event that an older release took for another account's. That event does count if a retraction or a correction has the snooze look through the log.
+- If accounts that an older release kept apart have over 1,000 follow-ups waiting for the same thing, they all stay and still wake, but no new snooze may join them. Telling 10,000 of the largest holds up other writes for about 4 seconds.
+- A kind of event is up to 64 lower-case letters, digits and underscores.
 - A closed follow-up only reopens by a retraction. A retraction can't be undone, and a team's settings can't be changed.
 - An event that takes a retracted one's place counts from when it happened, even if it was logged late, after the snooze would have woken without them both.
 - A canceled follow-up is judged again on all else that it had heard, even the cancellation of one that has since come back. If it stays canceled, its reasons give the events that now count.

@@ -14,10 +14,10 @@ import ./state { database, Event, Name, Note, Retraction, State, account_key }
 import ./waking
 
 pub fn add_routes(edit router: http.Router<Text>) {
-  router.with(waking.route_options, group => group.write("POST /teams/:team/events", log_event))
-
-  // This may read all of the team's events, and rewrite every open follow-up.
+  // A retraction may read all of the team's events, and either may rewrite every open follow-up.
+  // Over 1,000 can wait for one event if an older release took their account for several.
   router.with(http.Options { cpu: 30s }, group => {
+    group.write("POST /teams/:team/events", log_event)
     group.write("POST /teams/:team/events/:id/retract", retract)
   })
 

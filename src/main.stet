@@ -16,6 +16,7 @@
 // - What a person closed comes back. rules.stet only lets the service's own cancellation be undone.
 // - A corrected follow-up goes by its old account's events, or counts as put off. rules.stet
 //   refuses a correction that leaves such an event in a sleeper, or that comes with a new snooze.
+// - Two spellings of an account behave differently. Every comparison and index uses `account_key`.
 // - An outsider sees a team's work. Rows are `Private`, and the claim below says who opens them.
 // - An outsider changes it. rules.stet refuses anyone but its members and the timer.
 // - An invitation outlives a removal from its team. `State.rules` is proved of every route.

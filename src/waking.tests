@@ -9,7 +9,7 @@ import ./model { Instant, ModelSnooze, ModelTeam, draw_account }
 import ./calendar { TeamTime }
 import ./correction
 import ./retraction
-import ./state { Retraction, Team }
+import ./state { Retraction, Seat, Team }
 import ./main { with_server }
 
 with scenarios
@@ -706,4 +706,37 @@ test "any backlog ends as it would have with no outage, in small changes that al
   for id in 0..2_500 {
     expect scope.follow_up(state, "{id}") == scope.follow_up(steady, "{id}")
   }
+}
+
+// An older release took the two spellings for two accounts, and told the sleepers of no such event.
+test "a reply that was missed before an upgrade is listed, but only the next one wakes anything" {
+  var state = State {}
+  scope = add_team(edit state)
+  state.seats.put(("north", "ann"), Private("north", Seat { name: "ann", role: :lead }))
+  now = Moment.epoch() + 1h
+  for i in 0..1_500 {
+    add_sleeper(edit state, scope, "{i}", :event("reply"))
+    account = if i % 2 == 0 { "O'Neil" } else { "O’Neil" }
+    scope.save(edit state, "{i}", FollowUp { ..scope.follow_up(state, "{i}"), account })
+  }
+
+  reply = Event { ..happened("reply", now), account: "o’neil " }
+  state.events.insert(scope.key("missed"), Private("north", Event { ..reply, number: 1 }))
+  expect state.events.all_by(it => it.account).under(("north", account_key("O'Neil"))).count() == 1
+
+  move_to(edit state, scope, "0", "O’Neil", now)
+  expect end_some_due(edit state, scope, now)
+  expect state.follow_ups.all_by(it => it.ends_at).count() == 1_500
+
+  before = copy state
+  with_catch_up(edit state, scope, now, current => {
+    _ = log(edit current, scope, "second", reply, now)
+  })
+
+  var tx = saved_state.fake_tx("ann", now)
+  saved_state.run_rules(before, state, edit tx)
+  expect tx.broken_rule is none
+
+  while not end_some_due(edit state, scope, now) {}
+  for i in 0..1_500 { expect scope.follow_up(state, "{i}").stage() == :awake }
 }
