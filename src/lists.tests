@@ -78,3 +78,32 @@ test "leads see the open follow-ups that keep being put off, the worst first" {
     expect team.manager.get(list).status() == 403
   })
 }
+
+fn health() -> Int { scenarios.anonymous().get("/healthz").status() }
+
+test "while the disk stops a waking, its owner's list and the health check say so" {
+  with_server(() => {
+    team = new_team()
+    (list, call) = ("{team.path}/today", team.add("Call"))
+    _ = team.act(call, "snooze", `{"wake_by":"2027-03-02","until":{"event":"reply"}}`)
+    expect (team.manager.get(list).int_at("overdue"), health()) == (0, 200)
+
+    wait(9h)
+    scenarios.set_disk_fault(:full)
+    wait(14h)
+    expect team.manager.get(list).int_at("overdue") == 1
+    expect team.lead.get("{list}?owner={team.manager_id}").int_at("overdue") == 1
+    expect team.lead.get(list).int_at("overdue") == 0
+    alert = scenarios.anonymous().get("/healthz")
+    expect alert.status() == 503
+    for id in [call, team.manager_id, team.path.trim_prefix("/teams/")] {
+      expect not alert.contains(id)
+    }
+
+    scenarios.set_disk_fault(:ok)
+    wait(3s)
+    expect ids(team.manager.get(list), "awake.items") == [call]
+    expect team.show(call).text_at("since") == "2027-03-02T00:00:00.000Z"
+    expect (team.manager.get(list).int_at("overdue"), health()) == (0, 200)
+  })
+}
