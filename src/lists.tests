@@ -1,6 +1,8 @@
+import random
 import server/scenarios { day, wait }
-import ./clients { ids, new_team, unless }
+import ./clients { TestTeam, ids, new_team, unless }
 import ./main { with_server }
+import ./office
 
 with scenarios
 
@@ -105,5 +107,43 @@ test "while the disk stops a waking, its owner's list and the health check say s
     expect ids(team.manager.get(list), "awake.items") == [call]
     expect team.show(call).text_at("since") == "2027-03-02T00:00:00.000Z"
     expect (team.manager.get(list).int_at("overdue"), health()) == (0, 200)
+  })
+}
+
+// The `ends_at` of each of the manager's sleepers, as the list of follow-ups shows them.
+fn ends_of_sleepers(team: TestTeam) -> List<Moment> {
+  shown = team.lead.get("{team.path}/follow-ups?status=asleep&owner={team.manager_id}")
+  List.filled_by(shown.int_at("items.size"), i => {
+    time.parse(shown.text_at("items.{i}.ends_at")) else panic("that's a timestamp")
+  })
+}
+
+test "whatever stops the timer, each list counts its late sleepers, and five minutes is an alert" {
+  set_time_limit(120s)
+  var rng = random.new(u64(each(0..3)))
+  fault: scenarios.DiskFault = each(:full, :error)
+  with_server(() => {
+    teams = [new_team(), new_team("south", "Asia/Tokyo")]
+    for _ in 0..12 {
+      team = teams[rng.below(2)]
+      id = team.add("Call")
+      _ = team.snooze(id, office.march(2 + rng.below(4)))
+      if rng.below(4) == 0 { _ = team.act(id, "done") }
+    }
+
+    ends = teams.flat_map(team => ends_of_sleepers(team)).sorted()
+    scenarios.set_disk_fault(fault)
+    for end in Set.of(ends) {
+      for lateness in [-2s, 1s, 5m - 2s, 5m + 1s] {
+        wait(end + lateness - Clock.now())
+        now = Clock.now()
+        expect health() == if now > ends[0] + 5m { 503 } else { 200 }
+        for team in teams {
+          expect team.manager.get("{team.path}/today").int_at("overdue")
+            == ends_of_sleepers(team).count(at => at <= now)
+          expect team.lead.get("{team.path}/today").int_at("overdue") == 0
+        }
+      }
+    }
   })
 }
