@@ -1,7 +1,7 @@
 # Notes
 
 ## Open questions
-None.
+- Should `overdue` count a sleeper that's only late through another? If A waits for B, and B's cancellation is stuck, A should have woken, but its own `ends_at` hasn't come. The ticket defines `overdue` by `ends_at`, so only B is counted, on its own owner's list. That falls short of rule 16 for A's owner, though `/healthz` does give 503.
 
 ## Rules that must always hold
 1. Nothing sleeps past its last waking date.
@@ -19,6 +19,7 @@ None.
 13. A correction never counts as putting a follow-up off.
 14. Neither full memory nor one team's backlog stops the service from ending the snoozes that are due.
 15. Two spellings of one account behave alike in everything.
+16. If a follow-up of mine is asleep when it should have ended, my daily list says so.
 
 ## Other rules
 - If a cancellation makes a wait impossible, its follow-up wakes at once and says why.

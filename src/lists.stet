@@ -18,7 +18,13 @@ pub fn add_routes(edit router: http.Router<Text>) {
 const canceled_shown_for = 168h
 
 data DailyQuery is http.Query { owner: Text?, canceled_from: Text = "" }
-data DailyList is Json { date: Date, awake: Page<FollowUpView>, canceled: Page<FollowUpView> }
+
+data DailyList is Json {
+  date: Date,
+  awake: Page<FollowUpView>,
+  canceled: Page<FollowUpView>,
+  overdue: Int,  // How many of the owner's sleepers should have ended by now.
+}
 
 fn today(
   caller: SignedIn<Text>,
@@ -40,6 +46,7 @@ fn today(
       .under((team, owner))
       .from((team, owner, now - canceled_shown_for))
       .reversed()
+    sleepers = state.follow_ups.all_by(it => it.owner_ends_at).under((team, owner))
 
     DailyList {
       date: viewer.scope.calendar.date(now),
@@ -49,6 +56,7 @@ fn today(
       canceled: pages.of(canceled.page(query.canceled_from, wanted.limit, ((_, id), _) => {
         follow_up_view(state, viewer.scope, id)
       })),
+      overdue: sleepers.through((team, owner, now)).count(),
     }
   })
 }

@@ -5,6 +5,7 @@
 // - Memory is too full to end a snooze. room.stet keeps room for each, and a claim below sends
 //   every route's change through it.
 // - One team's backlog holds up the rest. timer.stet gives the teams short turns.
+// - A sleeper is late and nobody knows. Its owner's list counts it, and soon /healthz fails.
 // - Follow-ups wait in a circle. rules.stet refuses the change, whichever route makes it.
 // - A snooze wakes twice, or its terms change. `State.rules` is proved of every route and timer.
 // - An old event satisfies a snooze. A `Snooze` can't hold a fact from before it was set.
@@ -61,7 +62,7 @@ fn add_routes(edit router: http.Router<Text>) {
   events.add_routes(edit router)
   lists.add_routes(edit router)
   router.background(() => timer.run())
-  router.health("/healthz", () => true)
+  router.health("/healthz", () => timer.is_keeping_up())
 }
 
 fn sign_in(request: http.SignInRequest) -> auth.SignIn<Text> {

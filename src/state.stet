@@ -114,6 +114,7 @@ pub data FollowUpIndexes {
 
   // Of those that are asleep.
   ends_at: store.Index<(Text, Moment)>,
+  owner_ends_at: store.Index<(Text, Text, Moment)>,
   due: store.Index<(Moment, Text)>,
   awaited_event: store.Index<(Text, Text, Text)>,
   awaited_follow_up: store.Index<(Text, Text)>,
@@ -137,6 +138,7 @@ pub FollowUpIndexes is store.Indexes<(Text, Text), Private<FollowUp>> {
     match item.status {
       :asleep(sleep) => {
         @ends_at.add((team, sleep.ends_at))
+        @owner_ends_at.add((team, item.owner, sleep.ends_at))
         @due.add((sleep.ends_at, team))
         account = account_key(item.account)
         parts = sleep.snooze.until.parts()

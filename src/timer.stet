@@ -31,6 +31,13 @@ pub fn run() {
   }
 }
 
+// Whether no sleeper is over five minutes past its end. It goes by the sleepers and not by `run`,
+// so it notices whatever has stopped them.
+pub fn is_keeping_up() -> Bool {
+  first = first_end(database.state()) else return true
+  Clock.now() <= first + 5m
+}
+
 // It's isolated so that a panic only stops this team's snoozes.
 fn take_turn(team: Str) {
   tasks.isolated(count_frozen: false, () => {
