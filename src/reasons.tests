@@ -1,4 +1,5 @@
 import json
+import random
 import server/scenarios { day, wait }
 import ./clients { all, any, done, new_team, unless }
 import ./main { with_server }
@@ -80,5 +81,51 @@ test "a reason says that a canceled follow-up has been reopened, until it's canc
 
     _ = team.act(b, action)
     expect team.reasons(a) == if is_still_back { now } else { first }
+  })
+}
+
+// A wait may name a follow-up twice, and two that it names may have the same title.
+test "whatever happens to those that a follow-up names, its reasons say which are back" {
+  set_time_limit(120s)
+  var rng = random.new(u64(each(0..6)))
+  with_server(() => {
+    team = new_team()
+    chasers = ["Chase", "Chase", "Quote"].map(title => team.add(title, "{rng.below(2)}"))
+    until = unless(paid, reply)
+    for id in chasers { _ = team.snooze(id, until) }
+    waiters = List.filled_by(5, _ => {
+      named = List.filled_by(1 + rng.below(4), _ => chasers[rng.below(chasers.size)])
+      id = team.add("Call")
+      _ = team.snooze(id, any(named.map(other => done(other))))
+      (id, Set.of(named))
+    })
+
+    var replies = ["0", "1"].map(account => team.log("reply", account).text_at("id"))
+    for _ in 0..15 {
+      chaser = chasers[rng.below(chasers.size)]
+      _ = match rng.below(8) {
+        0 => team.act(chaser, "done")
+        1 => team.act(chaser, "cancel")
+        2 => team.lead.patch("{team.path}/follow-ups/{chaser}", `{"title":"Ask"}`)
+        3 | 4 => team.snooze(chaser, until)
+        else => if not replies.is_empty() {
+          team.retract(replies.remove(rng.below(replies.size)))
+        } else {
+          logged = team.log("reply", "{rng.below(2)}")
+          replies.push(logged.text_at("id"))
+          logged
+        }
+      }
+
+      for (id, named) in waiters {
+        history = team.manager.get("{team.path}/follow-ups/{id}/history")
+        woke_for = json.decode<List<Text>>(history.json_at("items.0.reasons"))
+        back = named.keys()
+          .filter(other => team.status(other) != "canceled")
+          .map(other => "'{team.show(other).text_at("title")}' has since been reopened.")
+        expect team.reasons(id) == woke_for + back
+        expect not woke_for.any(reason => reason.contains("reopened"))
+      }
+    }
   })
 }
