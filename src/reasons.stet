@@ -32,6 +32,19 @@ pub fn retractions(state: State, scope: Scope, reason: Reason) -> List<Text> {
   sentences
 }
 
+// Says which of the cancellations that a reason gives have been undone.
+pub fn reopenings(state: State, scope: Scope, reason: Reason) -> List<Text> {
+  :snooze_ended(ending) = reason else return []
+  var canceled = List<Text>()
+  for cause in ending.causes {
+    if cause is :fact(fact) and fact.what is :canceled(id) { canceled.push_unique(id) }
+  }
+
+  canceled
+    .filter(id => scope.follow_up(state, id).status is not :canceled(_))
+    .map(id => "{title(state, scope, id)} has since been reopened.")
+}
+
 fn taken_back(kind: Str, name: Str) -> Text { "The event {kind} was taken back by {name}." }
 
 fn headline(ending: Ending) -> List<Text> {

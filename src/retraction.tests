@@ -168,7 +168,7 @@ test "a follow-up that the event canceled comes back, and one that this woke sta
       expect team.show(a).text_at("since") == answer.text_at("retracted_at")
       expect team.show(a).int_at("times_snoozed") == 1
       expect team.ends(a) == ["canceled"] and office.cy.get(history).body == past
-      expect team.show(b).body == woken
+      expect team.show(b).body == woken.replace(`."]`, `.","'Call' has since been reopened."]`)
       again = office.retract(event)
       expect (again.status(), again.text_at("error")) == (409, "already_retracted")
       kill()

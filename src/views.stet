@@ -3,7 +3,7 @@ import json { Json }
 import time { Date }
 import ./access { Scope }
 import ./follow_up { End, FollowUp, PastSnooze, Reason, Stage }
-import ./reasons { explain, retractions }
+import ./reasons { explain, reopenings, retractions }
 import ./snooze { Snooze }
 import ./state { State }
 
@@ -59,7 +59,9 @@ pub fn follow_up_view(state: State, scope: Scope, id: Str) -> FollowUpView {
     scope.key(id),
     stored => Reason.snooze_ended(scope.open(stored).snooze.ending()),
   ) else latest.reason
-  reasons = explain(state, scope, end, reason) + retractions(state, scope, reason)
+  reasons = explain(state, scope, end, reason)
+    + retractions(state, scope, reason)
+    + reopenings(state, scope, reason)
   FollowUpView { ..view, since: latest.at, reasons }
 }
 
