@@ -11,6 +11,7 @@ import sys
 sys.dont_write_bytecode = True
 sys.path.insert(0, os.path.join(os.path.dirname(__file__), "..", "test"))
 from dated import Team, march, new_server, unless
+from full_memory import wake_them_through_a_kill
 from retraction import MAX_OPEN, MAX_WAITING, events, for_each, timed
 
 CHASERS = 500
@@ -86,5 +87,10 @@ def try_one(rng, shape, filler):
         assert server.send("POST", "/login", ann.login)[0] == 200
 
 
+def wait_until_one_wakes(team):
+    assert any(team.call("GET", "/today?limit=1")["awake"]["items"] for _ in range(100_000))
+
+
+wake_them_through_a_kill(wait_until_one_wakes)
 for seed, shape, filler in zip(range(14), itertools.cycle(SHAPES), itertools.cycle(FILLERS)):
     try_one(random.Random(seed), shape, filler)

@@ -21,9 +21,17 @@ SHIFTED = bytes.fromhex("b8e4000000 0f05 85ff 7405 83ff05 750a 488b0d09000000 48
 PTRACE_TRACEME, PTRACE_DETACH = 0, 17
 libc = ctypes.CDLL(None)
 
-if (platform.system(), platform.machine()) != ("Linux", "x86_64"):
+
+def may_trace():
+    child = os.fork()
+    if child == 0:
+        os._exit(libc.ptrace(PTRACE_TRACEME, 0, 0, 0) != 0)
+    return os.waitpid(child, 0)[1] == 0
+
+
+if (platform.system(), platform.machine()) != ("Linux", "x86_64") or not may_trace():
     with open(os.environ.get("SKIP_FILE", "/dev/stderr"), "w") as skip:
-        skip.write("setting the server's clock needs Linux on x86-64\n")
+        skip.write("setting the server's clock needs Linux on x86-64, and ptrace\n")
     sys.exit(0)
 
 

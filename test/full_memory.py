@@ -1,5 +1,6 @@
 #!/usr/bin/env python3
-"""Fills the built server's memory, and then lets midnight end 10,000 snoozes."""
+"""Fills the built server's memory, and then lets midnight end 10,000 snoozes. slow/full_memory.py
+goes further."""
 import itertools
 import sys
 import time
@@ -48,11 +49,11 @@ def cancel_them_all():
         check_ended(*filled, "canceled")
 
 
-def wake_them_through_a_kill(seconds):
+def wake_them_through_a_kill(before_kill):
     with new_server(STET_MEMORY="128M") as server:
         ann, ids, bob, call = fill(server, unless(march(2), {"event": "reply"}))
         server.set_clock("2027-03-02T00:00:00")
-        time.sleep(seconds)
+        before_kill(ann)
         server.kill()
         server.start("2027-03-02T00:00:05")
         check_ended(ann, ids, bob, call, "awake")
@@ -61,4 +62,4 @@ def wake_them_through_a_kill(seconds):
 
 if __name__ == "__main__":
     cancel_them_all()
-    wake_them_through_a_kill(5)
+    wake_them_through_a_kill(lambda ann: time.sleep(5))
