@@ -2,6 +2,7 @@
 
 ## Open questions
 - Should `overdue` count a sleeper that's only late through another? If A waits for B, and B's cancellation is stuck, A should have woken, but its own `ends_at` hasn't come. The ticket defines `overdue` by `ends_at`, so only B is counted, on its own owner's list. That falls short of rule 16 for A's owner, though `/healthz` does give 503.
+- Is it enough to raise `STET_MEMORY` for data that filled it under an older release? That kept no room for endings, so with the same memory its sleepers can still get stuck, against rule 14, and nearly every write gets 507.
 
 ## Rules that must always hold
 1. Nothing sleeps past its last waking date.
