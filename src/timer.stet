@@ -4,6 +4,7 @@
 import runtime
 import tasks
 import server/rules
+import server/store
 import ./state { database, State }
 import ./waking
 
@@ -48,8 +49,7 @@ fn take_turn(team: Str) {
 // Waits until the first snooze's end comes or changes, for no longer than a pause.
 fn wait_for(first: Moment?, now: Moment) {
   time_left = if first is some(at) and at > now { at - now } else { pause }
-  news = database.watch(state => first_end(state) != first)
-  _ = news.key.wait_until(min(time_left, pause), () => news.is_due())
+  _ = store.on_sync.wait_until(min(time_left, pause), () => first_end(database.state()) != first)
 }
 
 fn first_end(state: State) -> Moment? {
