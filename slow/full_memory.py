@@ -14,8 +14,6 @@ from dated import Team, march, new_server, unless
 from full_memory import wake_them_through_a_kill
 from retraction import MAX_OPEN, MAX_WAITING, events, for_each, timed
 
-CHASERS = 500
-
 
 def delayed(parts):
     return {"all": [{"delay": {"days": 1, "after": part}} for part in parts[:24]]}
@@ -60,22 +58,28 @@ def send_until_refused(send, most, threads=32):
     return sum(for_each(range(threads), send_some, threads))
 
 
-def try_one(rng, shape, filler):
-    size, step = rng.choice([1, 9, 17, 33, 45, 45]), rng.choice([0, 1])  # 0 repeats one part.
+def try_drawn(rng, shape, filler):
+    size, step = rng.choice([1, 9, 17, 33, 45, 45]), rng.choice([0, 1])
     kinds = [f"{j * step}".zfill(rng.choice([1, 64]) if step else 64) for j in range(size)]
+    try_one(shape, filler, kinds, step, most=rng.choice([1_500, 2_500, MAX_OPEN]), chaser_count=500)
+
+
+def try_one(shape, filler, kinds, step, most, chaser_count):
+    """Each sleeper names chasers that are `step` apart, so 0 repeats one."""
+    size = len(kinds)
     with new_server(STET_MEMORY="128M") as server:
         ann, bob = Team(server, "ann"), Team(server, "bob")
-        chasers = for_each(range(CHASERS), lambda _: ann.sleeper("x", unless({"event": "never"}, march(2))))
+        chasers = for_each(range(chaser_count), lambda _: ann.sleeper("x", unless({"event": "never"}, march(2))))
         spare = bob.sleeper("x", {"all": events([f"{j:064}" for j in range(18)])}, wake_by="2027-03-02")
 
         def add_sleeper(i):
             status, item = ann.send("POST", "/follow-ups", {"title": "t", "account": f"{i // MAX_WAITING}"})
-            until = SHAPES[shape](kinds, [chasers[(i + j * step) % CHASERS] for j in range(size)])
+            until = SHAPES[shape](kinds, [chasers[(i + j * step) % chaser_count] for j in range(size)])
             if status != 201:
                 return status, item
             return ann.send("POST", f"/follow-ups/{item['id']}/snooze", {"wake_by": "2027-03-31", "until": until})
 
-        count = send_until_refused(add_sleeper, rng.choice([1_500, 2_500, MAX_OPEN]))
+        count = send_until_refused(add_sleeper, most)
         for i, kind in itertools.product(range(count // MAX_WAITING + 1), set(kinds)):
             assert ann.send("POST", "/events", {"account": f"{i}", "kind": kind})[0] in (201, 507)
         for fill in [FILLERS[filler], FILLERS["events"]]:
@@ -93,4 +97,11 @@ def wait_until_one_wakes(team):
 
 wake_them_through_a_kill(wait_until_one_wakes)
 for seed, shape, filler in zip(range(14), itertools.cycle(SHAPES), itertools.cycle(FILLERS)):
-    try_one(random.Random(seed), shape, filler)
+    try_drawn(random.Random(seed), shape, filler)
+
+# A change needs memory while it's made, too. The last few to end have the least to spare, and a
+# cancellation has to tell all who wait on it in one change.
+for shape, most, filler in itertools.product(
+        ["unnecessary", "impossible"], [200, MAX_WAITING], ["events", "repeats"]):
+    size = 46 if shape == "unnecessary" else 49
+    try_one(shape, filler, [f"{j:064}" for j in range(size)], 1, most, chaser_count=size)
