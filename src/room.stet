@@ -18,6 +18,17 @@ pub fn bytes_to_end(parts: [Condition]) -> Size {
   })
 }
 
+// The room that every team's sleepers need. Those that wait on a follow-up count twice, since its
+// cancellation rewrites them all in one change, and the old rows stay until that's saved.
+pub fn kept_for(state: State) -> Int {
+  waiters = state.follow_ups.sum_by(it => it.bytes_to_end, true)
+  others = state.follow_ups.sum_by(it => it.bytes_to_end, false)
+  others + waiters + min(waiters, most_told_in_a_turn)
+}
+
+// That's 1,200 of the largest.
+const most_told_in_a_turn = 40_000_000
+
 // How full memory may be for each kind of write. The gaps take up the writes that are in flight.
 pub table Write | percent: Int {
   addition      | 70
@@ -48,7 +59,7 @@ fn free_bytes(kind: Write) -> Int? {
 }
 
 fn check_fits(state: State, free: Int?) {
-  if free is some(bytes) and state.bytes_to_end() > bytes {
+  if free is some(bytes) and kept_for(state) > bytes {
     full = error.new_with_cause(507, "memory is full, so nothing was saved", :no_memory, "memory")
     fail error.with_client_message(full, "there's no room to save it")
   }

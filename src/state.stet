@@ -118,7 +118,7 @@ pub data FollowUpIndexes {
   due: store.Index<(Moment, Text)>,
   awaited_event: store.Index<(Text, Text, Text)>,
   awaited_follow_up: store.Index<(Text, Text)>,
-  bytes_to_end: store.Index<Int>,  // One total, under 0.
+  bytes_to_end: store.Index<Bool>,  // By whether it waits on another follow-up.
 
   // The two halves of each owner's daily list.
   awake_since: store.Index<(Text, Text, Moment)>,
@@ -142,7 +142,7 @@ pub FollowUpIndexes is store.Indexes<(Text, Text), Private<FollowUp>> {
         @due.add((sleep.ends_at, team))
         account = account_key(item.account)
         parts = sleep.snooze.until.parts()
-        @bytes_to_end.add_amount(0, room.bytes_to_end(parts))
+        @bytes_to_end.add_amount(parts.any(part => part is :done(_)), room.bytes_to_end(parts))
         for part in parts {
           if part is :event(kind) { @awaited_event.add((team, account, kind)) }
           if part is :done(other) { @awaited_follow_up.add((team, other)) }
@@ -195,9 +195,6 @@ pub fn State.round(self, team: Str) -> Int { @rounds.get(team) else 0 }
 
 // No event is ever removed, so this is also the number of the team's latest.
 pub fn State.log_size(self, team: Str) -> Int { @events.count_under(team) }
-
-// The most memory that it could take to end every team's snoozes.
-pub fn State.bytes_to_end(self) -> Size { @follow_ups.sum_by(it => it.bytes_to_end, 0) }
 
 pub const database = saved_state.Database<State>.new()
 

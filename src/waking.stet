@@ -6,6 +6,7 @@ import server/private_rows { Private }
 import server/saved_state { Tx }
 import ./access { Scope }
 import ./follow_up { Change, End, FollowUp, Grounds, PastSnooze, Sleep, Status }
+import ./room
 import ./snooze { Snooze }
 import ./forecast { Fact, Happening }
 import ./state { Event, State, account_key }
@@ -115,27 +116,32 @@ pub const route_options = http.Options { cpu: 5s }
 // Other writers wait for the timer too, and it makes one change after another.
 const rows_per_turn = 200
 
+// A change is held twice while it's saved, which a full server has little room for.
+const bytes_per_turn = 256 << 10
+
 // The timer's turn for a team.
 pub fn on_due(edit state: State, edit tx: Tx, team: Str) {
   claim state.keeps_snoozes_of(old state)
 
   tx.allow_when_full()  // room.stet has kept room for this.
-  _ = end_some_due(edit state, access.scope_for_timer(state, team), tx.now, rows_per_turn)
+  scope = access.scope_for_timer(state, team)
+  kept = room.kept_for(state)
+  var rows = 0
+  while first_due(state, scope, tx.now, 1) is [(_, id)] {
+    if rows >= rows_per_turn or kept - room.kept_for(state) >= bytes_per_turn { return }
+    rows += rows_to_end(state, scope, id)
+    end_snooze(edit state, scope, id)
+  }
 }
 
-// Ends them in order, since one ending can change the next. Returns whether that left none due.
-fn end_some_due(
-  edit state: State,
-  scope: Scope,
-  now: Moment,
-  most_rows: Int = rows_per_request,
-) -> Bool {
+// Returns whether that left none due.
+fn end_some_due(edit state: State, scope: Scope, now: Moment) -> Bool {
   claim state.keeps_snoozes_of(old state)
   claim state.keeps_history_of(old state)
 
   var rows = 0
   while first_due(state, scope, now, 1) is [(_, id)] {
-    if rows >= most_rows { return false }
+    if rows >= rows_per_request { return false }
     rows += rows_to_end(state, scope, id)
     end_snooze(edit state, scope, id)
   }
@@ -159,7 +165,8 @@ fn rows_to_end(state: State, scope: Scope, id: Str) -> Int {
   1 + state.follow_ups.count_by(it => it.awaited_follow_up, scope.key(id))
 }
 
-// The keys of the team's sleepers that end first, of those that end by `now`.
+// The keys of the team's sleepers that end first, of those that end by `now`. They have to end in
+// that order, since one ending can change the next.
 fn first_due(state: State, scope: Scope, now: Moment, most: Int) -> List<(Text, Text)> {
   team = scope.id()
   state.follow_ups.all_by(it => it.ends_at).under(team).through((team, now)).limit(most).keys()
