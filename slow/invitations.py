@@ -3,126 +3,68 @@
 1,000 leads, and then from teams on a server whose memory is full.
 
 This takes minutes, so the gate doesn't run it: PROGRAM=tmp/main PORT=8080 slow/invitations.py"""
-import contextlib
-import http.client
-import json
 import os
-import subprocess
-import tempfile
-import threading
-import time
-from concurrent.futures import ThreadPoolExecutor
+import sys
 
-MAX_MEMBERS = 1_000
-MAX_UNUSED = 1_000
-connections = {}
+sys.dont_write_bytecode = True
+sys.path.insert(0, os.path.join(os.path.dirname(__file__), "..", "test"))
+from support.inputs import LONGEST_NOTE, MAX_INVITATIONS, MAX_MEMBERS, account
+from support.load import for_each, timed
+from support.server import Member, new_server
 
-
-@contextlib.contextmanager
-def running(data, memory):
-    connections.clear()
-    server = subprocess.Popen(
-        [os.environ["PROGRAM"]], env={**os.environ, "DATA": data, "STET_MEMORY": memory},
-        stdout=subprocess.PIPE, stderr=subprocess.DEVNULL)
-    try:
-        assert server.stdout.readline(), "the server didn't start"
-        yield
-    finally:
-        server.kill()
-        server.wait()
+THREADS = 32
 
 
-def send(member, method, path, body=None):
-    connection = connections.setdefault(
-        threading.get_ident(), http.client.HTTPConnection("127.0.0.1", int(os.environ["PORT"])))
-    headers = {"content-type": "application/json"}
-    if member:
-        headers["authorization"] = "Bearer " + member["token"]
-    connection.request(method, path, body and json.dumps(body), headers)
-    reply = connection.getresponse()
-    return reply.status, json.loads(reply.read() or "null")
+def use_up_invitations(team):
+    return [team.invite("lead") for _ in range(MAX_INVITATIONS)]
 
 
-def call(member, method, path, body=None, status=200):
-    actual, reply = send(member, method, path, body)
-    assert actual == status, (method, path, actual, reply)
-    return reply
+def remove_with_the_most_invitations():
+    with new_server(STET_MEMORY="4G") as server:
+        # An address gets 600 sign-ups an hour, and a restart forgets them.
+        leads = [Member(server, f"person{i}") for i in range(MAX_MEMBERS // 2)]
+        server.restart()
+        leads += [Member(server, f"person{i}") for i in range(len(leads), MAX_MEMBERS)]
 
-
-def for_each(items, work):
-    with ThreadPoolExecutor(32) as pool:
-        return list(pool.map(work, items))
-
-
-def join(number):
-    return call(None, "POST", "/join", {"name": f"person{number}", "password": "a long password"})
-
-
-def found(lead):
-    return "/teams/" + call(lead, "POST", "/teams", {"name": "n"}, 201)["id"]
-
-
-def invite(lead, team, status=201):
-    return call(lead, "POST", f"{team}/invitations", {"role": "lead"}, status).get("code")
-
-
-def accept(member, code, status=200):
-    call(member, "POST", "/invitations/accept", {"code": code}, status)
-
-
-def remove(lead, team, member):
-    call(lead, "DELETE", f"{team}/members/{member['id']}", None, 204)
-
-
-def remove_with_the_most_invitations(data):
-    # An address gets 600 sign-ups an hour, and a restart forgets them.
-    with running(data, "4G"):
-        leads = [join(i) for i in range(MAX_MEMBERS // 2)]
-
-    with running(data, "4G"):
-        leads += [join(i) for i in range(len(leads), MAX_MEMBERS)]
         ann, bob = leads[:2]
-        team = found(ann)
-        for_each(leads[1:], lambda lead: accept(lead, invite(ann, team)))
-        codes = for_each(leads, lambda lead: [invite(lead, team) for _ in range(MAX_UNUSED)])
-        connections.clear()  # The server closes one that has been idle for five minutes.
-        invite(ann, team, 409)
-        began = time.monotonic()
-        remove(ann, team, bob)
-        print(f"end a million invitations: {time.monotonic() - began:.3f} s", flush=True)
-        for_each(codes, lambda sent: accept(bob, sent[0], 404))
+        team = ann.found_team()
+        for_each(leads[1:], lambda lead: lead.accept(team.invite("lead")), THREADS)
+        codes = for_each(leads, lambda lead: use_up_invitations(team.used_by(lead)), THREADS)
+        server.reconnect()
+        team.invite("lead", 409)
+        timed("end a million invitations", lambda: team.remove(bob))
+        for_each(codes, lambda sent: bob.accept(sent[0], 404), THREADS)
 
-    with running(data, "4G"):
-        for_each(codes, lambda sent: accept(bob, sent[-1], 404))
-        fresh = [invite(ann, team) for _ in range(MAX_UNUSED)]
-        invite(ann, team, 409)
-        accept(bob, fresh[0])
-        call(bob, "PUT", f"{team}/members/{ann['id']}", {"role": "manager"})
-        for_each(fresh, lambda code: accept(bob, code, 404))
+        server.restart()
+        for_each(codes, lambda sent: bob.accept(sent[-1], 404), THREADS)
+        fresh = use_up_invitations(team)
+        team.invite("lead", 409)
+        bob.accept(fresh[0])
+        team.used_by(bob).call("PUT", f"/members/{ann.id}", {"role": "manager"})
+        for_each(fresh, lambda code: bob.accept(code, 404), THREADS)
 
 
-def remove_when_full(data):
-    with running(data, "128M"):
-        ann, bob = join(0), join(1)
-        teams = [found(ann) for _ in range(20)]
+def remove_when_full():
+    with new_server(STET_MEMORY="128M") as server:
+        ann, bob = Member(server, "ann"), Member(server, "bob")
+        teams = [ann.found_team() for _ in range(20)]
         for team in teams:
-            accept(bob, invite(ann, team))
-        spares = [invite(ann, team) for team in teams]
+            bob.accept(team.invite("lead"))
+        spares = [team.invite("lead") for team in teams]
 
         def fill(_):
-            event = {"account": "a" * 200, "kind": "reply", "note": "n" * 2000}
+            event = {"account": account(0), "kind": "reply", "note": LONGEST_NOTE}
             for _ in range(10_000):
-                if send(ann, "POST", f"{teams[0]}/events", event)[0] == 507:
+                if teams[0].send("POST", "/events", event)[0] == 507:
                     return
             raise AssertionError("the memory didn't fill")
 
-        for_each(range(32), fill)
+        for_each(range(THREADS), fill, THREADS)
         for team, spare in zip(teams, spares):
-            remove(ann, team, bob)
-            accept(bob, spare, 404)
+            team.remove(bob)
+            bob.accept(spare, 404)
         print("removed members from a full server", flush=True)
 
 
-for case in [remove_when_full, remove_with_the_most_invitations]:
-    with tempfile.TemporaryDirectory() as folder:
-        case(os.path.join(folder, "data"))
+remove_when_full()
+remove_with_the_most_invitations()
