@@ -4,7 +4,6 @@ of the kinds that it waits for, and are backdated in no order, so all of them ha
 
 This takes minutes, so the gate doesn't run it: PROGRAM=tmp/main PORT=8080 slow/correction.py"""
 import datetime
-import multiprocessing
 import os
 import random
 import sys
@@ -12,30 +11,24 @@ import time
 
 sys.dont_write_bytecode = True
 sys.path.insert(0, os.path.join(os.path.dirname(__file__), "..", "test"))
-from correction import cancel_for_a_crowd
-from retraction import KINDS, account, for_each, timed
+from support.crowds import KINDS, correct_for_a_crowd
+from support.inputs import MAX_EVENTS, account
+from support.load import repeat_in_processes, timed
 
-MAX_EVENTS = 1_000_000
 LOGGED_ALREADY = 3 * len(KINDS[2:]) + 1
-
-
-def log_many(team, count, since):
-    def log(_):
-        happened_at = since + datetime.timedelta(milliseconds=random.randrange(10_000))
-        team.log(account(1), random.choice(KINDS[1:]), happened_at=happened_at.isoformat())
-
-    team.connections = {}
-    for_each(range(count), log, 16)
 
 
 def fill_the_log(team):
     since = datetime.datetime.now(datetime.timezone.utc)
     time.sleep(10)
-    team.connections = {}
-    with multiprocessing.Pool(3) as pool:
-        share = (team, (MAX_EVENTS - LOGGED_ALREADY) // 3, since)
-        timed("fill the log", lambda: pool.starmap(log_many, [share] * 3))
-    team.call("POST", "/events", {"account": "Acme", "kind": "reply"}, 409)
+
+    def log(_):
+        happened_at = since + datetime.timedelta(milliseconds=random.randrange(10_000))
+        team.log(account(1), random.choice(KINDS[1:]), happened_at=happened_at.isoformat())
+
+    timed("fill the log", lambda: repeat_in_processes(MAX_EVENTS - LOGGED_ALREADY, log))
+    team.server.reconnect()
+    team.log("Acme", "reply", 409)
 
 
-cancel_for_a_crowd(fill_the_log)
+correct_for_a_crowd(fill_the_log)

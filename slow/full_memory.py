@@ -12,7 +12,8 @@ sys.dont_write_bytecode = True
 sys.path.insert(0, os.path.join(os.path.dirname(__file__), "..", "test"))
 from dated import Team, march, new_server, unless
 from full_memory import wake_them_through_a_kill
-from retraction import MAX_OPEN, MAX_WAITING, events, for_each, timed
+from support.inputs import MAX_OPEN, MAX_WAITING, events
+from support.load import for_each, timed
 
 
 def delayed(parts):

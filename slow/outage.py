@@ -11,7 +11,8 @@ from concurrent.futures import ThreadPoolExecutor
 sys.dont_write_bytecode = True
 sys.path.insert(0, os.path.join(os.path.dirname(__file__), "..", "test"))
 from dated import Team, march, new_server, start_of_march, unless
-from retraction import MAX_OPEN, MAX_WAITING, for_each
+from support.inputs import MAX_OPEN, MAX_WAITING
+from support.load import for_each
 
 
 def link_snoozes(ann):

@@ -7,7 +7,8 @@ import time
 
 sys.dont_write_bytecode = True
 from dated import Team, march, new_server, start_of_march, unless
-from retraction import MAX_OPEN, MAX_WAITING, events, for_each, timed
+from support.inputs import MAX_OPEN, MAX_WAITING, events
+from support.load import for_each, timed
 
 
 def log_until_full(team):

@@ -3,6 +3,7 @@ MAX_MEMBERS = 1_000
 MAX_INVITATIONS = 1_000
 MAX_OPEN = 10_000
 MAX_WAITING = 1_000
+MAX_EVENTS = 1_000_000
 
 LONGEST_TITLE = "t" * 200
 LONGEST_NOTE = "n" * 2000

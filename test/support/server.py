@@ -135,9 +135,25 @@ class Team(Client):
         body = {"wake_by": wake_by or self.wake_by, "until": until}
         self.call("POST", f"/follow-ups/{id}/snooze", body, status)
 
+    def sleeper(self, account, until, wake_by=None):
+        id = self.add(account)
+        self.snooze(id, until, wake_by)
+        return id
+
+    def correct(self, id, status=200, **body):
+        return self.call("PATCH", f"/follow-ups/{id}", body, status)
+
     def log(self, account, kind, status=201, **more):
         body = {"account": account, "kind": kind, **more}
         return self.call("POST", "/events", body, status).get("id")
+
+    def retract(self, event, status=200):
+        """Returns the follow-ups that came back. A second call is a repeat of the first."""
+        key = {"idempotency-key": event}
+        return self.call("POST", f"/events/{event}/retract", None, status, key).get("reopened")
+
+    def show(self, id):
+        return self.call("GET", f"/follow-ups/{id}")
 
     def oldest(self, status):
         items = self.call("GET", f"/follow-ups?status={status}&limit=1")["items"]
@@ -145,6 +161,9 @@ class Team(Client):
 
     def wait_until_none_sleep(self, seconds):
         wait_until(lambda: self.oldest("asleep") is None, seconds)
+
+    def wait_until_ended(self, oldest_sleepers):
+        wait_until(lambda: self.oldest("asleep") not in oldest_sleepers, 480)
 
 
 def wait_until(have_ended, seconds):
