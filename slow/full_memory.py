@@ -10,10 +10,11 @@ import sys
 
 sys.dont_write_bytecode = True
 sys.path.insert(0, os.path.join(os.path.dirname(__file__), "..", "test"))
-from dated import Team, march, new_server, unless
-from full_memory import wake_them_through_a_kill
-from support.inputs import MAX_OPEN, MAX_WAITING, events
+from support.dated import DatedServer, march
+from support.full_server import wake_them_through_a_kill
+from support.inputs import LONGEST_NOTE, LONGEST_TITLE, MAX_OPEN, MAX_WAITING, events, longest_kinds, unless
 from support.load import for_each, timed
+from support.server import login, new_server, teams_of_ann_and_bob
 
 
 def delayed(parts):
@@ -35,13 +36,13 @@ SHAPES = {
 # Each sends its i-th request, given an open follow-up.
 FILLERS = {
     "events": lambda team, id, i: team.send(
-        "POST", "/events", {"account": "a" * 200, "kind": "note", "note": "n" * 2000}),
+        "POST", "/events", {"account": "a" * 200, "kind": "note", "note": LONGEST_NOTE}),
     "follow-ups": lambda team, id, i: team.send(
-        "POST", "/follow-ups", {"title": "t" * 200, "account": "a" * 200}),
+        "POST", "/follow-ups", {"title": LONGEST_TITLE, "account": "a" * 200}),
     "history": lambda team, id, i: team.send(
         "POST", f"/follow-ups/{id}/snooze", {"wake_by": "2027-03-02", "until": {"all": [march(9)] * 49}}),
     "repeats": lambda team, id, i: team.send(
-        "PUT", f"/follow-ups/{id}/owner", {"owner": team.member}, {"idempotency-key": f"{i}"}),
+        "PUT", f"/follow-ups/{id}/owner", {"owner": team.member.id}, {"idempotency-key": f"{i}"}),
 }
 
 
@@ -68,10 +69,10 @@ def try_drawn(rng, shape, filler):
 def try_one(shape, filler, kinds, step, most, chaser_count):
     """Each sleeper names chasers that are `step` apart, so 0 repeats one."""
     size = len(kinds)
-    with new_server(STET_MEMORY="128M") as server:
-        ann, bob = Team(server, "ann"), Team(server, "bob")
+    with new_server(DatedServer, STET_MEMORY="128M") as server:
+        ann, bob = teams_of_ann_and_bob(server)
         chasers = for_each(range(chaser_count), lambda _: ann.sleeper("x", unless({"event": "never"}, march(2))))
-        spare = bob.sleeper("x", {"all": events([f"{j:064}" for j in range(18)])}, wake_by="2027-03-02")
+        spare = bob.sleeper("x", {"all": events(longest_kinds(18))}, wake_by="2027-03-02")
 
         def add_sleeper(i):
             status, item = ann.send("POST", "/follow-ups", {"title": "t", "account": f"{i // MAX_WAITING}"})
@@ -89,7 +90,7 @@ def try_one(shape, filler, kinds, step, most, chaser_count):
         server.set_clock("2027-03-31T00:00:00")
         timed(f"{count} of {shape} ({size}), then {filler}", lambda: ann.wait_until_none_sleep(120))
         bob.wait_until_none_sleep(5)
-        assert server.send("POST", "/login", ann.login)[0] == 200
+        assert server.send("POST", "/login", login("ann"))[0] == 200
 
 
 def wait_until_one_wakes(team):
@@ -105,4 +106,4 @@ for seed, shape, filler in zip(range(14), itertools.cycle(SHAPES), itertools.cyc
 for shape, most, filler in itertools.product(
         ["unnecessary", "impossible"], [200, MAX_WAITING], ["events", "repeats"]):
     size = 46 if shape == "unnecessary" else 49
-    try_one(shape, filler, [f"{j:064}" for j in range(size)], 1, most, chaser_count=size)
+    try_one(shape, filler, longest_kinds(size), 1, most, chaser_count=size)

@@ -10,9 +10,10 @@ from concurrent.futures import ThreadPoolExecutor
 
 sys.dont_write_bytecode = True
 sys.path.insert(0, os.path.join(os.path.dirname(__file__), "..", "test"))
-from dated import Team, march, new_server, start_of_march, unless
-from support.inputs import MAX_OPEN, MAX_WAITING
+from support.dated import DatedServer, march, start_of_march
+from support.inputs import MAX_OPEN, MAX_WAITING, unless
 from support.load import for_each
+from support.server import new_server, teams_of_ann_and_bob
 
 
 def link_snoozes(ann):
@@ -32,7 +33,7 @@ def work_until_ended(ann, bob, ids):
     """Bob logs an event every half second, until those follow-ups of Ann's have ended."""
     began, longest, pending = time.monotonic(), 0, sorted(ids)
     while pending:
-        if ann.call("GET", f"/follow-ups/{pending[-1]}")["status"] != "asleep":
+        if ann.show(pending[-1])["status"] != "asleep":
             pending.pop()
             continue
         sent = time.monotonic()
@@ -52,8 +53,8 @@ def retry_until_logged(ann):
 
 
 def with_no_outage():
-    with new_server() as server:
-        ann, bob = Team(server, "ann"), Team(server, "bob")
+    with new_server(DatedServer) as server:
+        ann, bob = teams_of_ann_and_bob(server)
         endings, seconds = link_snoozes(ann), 0
         for day in [2, 3]:
             server.set_clock(f"2027-03-0{day}T00:00:00")
@@ -65,11 +66,10 @@ def with_no_outage():
 
 def after_an_outage(retrying):
     """That many of Ann's own clients keep trying to log an event."""
-    with ThreadPoolExecutor(50) as clients, new_server() as server:
-        ann, bob = Team(server, "ann"), Team(server, "bob")
+    with ThreadPoolExecutor(50) as clients, new_server(DatedServer) as server:
+        ann, bob = teams_of_ann_and_bob(server)
         endings, call = link_snoozes(ann), bob.sleeper("Acme", march(2))
-        server.kill()
-        server.start("2027-03-03T08:00:00")
+        server.restart_at("2027-03-03T08:00:00")
         retries = [clients.submit(retry_until_logged, ann) for _ in range(retrying)]
         bobs_own = clients.submit(bob.wait_until_none_sleep, 5)
         seconds = work_until_ended(ann, bob, endings)

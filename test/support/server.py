@@ -159,11 +159,25 @@ class Team(Client):
         items = self.call("GET", f"/follow-ups?status={status}&limit=1")["items"]
         return items[0]["id"] if items else None
 
+    def standings(self):
+        """Each follow-up's status, and since when, by its id."""
+        found, cursor = {}, ""
+        while cursor is not None:
+            page = self.call("GET", f"/follow-ups?limit=200&from={cursor}")
+            found.update({item["id"]: (item["status"], item.get("since")) for item in page["items"]})
+            cursor = page["next"]
+        return found
+
     def wait_until_none_sleep(self, seconds):
         wait_until(lambda: self.oldest("asleep") is None, seconds)
 
     def wait_until_ended(self, oldest_sleepers):
         wait_until(lambda: self.oldest("asleep") not in oldest_sleepers, 480)
+
+
+def teams_of_ann_and_bob(server):
+    """Each founds one of their own."""
+    return [Member(server, name).found_team() for name in ["ann", "bob"]]
 
 
 def wait_until(have_ended, seconds):
