@@ -12,20 +12,36 @@ fn enter(path: Str, name: Str) -> TestClient {
   as_user(name).with_login(anonymous().post(path, "name={name}&password={name}+password", :form))
 }
 
-pub data TestTeam { path: Text, lead: TestClient, manager: TestClient, manager_id: Text }
+// Ann leads the team. Bob, a manager, owns its follow-ups, and Cy, another, logs and retracts its
+// events. In a team that isn't North, their names begin with the team's, as in "south-ann".
+pub data TestTeam {
+  path: Text,
+  lead: TestClient,
+  manager: TestClient,
+  logger: TestClient,
+  lead_id: Text,
+  manager_id: Text,
+  logger_id: Text,
+}
+
+pub fn name_in(team: Str, person: Str) -> Text {
+  if team == "north" { person } else { "{team}-{person}" }
+}
 
 pub fn new_team(
   name: Str = "north",
   time_zone: Str = "UTC",
   longest_snooze_days: Int? = none,
 ) -> TestTeam {
-  (lead, manager) = (sign_up("{name}-lead"), sign_up("{name}-manager"))
+  people = ["ann", "bob", "cy"].map(person => sign_up(name_in(name, person)))
+  (lead, manager, logger) = (people[0], people[1], people[2])
   var settings = json.object().put("name", name).put("time_zone", time_zone)
   if longest_snooze_days is some(days) { settings = settings.put("longest_snooze_days", days) }
   path = "/teams/{lead.post("/teams", settings.finish()).text_at("id")}"
-  expect accept(manager, invite(lead, path)).status() == 200
-  manager_id = lead.get("{path}/members").text_at("items.1.id")
-  TestTeam { path, lead, manager, manager_id }
+  for member in [manager, logger] { expect accept(member, invite(lead, path)).status() == 200 }
+  members = ids(lead.get("{path}/members"))
+  (lead_id, manager_id, logger_id) = (members[0], members[1], members[2])
+  TestTeam { path, lead, manager, logger, lead_id, manager_id, logger_id }
 }
 
 pub fn invite(lead: TestClient, path: Str, role: Str = "manager") -> Text {
@@ -80,13 +96,27 @@ pub fn TestTeam.ends(self, id: Str) -> List<Text> {
   List.filled_by(reply.int_at("items.size"), i => reply.text_at("items.{i}.end"))
 }
 
-pub fn TestTeam.log(self, kind: Str, account: Str = "Acme") -> Reply {
-  @lead.post("{@path}/events", json.object().put("account", account).put("kind", kind).finish())
+pub fn TestTeam.try_log(self, kind: Str, account: Str = "Acme", happened_at: Str? = none) -> Reply {
+  var event = json.object().put("account", account).put("kind", kind)
+  if happened_at is some(at) { event = event.put("happened_at", at) }
+  @logger.post("{@path}/events", event.finish())
 }
 
-pub fn TestTeam.retract(self, event: Str) -> Reply {
-  @lead.post("{@path}/events/{event}/retract", "")
+// Logs an event, and returns its id.
+pub fn TestTeam.log(self, kind: Str, account: Str = "Acme", happened_at: Str? = none) -> Text {
+  logged = @try_log(kind, account, happened_at)
+  expect logged.status() == 201
+  logged.text_at("id")
 }
+
+pub fn TestTeam.retract_as(self, member: TestClient, event: Str) -> Reply {
+  member.post("{@path}/events/{event}/retract", "")
+}
+
+pub fn TestTeam.retract(self, event: Str) -> Reply { @retract_as(@logger, event) }
+
+// Retracts the event, and returns the follow-ups that came back.
+pub fn TestTeam.reopened_by(self, event: Str) -> List<Text> { reopened(@retract(event)) }
 
 // The follow-ups that a retraction brought back, in order.
 pub fn reopened(reply: Reply) -> List<Text> {

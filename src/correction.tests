@@ -32,7 +32,7 @@ test "a sleeper that missed a reply wakes as its account is corrected" {
     team = office.team
     a = office.mistyped(reply)
     wait(day)
-    _ = office.log("reply")
+    _ = team.log("reply")
     expect team.status(a) == "asleep"
 
     wait(day)
@@ -56,7 +56,7 @@ test "a sleeper keeps its snooze, and its delay counts from the event on the acc
     snooze = team.show(a).json_at("snooze")
     for account in ["Acne", "Acme"] {
       wait(day)
-      _ = office.log("sample_arrived", account: account)
+      _ = team.log("sample_arrived", account: account)
     }
 
     expect office.ends_on(a) == "2027-03-05"
@@ -79,7 +79,7 @@ test "a correction may cancel a follow-up, and those that wait on it give its ne
     a = office.mistyped(unless(march(10), reply))
     b = office.mistyped(done(a))
     wait(day)
-    _ = office.log("reply")
+    _ = team.log("reply")
     wait(day)
     began = Clock.now()
     answer = office.correct_as(team.lead, a, both)
@@ -101,7 +101,7 @@ test "a new spelling changes nothing else, and a new account forgets the old one
   with_office(office => {
     a = office.mistyped(any([unless(march(3), reply), order]))
     wait(day)
-    _ = office.log("reply", account: "Acne")
+    _ = office.team.log("reply", account: "Acne")
     wait(day * 2)
     asleep = office.team.show(a).body
     expect office.move(a, "ACNE").body == asleep.replace("Acne", "ACNE")
@@ -123,9 +123,9 @@ test "a corrected sleeper keeps what it heard of follow-ups, and only hears its 
     _ = team.act(b, "done")
     wait(day)
     expect office.move(a, "Acme").text_at("status") == "asleep"
-    _ = office.log("order", account: "Acne")
+    _ = team.log("order", account: "Acne")
     expect team.status(a) == "asleep"
-    _ = office.log("order")
+    _ = team.log("order")
     expect team.status(a) == "awake"
       and team.reasons(a)
         == ["'Quote' was done on 2027-03-02.", "The event order happened on 2027-03-03."]
@@ -138,7 +138,7 @@ test "its owner or a lead corrects a follow-up, with what would do for adding on
     a = team.add("Call", "Acne")
     added = team.show(a).body
     wait(1m)
-    expect office.correct_as(office.cy, a, both).status() == 403
+    expect office.correct_as(team.logger, a, both).status() == 403
     expect office.correct_as(sign_up("di"), a, both).status() == 404
     expect office.correct_as(team.manager, "nothing", both).status() == 404
     too_long = json.object().put("account", "a".repeat(201)).finish()
@@ -174,13 +174,13 @@ test "reasons give a follow-up's new title, even in a history" {
     team = office.team
     a = team.add("Qoute")
     b = office.sleeper(unless(reply, done(a)))
-    _ = office.log("reply")
+    _ = team.log("reply")
     history = "{team.path}/follow-ups/{b}/history"
-    shown = [team.show(b).body, office.cy.get(history).body]
+    shown = [team.show(b).body, team.logger.get(history).body]
     expect shown.all(text => text.contains("'Qoute' being done"))
 
     _ = office.correct_as(team.manager, a, `{"title":"Quote"}`)
-    expect [team.show(b).body, office.cy.get(history).body]
+    expect [team.show(b).body, team.logger.get(history).body]
       == shown.map(text => text.replace("Qoute", "Quote"))
   })
 }
@@ -188,8 +188,8 @@ test "reasons give a follow-up's new title, even in a history" {
 test "one that the wrong account's event has woken stays awake, with the same reasons" {
   with_office(office => {
     a = office.mistyped(unless(order, reply))
-    _ = office.log("reply")
-    _ = office.log("order", account: "Acne")
+    _ = office.team.log("reply")
+    _ = office.team.log("order", account: "Acne")
     woken = office.team.show(a).body
     wait(day)
     expect office.move(a, "Acme").body == woken.replace("Acne", "Acme")
@@ -199,7 +199,7 @@ test "one that the wrong account's event has woken stays awake, with the same re
 test "a snooze that's due before a correction ends first, even if the timer hasn't run" {
   with_office(office => {
     a = office.mistyped(after_sample)
-    _ = office.log("sample_arrived", account: "Acne")
+    _ = office.team.log("sample_arrived", account: "Acne")
     scenarios.move_clock(day * 3)
     expect office.move(a, "Acme").text_at("since") == "2027-03-04T00:00:00.000Z"
   })
@@ -207,11 +207,11 @@ test "a snooze that's due before a correction ends first, even if the timer hasn
 
 test "a sleeper doesn't catch up on an event that's from before its snooze, or was taken back" {
   with_office(office => {
-    _ = office.log("reply")
+    _ = office.team.log("reply")
     a = office.mistyped(reply)
-    _ = office.log("reply", "2027-02-28T12:00:00Z")
-    _ = office.retract(office.log("reply"))
-    _ = office.log("order")
+    _ = office.team.log("reply", happened_at: "2027-02-28T12:00:00Z")
+    _ = office.team.retract(office.team.log("reply"))
+    _ = office.team.log("order")
     expect office.move(a, "Acme").text_at("status") == "asleep"
     expect office.ends_on(a) == "2027-03-31"
   })
@@ -221,8 +221,8 @@ test "a sleeper catches up on an event that was logged late from when it happene
   with_office(office => {
     a = office.mistyped(unless(order, reply))
     wait(day * 2)
-    _ = office.log("order")
-    _ = office.log("reply", "2027-03-02T12:00:00Z")
+    _ = office.team.log("order")
+    _ = office.team.log("reply", happened_at: "2027-03-02T12:00:00Z")
     _ = office.move(a, "Acme")
     expect office.team.reasons(a)
       == ["It's no longer needed.", "The event reply happened on 2027-03-02."]
@@ -232,15 +232,15 @@ test "a sleeper catches up on an event that was logged late from when it happene
 test "what a correction canceled comes back once the new account's events are taken back" {
   with_office(office => {
     a = office.mistyped(unless(march(10), all([reply, order])))
-    wrong = office.log("reply", account: "Acne")
-    (first, _) = (office.log("reply"), office.log("order"))
+    wrong = office.team.log("reply", account: "Acne")
+    (first, _) = (office.team.log("reply"), office.team.log("order"))
     wait(day)
-    second = office.log("reply")
+    second = office.team.log("reply")
     wait(day)
     expect office.move(a, "Acme").text_at("status") == "canceled"
-    expect office.reopened_by(first).is_empty()
-    expect office.reopened_by(second) == [a]
-    expect office.reopened_by(wrong).is_empty()
+    expect office.team.reopened_by(first).is_empty()
+    expect office.team.reopened_by(second) == [a]
+    expect office.team.reopened_by(wrong).is_empty()
     expect office.move(a, "Globex").text_at("status") == "awake"
   })
 }
@@ -249,7 +249,7 @@ test "a correction that ends a snooze isn't refused for the 1,000 that it would 
   set_time_limit(120s)
   with_office(office => {
     a = office.mistyped(reply)
-    _ = office.log("reply")
+    _ = office.team.log("reply")
     for _ in 0..1_000 { _ = office.sleeper(reply) }
     expect office.move(a, "Acme").text_at("status") == "awake"
   })

@@ -1,5 +1,5 @@
 import server/scenarios { day, wait }
-import ./clients { TestTeam, done, ids, new_team }
+import ./clients { done, ids, new_team }
 import ./main { with_server }
 import ./office { reply, with_office }
 
@@ -7,11 +7,6 @@ with scenarios
 
 const after_sample = `{"delay":{"days":3,"after":{"event":"sample_arrived"}}}`
 const quiet_friday = `{"unless":{"wait_for":{"date":"2027-03-05"},"cancel_if":{"event":"reply"}}}`
-
-fn log_late(team: TestTeam, kind: Str, happened_at: Str) -> Int {
-  event = json.object().put("account", "Acme").put("kind", kind).put("happened_at", happened_at)
-  team.lead.post("{team.path}/events", event.finish()).status()
-}
 
 test "call three days after the sample arrives" {
   with_server(() => {
@@ -39,7 +34,7 @@ test "call on Friday if the customer stays quiet" {
     wait(day * 4)
     expect team.reasons(id) == ["The date 2027-03-05 came.", "This hadn't happened first: reply."]
 
-    expect log_late(team, "reply", "2027-03-04T12:00:00Z") == 201
+    _ = team.log("reply", happened_at: "2027-03-04T12:00:00Z")
     expect team.status(id) == "awake"
   })
 }
@@ -62,7 +57,7 @@ test "an event from before the snooze doesn't count, whenever it's logged" {
     id = team.add("Call")
     _ = team.log("reply")
     _ = team.snooze(id, `{"event":"reply"}`)
-    expect log_late(team, "reply", "2027-03-01T09:00:00Z") == 201
+    _ = team.log("reply", happened_at: "2027-03-01T09:00:00Z")
     expect team.status(id) == "asleep"
     _ = team.log("reply")
     expect team.status(id) == "awake"
@@ -75,7 +70,7 @@ test "a reply that comes after the snooze counts, even if the clock was set back
     id = team.add("Call")
     _ = team.snooze(id, quiet_friday)
     scenarios.move_clock(-10m)
-    expect team.log("reply").status() == 201
+    _ = team.log("reply")
     wait(11m)
     expect team.status(id) == "canceled"
   })
@@ -98,9 +93,9 @@ test "a delay counts from when the event happened, which can't be in the future"
     team = new_team()
     id = team.add("Call")
     _ = team.snooze(id, after_sample)
-    expect log_late(team, "sample_arrived", "2027-03-02T12:00:00Z") == 400
+    expect team.try_log("sample_arrived", happened_at: "2027-03-02T12:00:00Z").status() == 400
     wait(day * 2)
-    expect log_late(team, "sample_arrived", "2027-03-02T12:00:00Z") == 201
+    _ = team.log("sample_arrived", happened_at: "2027-03-02T12:00:00Z")
     expect team.show(id).text_at("ends_at") == "2027-03-05T00:00:00.000Z"
   })
 }
@@ -112,8 +107,8 @@ test "an event that's logged late ends a snooze when it's logged, and not before
     id = team.add("Call")
     _ = team.snooze(id, until)
     wait(day * 6)
-    before = Clock.now()
-    expect log_late(team, kind, "2027-03-02T12:00:00Z") == 201
+    before = Clock.now().round_down(1ms)  // The server keeps whole milliseconds.
+    _ = team.log(kind, happened_at: "2027-03-02T12:00:00Z")
     expect team.status(id) == "awake"
     expect before <= team.since(id) <= Clock.now()
     expect team.reasons(id)[0] == "The event {kind} happened on 2027-03-02."
@@ -127,8 +122,8 @@ test "a reply that's logged late cancels as of now, so a later snooze that waits
     _ = team.snooze(chase, quiet_friday)
     wait(day * 2)
     _ = team.snooze(visit, done(chase))
-    before = Clock.now()
-    expect log_late(team, "reply", "2027-03-02T12:00:00Z") == 201
+    before = Clock.now().round_down(1ms)  // The server keeps whole milliseconds.
+    _ = team.log("reply", happened_at: "2027-03-02T12:00:00Z")
     expect (team.status(chase), team.status(visit)) == ("canceled", "awake")
     expect before <= team.since(chase) <= Clock.now()
     expect team.reasons(visit)[1] == "'Chase' was canceled on 2027-03-03."
@@ -140,9 +135,9 @@ test "the log lists events as they were given, the last logged first" {
     team = new_team()
     log = "{team.path}/events"
     _ = team.manager.post(log, `{"account":"Acme","kind":"reply","note":"Wants a call"}`)
-    expect log_late(team, "paid", "1970-01-01T00:00:00Z") == 201
-    expect log_late(team, "paid", "1969-12-31T23:59:59Z") == 400
-    expect team.log(each("Reply", "", "a reply", "a".repeat(65))).status() == 400
+    _ = team.log("paid", happened_at: "1970-01-01T00:00:00Z")
+    expect team.try_log("paid", happened_at: "1969-12-31T23:59:59Z").status() == 400
+    expect team.try_log(each("Reply", "", "a reply", "a".repeat(65))).status() == 400
 
     events = team.lead.get(log)
     expect events.int_at("items.size") == 2
@@ -155,9 +150,8 @@ test "the log lists events as they were given, the last logged first" {
 test "the log can be narrowed to one account, a page at a time" {
   with_server(() => {
     team = new_team()
-    logged = ["Acme", "Acme Inc", " acme", "Globex", "ACME "].map(
-      account => team.log("reply", account).text_at("id")
-    )
+    logged =
+      ["Acme", "Acme Inc", " acme", "Globex", "ACME "].map(account => team.log("reply", account))
     _ = new_team("south").log("reply")
 
     log = "{team.path}/events"
@@ -199,11 +193,11 @@ test "a reply wakes a follow-up on another spelling of its account, and no other
     team = office.team
     sleepers = pairs.map(((account, _)) => office.sleeper(reply, account))
     for i, (account, typed) in pairs {
-      event = office.log("reply", account: typed)
+      event = office.team.log("reply", account: typed)
       expect sleepers.filter(id => team.status(id) == "awake") == sleepers[..i + 1]
       expect team.show(sleepers[i]).text_at("account") == account
       for spelling in [account, typed] {
-        listed = office.cy.get("{team.path}/events?account={spelling.percent_encode()}")
+        listed = office.team.logger.get("{team.path}/events?account={spelling.percent_encode()}")
         expect ids(listed) == [event] and listed.text_at("items.0.account") == typed
       }
     }
@@ -215,7 +209,7 @@ test "a reply wakes a follow-up on another spelling of its account, and no other
     ]
     for (account, typed) in others {
       id = office.sleeper(reply, account)
-      _ = office.log("reply", account: typed)
+      _ = office.team.log("reply", account: typed)
       expect team.status(id) == "asleep"
     }
   })
@@ -224,11 +218,11 @@ test "a reply wakes a follow-up on another spelling of its account, and no other
 test "a sleeper that's corrected to Turkish capitals keeps its sample, until that's retracted" {
   with_office(office => {
     id = office.sleeper(after_sample, "Işık")
-    sample = office.log("sample_arrived", account: "Işık")
+    sample = office.team.log("sample_arrived", account: "Işık")
     expect office.ends_on(id) == "2027-03-04"
     expect office.team.move(id, "IŞIK").text_at("account") == "IŞIK"
     expect office.ends_on(id) == "2027-03-04"
-    expect office.reopened_by(sample) == []
+    expect office.team.reopened_by(sample) == []
     expect office.ends_on(id) == "2027-03-31"
   })
 }

@@ -9,7 +9,7 @@ test "a follow-up starts awake, and closes once" {
     team = new_team()
     (call, quote) = (team.add("Call"), team.add("Quote"))
     expect team.status(call) == "awake"
-    expect team.act(call, "done").text_at("reasons.0") == "Done by north-manager."
+    expect team.act(call, "done").text_at("reasons.0") == "Done by bob."
     expect team.act(call, "cancel").text_at("error") == "closed"
     expect team.act(quote, "cancel").text_at("status") == "canceled"
 
@@ -36,10 +36,9 @@ test "follow-ups are listed by owner, and move with it" {
   with_server(() => {
     team = new_team()
     (call, quote) = (team.add("Call"), team.add("Quote"))
-    lead_id = clients.ids(team.lead.get("{team.path}/members"))[0]
     _ = team.manager.put(
       "{team.path}/follow-ups/{quote}/owner",
-      json.object().put("owner", lead_id).finish(),
+      json.object().put("owner", team.lead_id).finish(),
     )
     expect clients.ids(team.lead.get("{team.path}/follow-ups?owner={team.manager_id}")) == [call]
     expect clients.ids(team.lead.get("{team.path}/today"), "awake.items") == [quote]

@@ -12,9 +12,9 @@ fn member_ids(team: TestTeam) -> List<Text> { ids(team.lead.get("{team.path}/mem
 
 // Returns the new lead, and their id.
 fn add_lead(team: TestTeam) -> (TestClient, Text) {
-  cy = sign_up("cy")
-  expect accept(cy, invite(team.lead, team.path, "lead")).status() == 200
-  (cy, member_ids(team)[2])
+  di = sign_up("di")
+  expect accept(di, invite(team.lead, team.path, "lead")).status() == 200
+  (di, member_ids(team)[3])
 }
 
 fn remove_manager(team: TestTeam) {
@@ -32,26 +32,25 @@ test "removing a member ends every unused invitation to the team, also after a r
   restarts = each(false, true)
   with_server(() => {
     team = new_team()
-    (cy, cy_id) = add_lead(team)
-    lead_id = member_ids(team)[0]
-    codes = [invite(team.lead, team.path), invite(cy, team.path, "lead")]
+    (di, di_id) = add_lead(team)
+    codes = [invite(team.lead, team.path), invite(di, team.path, "lead")]
     remove_manager(team)
     if restarts {
       kill()
       start([])
     }
 
-    for client in [team.manager, sign_up("di"), cy] {
+    for client in [team.manager, sign_up("ed"), di] {
       for code in codes { expect_ended(client, code) }
     }
 
-    expect member_ids(team) == [lead_id, cy_id]
+    expect member_ids(team) == [team.lead_id, team.logger_id, di_id]
   })
 }
 
 test "an invitation made after a removal works, even if the clock stands still or is set back" {
   with_server(() => {
-    (team, di) = (new_team(), sign_up("di"))
+    (team, ed) = (new_team(), sign_up("ed"))
 
     // The store's clock stands still until it has made up a small step back.
     move_clock(-50s)
@@ -67,7 +66,7 @@ test "an invitation made after a removal works, even if the clock stands still o
 
     expect_ended(team.manager, before.text_at("code"))
     expect accept(team.manager, after.text_at("code")).status() == 200
-    expect accept(di, last.text_at("code")).status() == 200
+    expect accept(ed, last.text_at("code")).status() == 200
   })
 }
 
@@ -84,16 +83,16 @@ test "a removal leaves the invitations to other teams" {
 
 test "a refused removal ends no invitation, and a demotion only those that the lead sent" {
   with_server(() => {
-    (team, di) = (new_team(), sign_up("di"))
-    (cy, cy_id) = add_lead(team)
-    (members, lead_id) = ("{team.path}/members", member_ids(team)[0])
-    (from_lead, from_cy) = (invite(team.lead, team.path), invite(cy, team.path))
-    expect team.lead.delete("{members}/{lead_id}").status() == 409
+    (team, ed) = (new_team(), sign_up("ed"))
+    (di, di_id) = add_lead(team)
+    members = "{team.path}/members"
+    (from_lead, from_di) = (invite(team.lead, team.path), invite(di, team.path))
+    expect team.lead.delete("{members}/{team.lead_id}").status() == 409
     expect team.lead.delete("{members}/unknown").status() == 404
-    expect team.manager.delete("{members}/{lead_id}").status() == 403
-    expect team.lead.put("{members}/{cy_id}", `{"role":"manager"}`).status() == 200
-    expect_ended(di, from_cy)
-    expect accept(di, from_lead).status() == 200
+    expect team.manager.delete("{members}/{team.lead_id}").status() == 403
+    expect team.lead.put("{members}/{di_id}", `{"role":"manager"}`).status() == 200
+    expect_ended(ed, from_di)
+    expect accept(ed, from_lead).status() == 200
   })
 }
 
@@ -125,12 +124,12 @@ test "ended invitations make way for new ones, and the rest go when their week i
 
 test "whatever fails, a member is removed just when the team's invitations end" {
   with_server(() => {
-    (team, di) = (new_team(), sign_up("di"))
+    (team, ed) = (new_team(), sign_up("ed"))
     code = invite(team.lead, team.path)
     reply = simulate(() => team.lead.delete("{team.path}/members/{team.manager_id}"))
     is_removed = not member_ids(team).has(team.manager_id)
     if reply.end is :status(204) { expect is_removed }
-    expect accept(di, code).status() == if is_removed { 404 } else { 200 }
+    expect accept(ed, code).status() == if is_removed { 404 } else { 200 }
   })
 }
 
@@ -244,10 +243,9 @@ test "however members come and go, an invitation works just when the model says"
     var rng = random.new(u64(seed)), expected = Expected {}
     var people = List<Person>(), teams = List<Text>()
     for team in [new_team(), new_team("south")] {
-      lead_id = member_ids(team)[0]
-      people.push(Person { client: team.lead, id: lead_id })
+      people.push(Person { client: team.lead, id: team.lead_id })
       people.push(Person { client: team.manager, id: team.manager_id })
-      expected.roles[(team.path, lead_id)] = "lead"
+      expected.roles[(team.path, team.lead_id)] = "lead"
       expected.roles[(team.path, team.manager_id)] = "manager"
       teams.push(team.path)
     }

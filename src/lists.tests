@@ -55,10 +55,9 @@ test "each member has their own daily list, which a lead may see" {
   with_server(() => {
     team = new_team()
     (list, call) = ("{team.path}/today", team.add("Call"))
-    lead_id = ids(team.lead.get("{team.path}/members"))[0]
     expect ids(team.lead.get(list), "awake.items") == []
     expect ids(team.lead.get("{list}?owner={team.manager_id}"), "awake.items") == [call]
-    expect team.manager.get("{list}?owner={lead_id}").status() == 403
+    expect team.manager.get("{list}?owner={team.lead_id}").status() == 403
     expect team.lead.get("{list}?owner=nobody").status() == 404
   })
 }

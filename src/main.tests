@@ -29,11 +29,11 @@ fn set_up_customer(name: Str) -> Customer {
   )
   _ = team.snooze(call, `{"event":"reply"}`)
   _ = team.log("sample_arrived")
-  _ = team.retract(team.log("paid").text_at("id"))
-  spare = log_in("{name}-lead")
+  _ = team.retract(team.log("paid"))
+  spare = log_in(clients.name_in(name, "ann"))
   leaver = sign_up("{name}-leaver")
   _ = clients.accept(leaver, clients.invite(team.lead, team.path, "lead"))
-  leaver_id = clients.ids(team.lead.get("{team.path}/members"))[2]
+  leaver_id = clients.ids(team.lead.get("{team.path}/members"))[3]
   Customer {
     people: [team.lead, team.manager],
     refused: [
@@ -87,7 +87,7 @@ test "whatever fails, a retraction happens whole or not at all, and once" with s
     _ = team.snooze(chase, clients.unless(`{"date":"2027-03-05"}`, `{"event":"reply"}`))
     _ = team.snooze(visit, `{"delay":{"days":2,"after":{"event":"reply"}}}`)
     (lead, log) = (team.lead.with_header("idempotency-key", "k"), "{team.path}/events")
-    call = lead.new_request("POST", "{log}/{team.log("reply").text_at("id")}/retract", "")
+    call = lead.new_request("POST", "{log}/{team.log("reply")}/retract", "")
 
     reply = simulate(() => call.send())
     is_saved = team.lead.get(log).json_at("items.0.retracted_at") != "null"
@@ -108,7 +108,7 @@ test "of retractions that race, one takes each event back, and one reopens the f
     id = team.add("Chase")
     both = clients.all([`{"event":"reply"}`, `{"event":"paid"}`])
     _ = team.snooze(id, clients.unless(`{"date":"2027-03-05"}`, both))
-    events = ["reply", "reply", "paid"].map(kind => team.log(kind).text_at("id"))
+    events = ["reply", "reply", "paid"].map(kind => team.log(kind))
     replies = simulate(only: [], () => tasks.map_index(3, i => team.retract(events[i % 2])))
     expect replies.map(reply => reply.status()).sorted() == [200, 200, 409]
     expect replies.filter(reply => reply.status() == 200).flat_map(reply => clients.reopened(reply))
@@ -144,8 +144,8 @@ test "when corrections race with events, a sleeper hears just its new account's"
     id = team.add("Call", "Acne")
     _ = team.snooze(id, clients.all([`{"event":"reply"}`, `{"event":"paid"}`]))
     _ = simulate(only: [], () => tasks.map_index(4, i => match i {
-      0 => team.log("reply")
-      1 => team.log("paid", "Acne")
+      0 => team.try_log("reply")
+      1 => team.try_log("paid", "Acne")
       2 => team.lead.patch("{team.path}/follow-ups/{id}", `{"title":"Ask"}`)
       else => team.move(id, "Acme")
     }))
@@ -202,7 +202,7 @@ test "when two events and its owner race to wake a follow-up, it wakes once" wit
     id = team.add("Call")
     _ = team.snooze(id, `{"event":"reply"}`)
     _ = simulate(only: [], () => {
-      tasks.map_index(3, i => if i == 0 { team.act(id, "wake") } else { team.log("reply") })
+      tasks.map_index(3, i => if i == 0 { team.act(id, "wake") } else { team.try_log("reply") })
     })
 
     expect team.ends(id) == ["woken"]
@@ -210,9 +210,7 @@ test "when two events and its owner race to wake a follow-up, it wakes once" wit
 }
 
 fn log_event(team: TestTeam, edit expected: ModelTeam, kind: Str, account: Str = "Acme") {
-  reply = team.log(kind, account)
-  expect reply.status() == 201
-  event_id = reply.text_at("id")
+  event_id = team.log(kind, account)
   expected.events.push(event_id)
   expected.pass(Instant { day: expected.today, events: [kind], account, event_id })
 }
@@ -237,7 +235,7 @@ fn make_or_mend_mistake(edit rng: random.Rng, team: TestTeam, edit expected: Mod
 
   recent = expected.events.last_items(6)
   event = copy recent[rng.below(recent.size)]
-  expect clients.reopened(team.retract(event)) == expected.retract(event).sorted()
+  expect team.reopened_by(event) == expected.retract(event).sorted()
 }
 
 fn take_random_step(edit rng: random.Rng, team: TestTeam, edit expected: ModelTeam) {
@@ -301,7 +299,7 @@ fn work_for_weeks(seed: Int, has_mistakes: Bool, has_corrections: Bool) {
     for step in 0..if has_mistakes { 360 } else { 120 } {
       // A session only lasts a month.
       if step % 60 == 59 {
-        (team.lead, team.manager) = (log_in("north-lead"), log_in("north-manager"))
+        (team.lead, team.manager, team.logger) = (log_in("ann"), log_in("bob"), log_in("cy"))
       }
 
       wait(1s)

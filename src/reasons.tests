@@ -63,7 +63,7 @@ test "a reason says that a canceled follow-up has been reopened, until it's canc
     (a, b) = (team.add("A"), team.add("B"))
     _ = team.snooze(b, unless(`{"date":"2027-03-10"}`, reply))
     _ = team.snooze(a, done(b))
-    mistake = team.log("reply").text_at("id")
+    mistake = team.log("reply")
     since = team.since(a)
     first: List<Text> = [
       "What it was waiting for can no longer happen.",
@@ -72,7 +72,7 @@ test "a reason says that a canceled follow-up has been reopened, until it's canc
     expect team.reasons(a) == first
 
     wait(1m)
-    expect clients.reopened(team.retract(mistake)) == [b]
+    expect team.reopened_by(mistake) == [b]
     now = first + ["'B' has since been reopened."]
     expect (team.status(a), team.since(a), team.reasons(a)) == ("awake", since, now)
     expect team.manager.get("{team.path}/today").text_at("awake.items.0.reasons.2") == now[2]
@@ -100,7 +100,7 @@ test "whatever happens to those that a follow-up names, its reasons say which ar
       (id, Set.of(named))
     })
 
-    var replies = ["0", "1"].map(account => team.log("reply", account).text_at("id"))
+    var replies = ["0", "1"].map(account => team.log("reply", account))
     for _ in 0..15 {
       chaser = chasers[rng.below(chasers.size)]
       _ = match rng.below(8) {
@@ -111,7 +111,7 @@ test "whatever happens to those that a follow-up names, its reasons say which ar
         else => if not replies.is_empty() {
           team.retract(replies.remove(rng.below(replies.size)))
         } else {
-          logged = team.log("reply", "{rng.below(2)}")
+          logged = team.try_log("reply", "{rng.below(2)}")
           replies.push(logged.text_at("id"))
           logged
         }

@@ -7,53 +7,56 @@ with scenarios
 
 test "a retracted event stays in the log, which says when and by whom" {
   with_office(office => {
-    (event, log) = (office.log("reply"), "{office.team.path}/events")
-    logged = office.cy.get(log).json_at("items.0")
+    (event, log) = (office.team.log("reply"), "{office.team.path}/events")
+    logged = office.team.logger.get(log).json_at("items.0")
     nulls = `"retracted_at":null,"retracted_by":null`
     expect logged.contains(nulls)
 
     wait(day)
     began = Clock.now()
-    answer = office.retract(event)
+    answer = office.team.retract(event)
     at = answer.text_at("retracted_at")
     expect time.parse(at) is some(moment) and began - 1ms <= moment <= Clock.now()
-    marked = logged.replace(nulls, "\"retracted_at\":\"{at}\",\"retracted_by\":\"{office.cy_id}\"")
-    expect office.cy.get(log).json_at("items.0") == marked
+    marked = logged.replace(
+      nulls,
+      "\"retracted_at\":\"{at}\",\"retracted_by\":\"{office.team.logger_id}\"",
+    )
+    expect office.team.logger.get(log).json_at("items.0") == marked
     expect answer.body == marked.trim_suffix("}") + `,"reopened":[]}`
 
-    again = office.retract_as(office.team.lead, event)
+    again = office.team.retract_as(office.team.lead, event)
     expect (again.status(), again.text_at("error")) == (409, "already_retracted")
-    expect office.cy.get(log).json_at("items.0") == marked
+    expect office.team.logger.get(log).json_at("items.0") == marked
   })
 }
 
 test "only whoever logged an event, or a lead, retracts it" {
   with_office(office => {
-    (event, ann) = (office.log("reply"), office.team.lead)
-    expect office.retract_as(office.team.manager, event).status() == 403
-    expect office.retract_as(sign_up("di"), event).status() == 404
-    expect office.retract("nothing").status() == 404
+    (event, ann) = (office.team.log("reply"), office.team.lead)
+    expect office.team.retract_as(office.team.manager, event).status() == 403
+    expect office.team.retract_as(sign_up("di"), event).status() == 404
+    expect office.team.retract("nothing").status() == 404
     south = ann.post("/teams", `{"name":"South"}`).text_at("id")
     expect ann.post("/teams/{south}/events/{event}/retract", "").status() == 404
-    expect office.retract_as(ann, event).status() == 200
+    expect office.team.retract_as(ann, event).status() == 200
   })
 }
 
 test "a sleeper's delay counts from the next event that counts for it" {
   with_office(office => {
-    _ = office.log("sample_arrived")
+    _ = office.team.log("sample_arrived")
     a = office.sleeper(after_sample)
     wait(day)
-    second = office.log("sample_arrived")
+    second = office.team.log("sample_arrived")
     wait(day)
-    third = office.log("sample_arrived")
-    _ = office.log("sample_arrived", "2027-02-28T12:00:00Z")
+    third = office.team.log("sample_arrived")
+    _ = office.team.log("sample_arrived", happened_at: "2027-02-28T12:00:00Z")
     expect office.ends_on(a) == "2027-03-05"
 
     wait(day)
-    expect office.reopened_by(second).is_empty()
+    expect office.team.reopened_by(second).is_empty()
     expect office.ends_on(a) == "2027-03-06"
-    expect office.reopened_by(third).is_empty()
+    expect office.team.reopened_by(third).is_empty()
     expect office.ends_on(a) == "2027-03-31"
   })
 }
@@ -62,13 +65,16 @@ test "the event that stands in is the earliest to have happened, on that account
   with_office(office => {
     a = office.sleeper(`{"delay":{"days":10,"after":{"event":"sample_arrived"}}}`)
     wait(day * 5)
-    _ = office.log("order", "2027-03-02T12:00:00Z")
-    _ = office.log("sample_arrived", "2027-03-02T12:00:00Z", "Globex")
-    sixth = office.log("sample_arrived", account: "ACME")
-    dated = Map.of([5, 3, 4, 2], n => (n, office.log("sample_arrived", "2027-03-0{n}T12:00:00Z")))
+    _ = office.team.log("order", happened_at: "2027-03-02T12:00:00Z")
+    _ = office.team.log("sample_arrived", "Globex", happened_at: "2027-03-02T12:00:00Z")
+    sixth = office.team.log("sample_arrived", account: "ACME")
+    dated = Map.of(
+      [5, 3, 4, 2],
+      n => (n, office.team.log("sample_arrived", happened_at: "2027-03-0{n}T12:00:00Z")),
+    )
     for (number, ends_on) in [(3, 12), (2, 14), (4, 15), (5, 16), (6, 31)] {
       event = dated.get(number) else sixth
-      expect office.reopened_by(event).is_empty()
+      expect office.team.reopened_by(event).is_empty()
       expect office.ends_on(a) == "2027-03-{ends_on}"
     }
   })
@@ -77,15 +83,15 @@ test "the event that stands in is the earliest to have happened, on that account
 test "with the clock set back, what stands in is what was logged since the snooze was set" {
   with_office(office => {
     wait(day)
-    _ = office.log("sample_arrived")
+    _ = office.team.log("sample_arrived")
     scenarios.move_clock(-10m)
     a = office.sleeper(after_sample)
-    first = office.log("sample_arrived")
+    first = office.team.log("sample_arrived")
     scenarios.move_clock(day * -1)
-    second = office.log("sample_arrived")
-    _ = office.retract(first)
+    second = office.team.log("sample_arrived")
+    _ = office.team.retract(first)
     expect office.ends_on(a) == "2027-03-05"
-    _ = office.retract(second)
+    _ = office.team.retract(second)
     expect office.ends_on(a) == "2027-03-31"
   })
 }
@@ -96,16 +102,16 @@ test "a sleeper that should already have ended does so as the event is retracted
     a = office.sleeper(any([unless(march(3), reply), order]))
     b = office.sleeper(all([unless(sample, reply), march(20)]))
     wait(day)
-    arrived = office.log("sample_arrived")
+    arrived = team.log("sample_arrived")
     wait(1m)
-    replied = office.log("reply")
+    replied = team.log("reply")
     wait(day * 2)
     expect (team.status(a), team.status(b)) == ("asleep", "asleep")
 
-    at = office.retract(arrived).text_at("retracted_at")
+    at = team.retract(arrived).text_at("retracted_at")
     expect (team.status(b), team.show(b).text_at("since")) == ("canceled", at)
     wait(1m)
-    second = office.retract(replied)
+    second = team.retract(replied)
     expect reopened(second) == [b]
     expect (team.status(a), team.show(a).text_at("since"))
       == ("awake", second.text_at("retracted_at"))
@@ -117,19 +123,19 @@ test "a follow-up that the event woke stays awake, and its reasons say who took 
     team = office.team
     a = office.sleeper(any([sample, sample]))
     wait(day)
-    arrived = office.log("sample_arrived")
-    other = office.log("sample_arrived")
+    arrived = team.log("sample_arrived")
+    other = team.log("sample_arrived")
     (since, history) = (team.since(a), "{team.path}/follow-ups/{a}/history")
-    (reasons, past) = (team.reasons(a), office.cy.get(history).body)
+    (reasons, past) = (team.reasons(a), team.logger.get(history).body)
     wait(day)
-    _ = office.retract(other)
+    _ = team.retract(other)
     expect team.reasons(a) == reasons
 
-    expect reopened(office.retract_as(team.lead, arrived)).is_empty()
+    expect reopened(team.retract_as(team.lead, arrived)).is_empty()
     expect (team.status(a), team.since(a)) == ("awake", since)
     expect team.reasons(a) == reasons + ["The event sample_arrived was taken back by ann."]
-    _ = office.log("sample_arrived")
-    expect team.ends(a) == ["woken"] and office.cy.get(history).body == past
+    _ = team.log("sample_arrived")
+    expect team.ends(a) == ["woken"] and team.logger.get(history).body == past
   })
 }
 
@@ -138,10 +144,10 @@ test "nothing changes for one that was closed by hand, or snoozed again" {
   with_office(office => {
     team = office.team
     (woken, asleep) = (office.sleeper(sample), office.sleeper(unless(march(20), after_sample)))
-    event = office.log("sample_arrived")
+    event = team.log("sample_arrived")
     body = if action == "snooze" { `{"wake_by":"2027-03-31","until":` + sample + "}" } else { "" }
     shown = [woken, asleep].map(id => team.act(id, action, body).body)
-    expect office.reopened_by(event).is_empty()
+    expect team.reopened_by(event).is_empty()
     expect [woken, asleep].map(id => team.show(id).body) == shown
   })
 }
@@ -152,13 +158,13 @@ test "a follow-up that the event canceled comes back, and one that this woke sta
     a = office.sleeper(unless(march(5), reply))
     b = office.sleeper(done(a))
     wait(day)
-    event = office.log("reply")
+    event = team.log("reply")
     history = "{team.path}/follow-ups/{a}/history"
-    (woken, past) = (team.show(b).body, office.cy.get(history).body)
+    (woken, past) = (team.show(b).body, team.logger.get(history).body)
     expect (team.status(a), team.status(b)) == ("canceled", "awake")
 
     wait(day)
-    answer = office.retract(event)
+    answer = team.retract(event)
     expect reopened(answer) == [a]
     for _ in 0..2 {
       today = team.manager.get("{team.path}/today")
@@ -167,9 +173,9 @@ test "a follow-up that the event canceled comes back, and one that this woke sta
         == ["It had been canceled, and is open again.", "The event reply was taken back by cy."]
       expect team.show(a).text_at("since") == answer.text_at("retracted_at")
       expect team.show(a).int_at("times_snoozed") == 1
-      expect team.ends(a) == ["canceled"] and office.cy.get(history).body == past
+      expect team.ends(a) == ["canceled"] and team.logger.get(history).body == past
       expect team.show(b).body == woken.replace(`."]`, `.","'Call' has since been reopened."]`)
-      again = office.retract(event)
+      again = team.retract(event)
       expect (again.status(), again.text_at("error")) == (409, "already_retracted")
       kill()
       start([])
@@ -184,9 +190,9 @@ test "a sleeper forgets that one which came back was canceled, and hears when it
     a = office.sleeper(unless(march(5), reply))
     c = office.sleeper(any([done(a), order]))
     d = office.sleeper(any([done(a), unless(order, march(10))]))
-    event = office.log("reply")
+    event = team.log("reply")
     expect (office.ends_on(c), office.ends_on(d)) == ("2027-03-31", "2027-03-10")
-    expect office.reopened_by(event) == [a]
+    expect team.reopened_by(event) == [a]
     expect office.ends_on(d) == "2027-03-31"
     expect team.snooze(a, done(c)).text_at("message")
       == "Follow-ups can't wait on one another in a circle."
@@ -205,15 +211,17 @@ test "a cancellation is judged again on the rest of what it had heard when it en
     a = office.sleeper(unless(march(20), all([reply, order])))
     events = ["reply", "reply", "order"].map(kind => {
       wait(1m)
-      office.log(kind)
+      office.team.log(kind)
     })
 
     canceled = office.team.show(a).body
-    expect office.reopened_by(events[0]).is_empty()
+    expect office.team.reopened_by(events[0]).is_empty()
     expect office.team.status(a) == "canceled" and office.team.show(a).body == canceled
-    _ = office.log("reply")
-    _ = office.log("reply", "2027-03-01T09:01:30Z")  // Nor does one that's dated before it ended.
-    expect office.reopened_by(events[1]) == [a]
+    _ = office.team.log("reply")
+
+    // Nor does one that's dated before it ended.
+    _ = office.team.log("reply", happened_at: "2027-03-01T09:01:30Z")
+    expect office.team.reopened_by(events[1]) == [a]
   })
 }
 
@@ -222,11 +230,11 @@ test "it only stays canceled if it would have been by then, and its reasons then
     team = office.team
     a = office.sleeper(unless(march(20), after_sample))
     b = office.sleeper(unless(march(20), all([sample, march(4)])))
-    first = office.log("sample_arrived")
+    first = team.log("sample_arrived")
     wait(day)
-    _ = office.log("sample_arrived")
+    _ = team.log("sample_arrived")
     wait(day * 9)
-    expect office.reopened_by(first) == [a]
+    expect team.reopened_by(first) == [a]
     expect team.show(b).text_at("since") == "2027-03-04T00:00:00.000Z"
     expect team.reasons(b) == [
       "It's no longer needed.",
@@ -240,19 +248,19 @@ test "an event that comes just after a cancellation is due isn't among its groun
   with_office(office => {
     a = office.sleeper(unless(march(20), all([reply, march(2)])))
     wait(1m)
-    first = office.log("reply")
+    first = office.team.log("reply")
     scenarios.move_clock(day)  // The timer hasn't run yet.
-    _ = office.log("reply", "2027-03-01T12:00:00Z")
-    expect office.reopened_by(first) == [a]
+    _ = office.team.log("reply", happened_at: "2027-03-01T12:00:00Z")
+    expect office.team.reopened_by(first) == [a]
   })
 }
 
 test "one whose cancellation is due, but not yet made, comes back too" {
   with_office(office => {
     a = office.sleeper(unless(march(20), all([reply, march(2)])))
-    event = office.log("reply")
+    event = office.team.log("reply")
     scenarios.move_clock(day)  // The timer hasn't run yet.
-    expect office.reopened_by(event) == [a]
+    expect office.team.reopened_by(event) == [a]
     expect office.team.status(a) == "awake" and office.team.ends(a) == ["canceled"]
   })
 }
@@ -261,7 +269,7 @@ test "one that came back can be snoozed, canceled and brought back again" {
   with_office(office => {
     a = office.sleeper(unless(march(5), reply))
     for _ in 0..2 {
-      expect office.reopened_by(office.log("reply")) == [a]
+      expect office.team.reopened_by(office.team.log("reply")) == [a]
       expect office.team.snooze(a, unless(march(5), reply)).status() == 200
     }
 
@@ -274,14 +282,15 @@ test "one whose owner has left goes to whoever retracts, and one canceled by han
     team = office.team
     a = office.sleeper(unless(march(5), reply))
     d = office.sleeper(`{"delay":{"days":2,"after":{"event":"reply"}}}`)
-    event = office.log("reply")
+    event = team.log("reply")
     _ = team.act(d, "cancel")
     expect team.lead.delete("{team.path}/members/{team.manager_id}").status() == 204
 
-    expect office.reopened_by(event) == [a]
-    today = office.cy.get("{team.path}/today")
-    expect ids(today, "awake.items") == [a] and today.text_at("awake.items.0.owner") == office.cy_id
-    expect office.cy.get("{team.path}/follow-ups/{d}").text_at("status") == "canceled"
+    expect team.reopened_by(event) == [a]
+    today = team.logger.get("{team.path}/today")
+    expect ids(today, "awake.items") == [a]
+      and today.text_at("awake.items.0.owner") == team.logger_id
+    expect team.logger.get("{team.path}/follow-ups/{d}").text_at("status") == "canceled"
   })
 }
 
@@ -290,17 +299,17 @@ test "a retraction that would take the team over its quota changes nothing" {
   with_office(office => {
     team = office.team
     a = office.sleeper(unless(march(5), reply))
-    event = office.log("reply")
-    _ = office.log("reply", account: "Globex")
+    event = team.log("reply")
+    _ = team.log("reply", account: "Globex")
     others = List.filled_by(10_000, _ => team.add("Call"))
     log = "{team.path}/events?account=%20ACME"
-    expect office.retract(event).status() == 409
+    expect team.retract(event).status() == 409
     expect team.status(a) == "canceled"
-    expect office.cy.get(log).json_at("items.0.retracted_at") == "null"
+    expect team.logger.get(log).json_at("items.0.retracted_at") == "null"
 
     _ = team.act(others[0], "done")
-    expect office.reopened_by(event) == [a]
-    expect ids(office.cy.get(log)) == [event]
-    expect office.cy.get(log).text_at("items.0.retracted_by") == office.cy_id
+    expect team.reopened_by(event) == [a]
+    expect ids(team.logger.get(log)) == [event]
+    expect team.logger.get(log).text_at("items.0.retracted_by") == team.logger_id
   })
 }

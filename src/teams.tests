@@ -16,36 +16,36 @@ test "a team needs a name and a real time zone" {
 
 test "only a lead invites, and only members see the team" {
   with_server(() => {
-    (team, cy) = (new_team(), sign_up("cy"))
-    expect cy.get("{team.path}/members").status() == 404
-    expect cy.get("/teams").int_at("items.size") == 0
+    (team, di) = (new_team(), sign_up("di"))
+    expect di.get("{team.path}/members").status() == 404
+    expect di.get("/teams").int_at("items.size") == 0
     expect team.manager.post("{team.path}/invitations", `{"role":"manager"}`).status() == 403
-    expect accept(cy, invite(team.lead, team.path)).text_at("name") == "north"
-    expect cy.get("{team.path}/members").int_at("items.size") == 3
-    expect cy.get("/teams").int_at("items.size") == 1
+    expect accept(di, invite(team.lead, team.path)).text_at("name") == "north"
+    expect di.get("{team.path}/members").int_at("items.size") == 4
+    expect di.get("/teams").int_at("items.size") == 1
   })
 }
 
 test "an invitation works once, for a week" {
   with_server(() => {
-    (team, cy, di) = (new_team(), sign_up("cy"), sign_up("di"))
+    (team, di, ed) = (new_team(), sign_up("di"), sign_up("ed"))
     (first, second) = (invite(team.lead, team.path), invite(team.lead, team.path))
     expect accept(team.manager, first).status() == 409
-    expect accept(cy, first).status() == 200
-    expect accept(di, first).status() == 404
+    expect accept(di, first).status() == 200
+    expect accept(ed, first).status() == 404
     wait(day * 7)
-    expect accept(di, second).status() == 404
+    expect accept(ed, second).status() == 404
   })
 }
 
 test "an invitation works until its week is up, and not after, even before the timer removes it" {
   with_server(() => {
-    (team, cy, di) = (new_team(), sign_up("cy"), sign_up("di"))
+    (team, di, ed) = (new_team(), sign_up("di"), sign_up("ed"))
     (first, second) = (invite(team.lead, team.path), invite(team.lead, team.path))
     wait(day * 7 - 2m)
-    expect accept(cy, first).status() == 200
+    expect accept(di, first).status() == 200
     scenarios.move_clock(2m)
-    expect accept(di, second).status() == 404
+    expect accept(ed, second).status() == 404
   })
 }
 
@@ -55,23 +55,23 @@ test "an invitation gives the role that it names, and its code is never saved" {
     team = new_team()
     code = invite(team.lead.with_header("idempotency-key", "k"), team.path, role)
     expect scenarios.count_files_containing(code) == 0
-    _ = accept(sign_up("cy"), code)
-    expect team.lead.get("{team.path}/members").text_at("items.2.role") == role
+    _ = accept(sign_up("di"), code)
+    expect team.lead.get("{team.path}/members").text_at("items.3.role") == role
   })
 }
 
 test "a removed lead can't get back in by their own invitation, or see an old reply again" {
   with_server(() => {
-    (team, cy) = (new_team(), sign_up("cy"))
-    _ = accept(cy, invite(team.lead, team.path, "lead"))
-    spare = invite(cy, team.path, "lead")
-    add = cy.with_header("idempotency-key", "k")
+    (team, di) = (new_team(), sign_up("di"))
+    _ = accept(di, invite(team.lead, team.path, "lead"))
+    spare = invite(di, team.path, "lead")
+    add = di.with_header("idempotency-key", "k")
       .new_request("POST", "{team.path}/follow-ups", `{"title":"Call","account":"Acme"}`)
     expect add.send().contains("Acme")
 
-    cy_id = clients.ids(team.lead.get("{team.path}/members"))[2]
-    expect team.lead.delete("{team.path}/members/{cy_id}").status() == 204
-    expect accept(cy, spare).status() == 404
+    di_id = clients.ids(team.lead.get("{team.path}/members"))[3]
+    expect team.lead.delete("{team.path}/members/{di_id}").status() == 204
+    expect accept(di, spare).status() == 404
     expect not add.send().contains("Acme")
   })
 }
@@ -98,13 +98,13 @@ test "a lead may step down once there's another, and their invitations end" {
   with_server(() => {
     team = new_team()
     members = "{team.path}/members"
-    lead = "{members}/{team.lead.get(members).text_at("items.0.id")}"
+    lead = "{members}/{team.lead_id}"
     code = invite(team.lead, team.path, "lead")
     expect team.lead.put(lead, `{"role":"manager"}`).status() == 409
     expect team.lead.put("{members}/{team.manager_id}", `{"role":"lead"}`).status() == 200
     expect team.lead.put(lead, `{"role":"manager"}`).status() == 200
     expect team.lead.put(lead, `{"role":"lead"}`).status() == 403
-    expect accept(sign_up("cy"), code).status() == 404
+    expect accept(sign_up("di"), code).status() == 404
   })
 }
 
@@ -112,10 +112,9 @@ test "a removed member's follow-ups wake on the list of the lead who removed the
   with_server(() => {
     team = new_team()
     (members, call) = ("{team.path}/members", team.add("Call"))
-    lead_id = clients.ids(team.lead.get(members))[0]
     _ = team.snooze(call, `{"event":"reply"}`)
-    expect team.manager.delete("{members}/{lead_id}").status() == 403
-    expect team.lead.delete("{members}/{lead_id}").status() == 409
+    expect team.manager.delete("{members}/{team.lead_id}").status() == 403
+    expect team.lead.delete("{members}/{team.lead_id}").status() == 409
     expect team.lead.delete("{members}/{team.manager_id}").status() == 204
     expect team.show(call).status() == 404
 

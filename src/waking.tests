@@ -64,7 +64,7 @@ test "a snooze that's ended by hand never wakes" {
     team = new_team()
     id = team.add("Call")
     _ = team.snooze(id, `{"date":"2027-03-02"}`)
-    expect team.act(id, "wake").text_at("reasons.0") == "Woken by north-manager."
+    expect team.act(id, "wake").text_at("reasons.0") == "Woken by bob."
     expect team.act(id, "wake").text_at("error") == "not_asleep"
 
     _ = team.snooze(id, `{"date":"2027-03-02"}`)
@@ -94,7 +94,7 @@ test "a follow-up's history says what each snooze was, and when and why it ended
     expect history.text_at("items.0.snooze.wake_by") == "2027-03-02"
     expect history.text_at("items.0.ended_at") == "2027-03-02T00:00:00.000Z"
     expect [0, 1, 2].map(i => history.text_at("items.{i}.reasons.0"))
-      == ["The date 2027-03-02 came.", "Replaced by north-manager.", "Canceled by north-manager."]
+      == ["The date 2027-03-02 came.", "Replaced by bob.", "Canceled by bob."]
     expect team.manager.get("{team.path}/follow-ups/nothing/history").status() == 404
   })
 }
@@ -365,7 +365,7 @@ test "a change never gets ahead of a backlog of due snoozes" {
     team = new_team()
     ids = List.filled_by(1_500, _ => team.add("Call"))
     for id in ids { _ = team.snooze(id, `{"date":"2027-03-02"}`) }
-    (last, event) = (ids[ids.size - 1], team.log("reply").text_at("id"))
+    (last, event) = (ids[ids.size - 1], team.log("reply"))
     scenarios.move_clock(day)
     expect team.act(last, "done").status() == 503
     expect team.retract(event).text_at("error") == "still_waking"
