@@ -2,12 +2,11 @@
 // a team's texts and rows, and these look at statuses, counts and refusals too.
 import server/scenarios { anonymous }
 import server/two_worlds
-import ./clients { all, any, done, new_team, unless }
+import ./clients { new_team }
+import ./conditions { all, any, done, reply, unless }
 import ./main { with_server }
 
 with scenarios
-
-const reply = `{"event":"reply"}`
 
 // Each case of a condition. Those that can name a follow-up name this one.
 fn each_case(id: Str) -> List<Text> {

@@ -62,9 +62,13 @@ pub fn TestTeam.act(self, id: Str, action: Str, body: Str = "") -> Reply {
   @manager.post("{@path}/follow-ups/{id}/{action}", body)
 }
 
+pub fn TestTeam.correct_as(self, member: TestClient, id: Str, body: Str) -> Reply {
+  member.patch("{@path}/follow-ups/{id}", body)
+}
+
 // Corrects its account.
 pub fn TestTeam.move(self, id: Str, account: Str) -> Reply {
-  @manager.patch("{@path}/follow-ups/{id}", json.object().put("account", account).finish())
+  @correct_as(@manager, id, json.object().put("account", account).finish())
 }
 
 pub fn TestTeam.show(self, id: Str) -> Reply { @manager.get("{@path}/follow-ups/{id}") }
@@ -80,9 +84,21 @@ pub fn ids(reply: Reply, list: Str = "items") -> List<Text> {
   List.filled_by(reply.int_at("{list}.size"), i => reply.text_at("{list}.{i}.id"))
 }
 
-// Snoozes it until a condition, given as JSON, or Monday the 15th at the latest.
-pub fn TestTeam.snooze(self, id: Str, until: Str) -> Reply {
-  @act(id, "snooze", `{"wake_by":"2027-03-15","until":` + until + "}")
+// `until` is a condition's JSON, as conditions.tests writes it.
+pub fn TestTeam.snooze(self, id: Str, until: Str, wake_by: Str = "2027-03-31") -> Reply {
+  @act(id, "snooze", `{"wake_by":"` + wake_by + `","until":` + until + "}")
+}
+
+// Adds a follow-up that sleeps until 31 March at the latest, and returns its id.
+pub fn TestTeam.sleeper(self, until: Str, account: Str = "Acme") -> Text {
+  id = @add("Call", account)
+  expect @snooze(id, until).status() == 200
+  id
+}
+
+// The day at whose start a sleeper ends.
+pub fn TestTeam.ends_on(self, id: Str) -> Text {
+  @show(id).text_at("ends_at").trim_suffix("T00:00:00.000Z")
 }
 
 pub fn TestTeam.reasons(self, id: Str) -> List<Text> {
@@ -123,14 +139,3 @@ pub fn reopened(reply: Reply) -> List<Text> {
   expect reply.status() == 200
   List.filled_by(reply.int_at("reopened.size"), i => reply.text_at("reopened.{i}")).sorted()
 }
-
-// The condition that a follow-up is done.
-pub fn done(id: Str) -> Text { json.object().put("done", id).finish() }
-
-pub fn unless(wait_for: Str, cancel_if: Str) -> Text {
-  `{"unless":{"wait_for":` + wait_for + `,"cancel_if":` + cancel_if + "}}"
-}
-
-pub fn all(parts: [Text]) -> Text { `{"all":[` + parts.join(",") + "]}" }
-
-pub fn any(parts: [Text]) -> Text { `{"any":[` + parts.join(",") + "]}" }

@@ -1,11 +1,10 @@
 import server/scenarios { day, wait }
-import ./clients { done, ids, new_team }
+import ./clients { ids, new_team }
+import ./conditions { after_sample, done, reply }
 import ./main { with_server }
-import ./office { reply, with_office }
 
 with scenarios
 
-const after_sample = `{"delay":{"days":3,"after":{"event":"sample_arrived"}}}`
 const quiet_friday = `{"unless":{"wait_for":{"date":"2027-03-05"},"cancel_if":{"event":"reply"}}}`
 
 test "call three days after the sample arrives" {
@@ -43,7 +42,7 @@ test "a reply makes Friday's call unnecessary" {
   with_server(() => {
     team = new_team()
     id = team.add("Call")
-    _ = team.snooze(id, quiet_friday)
+    _ = team.snooze(id, quiet_friday, wake_by: "2027-03-15")
     _ = team.log("reply")
     expect team.reasons(id) == ["It's no longer needed.", "The event reply happened on 2027-03-01."]
     wait(day * 20)
@@ -181,7 +180,8 @@ test "an event from before they were numbered can't be retracted" {
 }
 
 test "a reply wakes a follow-up on another spelling of its account, and no other" {
-  with_office(office => {
+  with_server(() => {
+    team = new_team()
     pairs: List<(Text, Text)> = [
       ("İş Bankası", "İŞ BANKASI"),
       ("İpek", "ipek"),
@@ -190,14 +190,13 @@ test "a reply wakes a follow-up on another spelling of its account, and no other
       ("Big Corp", "Big\u{a0}Corp"),
     ]
 
-    team = office.team
-    sleepers = pairs.map(((account, _)) => office.sleeper(reply, account))
+    sleepers = pairs.map(((account, _)) => team.sleeper(reply, account))
     for i, (account, typed) in pairs {
-      event = office.team.log("reply", account: typed)
+      event = team.log("reply", account: typed)
       expect sleepers.filter(id => team.status(id) == "awake") == sleepers[..i + 1]
       expect team.show(sleepers[i]).text_at("account") == account
       for spelling in [account, typed] {
-        listed = office.team.logger.get("{team.path}/events?account={spelling.percent_encode()}")
+        listed = team.logger.get("{team.path}/events?account={spelling.percent_encode()}")
         expect ids(listed) == [event] and listed.text_at("items.0.account") == typed
       }
     }
@@ -208,27 +207,28 @@ test "a reply wakes a follow-up on another spelling of its account, and no other
       ("AcmeCorp", "Acme Corp"),
     ]
     for (account, typed) in others {
-      id = office.sleeper(reply, account)
-      _ = office.team.log("reply", account: typed)
+      id = team.sleeper(reply, account)
+      _ = team.log("reply", account: typed)
       expect team.status(id) == "asleep"
     }
   })
 }
 
 test "a sleeper that's corrected to Turkish capitals keeps its sample, until that's retracted" {
-  with_office(office => {
-    id = office.sleeper(after_sample, "Işık")
-    sample = office.team.log("sample_arrived", account: "Işık")
-    expect office.ends_on(id) == "2027-03-04"
-    expect office.team.move(id, "IŞIK").text_at("account") == "IŞIK"
-    expect office.ends_on(id) == "2027-03-04"
-    expect office.team.reopened_by(sample) == []
-    expect office.ends_on(id) == "2027-03-31"
+  with_server(() => {
+    team = new_team()
+    id = team.sleeper(after_sample, "Işık")
+    sample = team.log("sample_arrived", account: "Işık")
+    expect team.ends_on(id) == "2027-03-04"
+    expect team.move(id, "IŞIK").text_at("account") == "IŞIK"
+    expect team.ends_on(id) == "2027-03-04"
+    expect team.reopened_by(sample) == []
+    expect team.ends_on(id) == "2027-03-31"
   })
 }
 
 test "user names that would be one account are still two people" {
-  with_office(_ => {
+  with_server(() => {
     for name in ["ışık", "işik"] {
       body = json.object().put("name", name).put("password", "a long password").finish()
       expect scenarios.anonymous().post("/join", body).status() == 200

@@ -1,8 +1,8 @@
 import random
 import server/scenarios { day, wait }
-import ./clients { TestTeam, ids, new_team, unless }
+import ./clients { TestTeam, ids, new_team }
+import ./conditions { march, unless }
 import ./main { with_server }
-import ./office
 
 with scenarios
 
@@ -126,7 +126,7 @@ test "whatever stops the timer, each list counts its late sleepers, and five min
     for _ in 0..12 {
       team = teams[rng.below(2)]
       id = team.add("Call")
-      _ = team.snooze(id, office.march(2 + rng.below(4)))
+      _ = team.snooze(id, march(2 + rng.below(4)))
       if rng.below(4) == 0 { _ = team.act(id, "done") }
     }
 

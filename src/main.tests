@@ -9,6 +9,7 @@ import server/request_search
 import server/scenarios { day, wait }
 import ./model { Instant, ModelSnooze, ModelTeam }
 import ./clients { TestTeam, log_in, new_team, sign_up }
+import ./conditions { all, done, reply, unless }
 
 pub fn with_server(scenario: fn()) { scenarios.run(main, scenario) }
 
@@ -20,8 +21,8 @@ fn set_up_customer(name: Str) -> Customer {
   _ = team.snooze(call, `{"any":[{"event":"reply"},{"event":"paid"}]}`)
   _ = team.snooze(call, `{"all":[{"event":"reply"},{"event":"paid"}]}`)
   _ = team.snooze(call, `{"delay":{"days":1,"after":{"event":"reply"}}}`)
-  _ = team.snooze(call, clients.done(quote))
-  _ = team.snooze(quote, clients.unless(`{"date":"2027-03-05"}`, `{"event":"reply"}`))
+  _ = team.snooze(call, done(quote))
+  _ = team.snooze(quote, unless(`{"date":"2027-03-05"}`, `{"event":"reply"}`))
   _ = team.add("Visit {name}")
   _ = team.lead.post(
     "{team.path}/follow-ups",
@@ -64,14 +65,14 @@ test "whatever fails, an event and all that it wakes are saved together, and onc
   with_server(() => {
     team = new_team()
     (chase, visit) = (team.add("Chase"), team.add("Visit"))
-    _ = team.snooze(chase, clients.unless(`{"date":"2027-03-05"}`, `{"event":"reply"}`))
-    _ = team.snooze(visit, clients.done(chase))
+    _ = team.snooze(chase, unless(`{"date":"2027-03-05"}`, `{"event":"reply"}`))
+    _ = team.snooze(visit, done(chase))
     (lead, log) = (team.lead.with_header("idempotency-key", "k"), "{team.path}/events")
     call = lead.new_request("POST", log, `{"account":"Acme","kind":"reply"}`)
 
-    reply = simulate(() => call.send())
+    answer = simulate(() => call.send())
     is_saved = team.lead.get(log).int_at("items.size") == 1
-    if reply.end is :status(201) { expect is_saved }
+    if answer.end is :status(201) { expect is_saved }
     expect team.status(visit) == if is_saved { "awake" } else { "asleep" }
 
     expect call.send().status() == 201
@@ -84,18 +85,16 @@ test "whatever fails, a retraction happens whole or not at all, and once" with s
   with_server(() => {
     team = new_team()
     (chase, visit) = (team.add("Chase"), team.add("Visit"))
-    _ = team.snooze(chase, clients.unless(`{"date":"2027-03-05"}`, `{"event":"reply"}`))
+    _ = team.snooze(chase, unless(`{"date":"2027-03-05"}`, `{"event":"reply"}`))
     _ = team.snooze(visit, `{"delay":{"days":2,"after":{"event":"reply"}}}`)
     (lead, log) = (team.lead.with_header("idempotency-key", "k"), "{team.path}/events")
     call = lead.new_request("POST", "{log}/{team.log("reply")}/retract", "")
 
-    reply = simulate(() => call.send())
+    answer = simulate(() => call.send())
     is_saved = team.lead.get(log).json_at("items.0.retracted_at") != "null"
-    if reply.end is :status(200) { expect is_saved }
+    if answer.end is :status(200) { expect is_saved }
     expect team.status(chase) == if is_saved { "awake" } else { "canceled" }
-    expect team.show(visit)
-      .text_at("ends_at")
-      .starts_with(if is_saved { "2027-03-15" } else { "2027-03-03" })
+    expect team.ends_on(visit) == if is_saved { "2027-03-31" } else { "2027-03-03" }
 
     expect clients.reopened(call.send()) == [chase]
   })
@@ -106,13 +105,12 @@ test "of retractions that race, one takes each event back, and one reopens the f
   with_server(() => {
     team = new_team()
     id = team.add("Chase")
-    both = clients.all([`{"event":"reply"}`, `{"event":"paid"}`])
-    _ = team.snooze(id, clients.unless(`{"date":"2027-03-05"}`, both))
+    both = all([`{"event":"reply"}`, `{"event":"paid"}`])
+    _ = team.snooze(id, unless(`{"date":"2027-03-05"}`, both))
     events = ["reply", "reply", "paid"].map(kind => team.log(kind))
     replies = simulate(only: [], () => tasks.map_index(3, i => team.retract(events[i % 2])))
-    expect replies.map(reply => reply.status()).sorted() == [200, 200, 409]
-    expect replies.filter(reply => reply.status() == 200).flat_map(reply => clients.reopened(reply))
-      == [id]
+    expect replies.map(it => it.status()).sorted() == [200, 200, 409]
+    expect replies.filter(it => it.status() == 200).flat_map(it => clients.reopened(it)) == [id]
     expect team.status(id) == "awake"
   })
 }
@@ -121,15 +119,15 @@ test "whatever fails, a correction happens whole or not at all" with scenarios {
   with_server(() => {
     team = new_team()
     (chase, visit) = (team.add("Chase", "Acne"), team.add("Visit"))
-    _ = team.snooze(chase, clients.unless(`{"date":"2027-03-05"}`, `{"event":"reply"}`))
-    _ = team.snooze(visit, clients.done(chase))
+    _ = team.snooze(chase, unless(`{"date":"2027-03-05"}`, `{"event":"reply"}`))
+    _ = team.snooze(visit, done(chase))
     _ = team.log("reply")
     (lead, path) = (team.lead.with_header("idempotency-key", "k"), "{team.path}/follow-ups/{chase}")
     call = lead.new_request("PATCH", path, `{"title":"Ask","account":"Acme"}`)
 
-    reply = simulate(() => call.send())
+    answer = simulate(() => call.send())
     is_saved = team.show(chase).text_at("account") == "Acme"
-    if reply.end is :status(200) { expect is_saved }
+    if answer.end is :status(200) { expect is_saved }
     expect (team.show(chase).text_at("title"), team.status(chase), team.status(visit))
       == if is_saved { ("Ask", "canceled", "awake") } else { ("Chase", "asleep", "asleep") }
 
@@ -142,7 +140,7 @@ test "when corrections race with events, a sleeper hears just its new account's"
   with_server(() => {
     team = new_team()
     id = team.add("Call", "Acne")
-    _ = team.snooze(id, clients.all([`{"event":"reply"}`, `{"event":"paid"}`]))
+    _ = team.snooze(id, all([`{"event":"reply"}`, `{"event":"paid"}`]))
     _ = simulate(only: [], () => tasks.map_index(4, i => match i {
       0 => team.try_log("reply")
       1 => team.try_log("paid", "Acne")
@@ -188,8 +186,8 @@ test "whatever fails around midnight, a follow-up wakes when the one it needs is
   with_server(() => {
     team = new_team()
     (chase, visit) = (team.add("Chase"), team.add("Visit"))
-    _ = team.snooze(chase, clients.unless(`{"event":"paid"}`, `{"date":"2027-03-02"}`))
-    _ = team.snooze(visit, clients.done(chase))
+    _ = team.snooze(chase, unless(`{"event":"paid"}`, `{"date":"2027-03-02"}`))
+    _ = team.snooze(visit, done(chase))
     pass_midnight_with_faults()
     expect team.ends(chase) == ["canceled"] and team.ends(visit) == ["woken"]
     expect team.show(visit).text_at("since") == "2027-03-02T00:00:00.000Z"

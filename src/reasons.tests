@@ -1,13 +1,11 @@
 import json
 import random
 import server/scenarios { day, wait }
-import ./clients { all, any, done, new_team, unless }
+import ./clients { new_team }
+import ./conditions { all, any, done, paid, reply, unless }
 import ./main { with_server }
 
 with scenarios
-
-const reply = `{"event":"reply"}`
-const paid = `{"event":"paid"}`
 
 test "an all gives the reason for each of its parts, whichever came last" {
   with_server(() => {

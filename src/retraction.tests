@@ -1,106 +1,110 @@
 import time
 import server/scenarios { day, kill, start, wait }
-import ./clients { all, any, done, ids, reopened, sign_up, unless }
-import ./office { after_sample, march, order, reply, sample, with_office }
+import ./clients { ids, new_team, reopened, sign_up }
+import ./conditions { after_sample, all, any, done, march, order, reply, sample, unless }
+import ./main { with_server }
 
 with scenarios
 
 test "a retracted event stays in the log, which says when and by whom" {
-  with_office(office => {
-    (event, log) = (office.team.log("reply"), "{office.team.path}/events")
-    logged = office.team.logger.get(log).json_at("items.0")
+  with_server(() => {
+    team = new_team()
+    (event, log) = (team.log("reply"), "{team.path}/events")
+    logged = team.logger.get(log).json_at("items.0")
     nulls = `"retracted_at":null,"retracted_by":null`
     expect logged.contains(nulls)
 
     wait(day)
     began = Clock.now()
-    answer = office.team.retract(event)
+    answer = team.retract(event)
     at = answer.text_at("retracted_at")
     expect time.parse(at) is some(moment) and began - 1ms <= moment <= Clock.now()
-    marked = logged.replace(
-      nulls,
-      "\"retracted_at\":\"{at}\",\"retracted_by\":\"{office.team.logger_id}\"",
-    )
-    expect office.team.logger.get(log).json_at("items.0") == marked
+    marked =
+      logged.replace(nulls, "\"retracted_at\":\"{at}\",\"retracted_by\":\"{team.logger_id}\"")
+    expect team.logger.get(log).json_at("items.0") == marked
     expect answer.body == marked.trim_suffix("}") + `,"reopened":[]}`
 
-    again = office.team.retract_as(office.team.lead, event)
+    again = team.retract_as(team.lead, event)
     expect (again.status(), again.text_at("error")) == (409, "already_retracted")
-    expect office.team.logger.get(log).json_at("items.0") == marked
+    expect team.logger.get(log).json_at("items.0") == marked
   })
 }
 
 test "only whoever logged an event, or a lead, retracts it" {
-  with_office(office => {
-    (event, ann) = (office.team.log("reply"), office.team.lead)
-    expect office.team.retract_as(office.team.manager, event).status() == 403
-    expect office.team.retract_as(sign_up("di"), event).status() == 404
-    expect office.team.retract("nothing").status() == 404
+  with_server(() => {
+    team = new_team()
+    (event, ann) = (team.log("reply"), team.lead)
+    expect team.retract_as(team.manager, event).status() == 403
+    expect team.retract_as(sign_up("di"), event).status() == 404
+    expect team.retract("nothing").status() == 404
     south = ann.post("/teams", `{"name":"South"}`).text_at("id")
     expect ann.post("/teams/{south}/events/{event}/retract", "").status() == 404
-    expect office.team.retract_as(ann, event).status() == 200
+    expect team.retract_as(ann, event).status() == 200
   })
 }
 
 test "a sleeper's delay counts from the next event that counts for it" {
-  with_office(office => {
-    _ = office.team.log("sample_arrived")
-    a = office.sleeper(after_sample)
+  with_server(() => {
+    team = new_team()
+    _ = team.log("sample_arrived")
+    a = team.sleeper(after_sample)
     wait(day)
-    second = office.team.log("sample_arrived")
+    second = team.log("sample_arrived")
     wait(day)
-    third = office.team.log("sample_arrived")
-    _ = office.team.log("sample_arrived", happened_at: "2027-02-28T12:00:00Z")
-    expect office.ends_on(a) == "2027-03-05"
+    third = team.log("sample_arrived")
+    _ = team.log("sample_arrived", happened_at: "2027-02-28T12:00:00Z")
+    expect team.ends_on(a) == "2027-03-05"
 
     wait(day)
-    expect office.team.reopened_by(second).is_empty()
-    expect office.ends_on(a) == "2027-03-06"
-    expect office.team.reopened_by(third).is_empty()
-    expect office.ends_on(a) == "2027-03-31"
+    expect team.reopened_by(second).is_empty()
+    expect team.ends_on(a) == "2027-03-06"
+    expect team.reopened_by(third).is_empty()
+    expect team.ends_on(a) == "2027-03-31"
   })
 }
 
 test "the event that stands in is the earliest to have happened, on that account and of that kind" {
-  with_office(office => {
-    a = office.sleeper(`{"delay":{"days":10,"after":{"event":"sample_arrived"}}}`)
+  with_server(() => {
+    team = new_team()
+    a = team.sleeper(`{"delay":{"days":10,"after":{"event":"sample_arrived"}}}`)
     wait(day * 5)
-    _ = office.team.log("order", happened_at: "2027-03-02T12:00:00Z")
-    _ = office.team.log("sample_arrived", "Globex", happened_at: "2027-03-02T12:00:00Z")
-    sixth = office.team.log("sample_arrived", account: "ACME")
+    _ = team.log("order", happened_at: "2027-03-02T12:00:00Z")
+    _ = team.log("sample_arrived", "Globex", happened_at: "2027-03-02T12:00:00Z")
+    sixth = team.log("sample_arrived", account: "ACME")
     dated = Map.of(
       [5, 3, 4, 2],
-      n => (n, office.team.log("sample_arrived", happened_at: "2027-03-0{n}T12:00:00Z")),
+      n => (n, team.log("sample_arrived", happened_at: "2027-03-0{n}T12:00:00Z")),
     )
     for (number, ends_on) in [(3, 12), (2, 14), (4, 15), (5, 16), (6, 31)] {
       event = dated.get(number) else sixth
-      expect office.team.reopened_by(event).is_empty()
-      expect office.ends_on(a) == "2027-03-{ends_on}"
+      expect team.reopened_by(event).is_empty()
+      expect team.ends_on(a) == "2027-03-{ends_on}"
     }
   })
 }
 
 test "with the clock set back, what stands in is what was logged since the snooze was set" {
-  with_office(office => {
+  with_server(() => {
+    team = new_team()
     wait(day)
-    _ = office.team.log("sample_arrived")
+    _ = team.log("sample_arrived")
     scenarios.move_clock(-10m)
-    a = office.sleeper(after_sample)
-    first = office.team.log("sample_arrived")
+    a = team.sleeper(after_sample)
+    first = team.log("sample_arrived")
     scenarios.move_clock(day * -1)
-    second = office.team.log("sample_arrived")
-    _ = office.team.retract(first)
-    expect office.ends_on(a) == "2027-03-05"
-    _ = office.team.retract(second)
-    expect office.ends_on(a) == "2027-03-31"
+    second = team.log("sample_arrived")
+    _ = team.retract(first)
+    expect team.ends_on(a) == "2027-03-05"
+    _ = team.retract(second)
+    expect team.ends_on(a) == "2027-03-31"
   })
 }
 
 test "a sleeper that should already have ended does so as the event is retracted" {
-  with_office(office => {
-    team = office.team
-    a = office.sleeper(any([unless(march(3), reply), order]))
-    b = office.sleeper(all([unless(sample, reply), march(20)]))
+  with_server(() => {
+    team = new_team()
+    a = team.sleeper(any([unless(march(3), reply), order]))
+    b = team.sleeper(all([unless(sample, reply), march(20)]))
     wait(day)
     arrived = team.log("sample_arrived")
     wait(1m)
@@ -119,9 +123,9 @@ test "a sleeper that should already have ended does so as the event is retracted
 }
 
 test "a follow-up that the event woke stays awake, and its reasons say who took that back" {
-  with_office(office => {
-    team = office.team
-    a = office.sleeper(any([sample, sample]))
+  with_server(() => {
+    team = new_team()
+    a = team.sleeper(any([sample, sample]))
     wait(day)
     arrived = team.log("sample_arrived")
     other = team.log("sample_arrived")
@@ -141,9 +145,9 @@ test "a follow-up that the event woke stays awake, and its reasons say who took 
 
 test "nothing changes for one that was closed by hand, or snoozed again" {
   action = each("done", "cancel", "snooze")
-  with_office(office => {
-    team = office.team
-    (woken, asleep) = (office.sleeper(sample), office.sleeper(unless(march(20), after_sample)))
+  with_server(() => {
+    team = new_team()
+    (woken, asleep) = (team.sleeper(sample), team.sleeper(unless(march(20), after_sample)))
     event = team.log("sample_arrived")
     body = if action == "snooze" { `{"wake_by":"2027-03-31","until":` + sample + "}" } else { "" }
     shown = [woken, asleep].map(id => team.act(id, action, body).body)
@@ -153,10 +157,10 @@ test "nothing changes for one that was closed by hand, or snoozed again" {
 }
 
 test "a follow-up that the event canceled comes back, and one that this woke stays awake" {
-  with_office(office => {
-    team = office.team
-    a = office.sleeper(unless(march(5), reply))
-    b = office.sleeper(done(a))
+  with_server(() => {
+    team = new_team()
+    a = team.sleeper(unless(march(5), reply))
+    b = team.sleeper(done(a))
     wait(day)
     event = team.log("reply")
     history = "{team.path}/follow-ups/{a}/history"
@@ -185,15 +189,15 @@ test "a follow-up that the event canceled comes back, and one that this woke sta
 
 test "a sleeper forgets that one which came back was canceled, and hears when it next closes" {
   action = each("done", "cancel")
-  with_office(office => {
-    team = office.team
-    a = office.sleeper(unless(march(5), reply))
-    c = office.sleeper(any([done(a), order]))
-    d = office.sleeper(any([done(a), unless(order, march(10))]))
+  with_server(() => {
+    team = new_team()
+    a = team.sleeper(unless(march(5), reply))
+    c = team.sleeper(any([done(a), order]))
+    d = team.sleeper(any([done(a), unless(order, march(10))]))
     event = team.log("reply")
-    expect (office.ends_on(c), office.ends_on(d)) == ("2027-03-31", "2027-03-10")
+    expect (team.ends_on(c), team.ends_on(d)) == ("2027-03-31", "2027-03-10")
     expect team.reopened_by(event) == [a]
-    expect office.ends_on(d) == "2027-03-31"
+    expect team.ends_on(d) == "2027-03-31"
     expect team.snooze(a, done(c)).text_at("message")
       == "Follow-ups can't wait on one another in a circle."
 
@@ -201,35 +205,36 @@ test "a sleeper forgets that one which came back was canceled, and hears when it
     if action == "done" {
       expect (team.status(c), team.status(d)) == ("awake", "awake")
     } else {
-      expect (office.ends_on(c), office.ends_on(d)) == ("2027-03-31", "2027-03-10")
+      expect (team.ends_on(c), team.ends_on(d)) == ("2027-03-31", "2027-03-10")
     }
   })
 }
 
 test "a cancellation is judged again on the rest of what it had heard when it ended" {
-  with_office(office => {
-    a = office.sleeper(unless(march(20), all([reply, order])))
+  with_server(() => {
+    team = new_team()
+    a = team.sleeper(unless(march(20), all([reply, order])))
     events = ["reply", "reply", "order"].map(kind => {
       wait(1m)
-      office.team.log(kind)
+      team.log(kind)
     })
 
-    canceled = office.team.show(a).body
-    expect office.team.reopened_by(events[0]).is_empty()
-    expect office.team.status(a) == "canceled" and office.team.show(a).body == canceled
-    _ = office.team.log("reply")
+    canceled = team.show(a).body
+    expect team.reopened_by(events[0]).is_empty()
+    expect team.status(a) == "canceled" and team.show(a).body == canceled
+    _ = team.log("reply")
 
     // Nor does one that's dated before it ended.
-    _ = office.team.log("reply", happened_at: "2027-03-01T09:01:30Z")
-    expect office.team.reopened_by(events[1]) == [a]
+    _ = team.log("reply", happened_at: "2027-03-01T09:01:30Z")
+    expect team.reopened_by(events[1]) == [a]
   })
 }
 
 test "it only stays canceled if it would have been by then, and its reasons then say on what" {
-  with_office(office => {
-    team = office.team
-    a = office.sleeper(unless(march(20), after_sample))
-    b = office.sleeper(unless(march(20), all([sample, march(4)])))
+  with_server(() => {
+    team = new_team()
+    a = team.sleeper(unless(march(20), after_sample))
+    b = team.sleeper(unless(march(20), all([sample, march(4)])))
     first = team.log("sample_arrived")
     wait(day)
     _ = team.log("sample_arrived")
@@ -245,43 +250,46 @@ test "it only stays canceled if it would have been by then, and its reasons then
 }
 
 test "an event that comes just after a cancellation is due isn't among its grounds" {
-  with_office(office => {
-    a = office.sleeper(unless(march(20), all([reply, march(2)])))
+  with_server(() => {
+    team = new_team()
+    a = team.sleeper(unless(march(20), all([reply, march(2)])))
     wait(1m)
-    first = office.team.log("reply")
+    first = team.log("reply")
     scenarios.move_clock(day)  // The timer hasn't run yet.
-    _ = office.team.log("reply", happened_at: "2027-03-01T12:00:00Z")
-    expect office.team.reopened_by(first) == [a]
+    _ = team.log("reply", happened_at: "2027-03-01T12:00:00Z")
+    expect team.reopened_by(first) == [a]
   })
 }
 
 test "one whose cancellation is due, but not yet made, comes back too" {
-  with_office(office => {
-    a = office.sleeper(unless(march(20), all([reply, march(2)])))
-    event = office.team.log("reply")
+  with_server(() => {
+    team = new_team()
+    a = team.sleeper(unless(march(20), all([reply, march(2)])))
+    event = team.log("reply")
     scenarios.move_clock(day)  // The timer hasn't run yet.
-    expect office.team.reopened_by(event) == [a]
-    expect office.team.status(a) == "awake" and office.team.ends(a) == ["canceled"]
+    expect team.reopened_by(event) == [a]
+    expect team.status(a) == "awake" and team.ends(a) == ["canceled"]
   })
 }
 
 test "one that came back can be snoozed, canceled and brought back again" {
-  with_office(office => {
-    a = office.sleeper(unless(march(5), reply))
+  with_server(() => {
+    team = new_team()
+    a = team.sleeper(unless(march(5), reply))
     for _ in 0..2 {
-      expect office.team.reopened_by(office.team.log("reply")) == [a]
-      expect office.team.snooze(a, unless(march(5), reply)).status() == 200
+      expect team.reopened_by(team.log("reply")) == [a]
+      expect team.snooze(a, unless(march(5), reply)).status() == 200
     }
 
-    expect office.team.ends(a) == ["canceled", "canceled"]
+    expect team.ends(a) == ["canceled", "canceled"]
   })
 }
 
 test "one whose owner has left goes to whoever retracts, and one canceled by hand stays so" {
-  with_office(office => {
-    team = office.team
-    a = office.sleeper(unless(march(5), reply))
-    d = office.sleeper(`{"delay":{"days":2,"after":{"event":"reply"}}}`)
+  with_server(() => {
+    team = new_team()
+    a = team.sleeper(unless(march(5), reply))
+    d = team.sleeper(`{"delay":{"days":2,"after":{"event":"reply"}}}`)
     event = team.log("reply")
     _ = team.act(d, "cancel")
     expect team.lead.delete("{team.path}/members/{team.manager_id}").status() == 204
@@ -296,9 +304,9 @@ test "one whose owner has left goes to whoever retracts, and one canceled by han
 
 test "a retraction that would take the team over its quota changes nothing" {
   set_time_limit(480s)
-  with_office(office => {
-    team = office.team
-    a = office.sleeper(unless(march(5), reply))
+  with_server(() => {
+    team = new_team()
+    a = team.sleeper(unless(march(5), reply))
     event = team.log("reply")
     _ = team.log("reply", account: "Globex")
     others = List.filled_by(10_000, _ => team.add("Call"))

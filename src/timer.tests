@@ -1,7 +1,7 @@
 import server/scenarios { day, kill, start, wait }
 import ./clients { new_team }
+import ./conditions { march }
 import ./main { with_server }
-import ./office
 
 with scenarios
 
@@ -11,11 +11,11 @@ test "a team's sleeper doesn't wait for the backlogs that were due before and af
     (busy, quiet) = (new_team(), new_team("south"))
     ids = List.filled_by(700, _ => busy.add("Call"))
     for i, id in ids {
-      _ = busy.snooze(id, office.march(if i < 690 { 2 } else { 4 }))
+      _ = busy.snooze(id, march(if i < 690 { 2 } else { 4 }))
     }
 
     call = quiet.add("Call")
-    _ = quiet.snooze(call, office.march(3))
+    _ = quiet.snooze(call, march(3))
 
     scenarios.set_disk_fault(:slow(500ms))
     scenarios.move_clock(day * 4)
@@ -30,7 +30,7 @@ test "the timer logs that it's stuck once, and catches up within seconds of ther
   with_server(() => {
     team = new_team()
     id = team.add("Call")
-    _ = team.snooze(id, office.march(2))
+    _ = team.snooze(id, march(2))
     since = scenarios.checkpoint()
     scenarios.set_disk_fault(:full)
     wait(day)

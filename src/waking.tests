@@ -3,7 +3,8 @@ import random
 import tasks
 import time { Date }
 import server/scenarios { day, hour, kill, start, wait }
-import ./clients { all, any, done, new_team, unless }
+import ./clients { new_team }
+import ./conditions { all, any, done, unless }
 import ./condition { Condition, Kind, Unless }
 import ./model { Instant, ModelSnooze, ModelTeam, draw_account }
 import ./calendar { TeamTime }
@@ -18,7 +19,8 @@ test "a follow-up wakes as its date begins in the team's time zone, and only onc
   with_server(() => {
     team = new_team(time_zone: "Asia/Tokyo")
     id = team.add("Call")
-    expect team.snooze(id, `{"date":"2027-03-02"}`).text_at("ends_at") == "2027-03-01T15:00:00.000Z"
+    expect team.snooze(id, `{"date":"2027-03-02"}`, wake_by: "2027-03-15").text_at("ends_at")
+      == "2027-03-01T15:00:00.000Z"
     wait(hour * 5)
     expect team.status(id) == "asleep"
     wait(hour)
@@ -34,7 +36,7 @@ test "a follow-up wakes on its last date, even if the server was down then" {
   with_server(() => {
     team = new_team()
     id = team.add("Call")
-    expect team.snooze(id, `{"event":"reply"}`).status() == 200
+    expect team.snooze(id, `{"event":"reply"}`, wake_by: "2027-03-15").status() == 200
     kill()
     wait(day * 20)
     start([])
@@ -138,7 +140,7 @@ test "a snooze needs a last date that's ahead, and not too far" {
     expect team.act(id, "snooze", `{"wake_by":"2028-02-29"}`).status() == 200
 
     far_off = `{"delay":{"days":36500,"after":{"date":"9999-12-31"}}}`
-    expect team.snooze(id, far_off).text_at("ends_at") == "2027-03-15T00:00:00.000Z"
+    expect team.snooze(id, far_off).text_at("ends_at") == "2027-03-31T00:00:00.000Z"
   })
 }
 
