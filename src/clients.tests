@@ -12,6 +12,8 @@ fn enter(path: Str, name: Str) -> TestClient {
   as_user(name).with_login(anonymous().post(path, "name={name}&password={name}+password", :form))
 }
 
+pub fn health() -> Int { anonymous().get("/healthz").status() }
+
 // Ann leads the team. Bob, a manager, owns its follow-ups, and Cy, another, logs and retracts its
 // events. In a team that isn't North, their names begin with the team's, as in "south-ann".
 pub data TestTeam {
@@ -79,6 +81,8 @@ pub fn TestTeam.status(self, id: Str) -> Text { @show(id).text_at("status") }
 pub fn TestTeam.since(self, id: Str) -> Moment {
   time.parse(@show(id).text_at("since")) else panic("that's a timestamp")
 }
+
+pub fn refusal(reply: Reply) -> (Int, Text) { (reply.status(), reply.text_at("error")) }
 
 pub fn ids(reply: Reply, list: Str = "items") -> List<Text> {
   List.filled_by(reply.int_at("{list}.size"), i => reply.text_at("{list}.{i}.id"))

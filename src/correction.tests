@@ -1,6 +1,6 @@
 import json
 import server/scenarios { Reply, day, kill, start, wait }
-import ./clients { TestTeam, ids, new_team, sign_up }
+import ./clients { TestTeam, ids, new_team, refusal, sign_up }
 import ./conditions { after_sample, all, any, done, march, order, reply, unless }
 import ./main { with_server }
 
@@ -87,7 +87,7 @@ test "a correction may cancel a follow-up, and those that wait on it give its ne
       ]
 
     again = team.correct_as(team.lead, a, both)
-    expect (again.status(), again.text_at("error")) == (409, "closed")
+    expect refusal(again) == (409, "closed")
   })
 }
 
@@ -252,5 +252,20 @@ test "a correction that ends a snooze isn't refused for the 1,000 that it would 
     _ = team.log("reply")
     for _ in 0..1_000 { _ = team.sleeper(reply) }
     expect checked_move(team, a, "Acme").text_at("status") == "awake"
+  })
+}
+
+test "a corrected sleeper still hears of a follow-up that its old account's event cancels" {
+  with_server(() => {
+    team = new_team()
+    b = team.add("B", "Acne")
+    _ = team.snooze(b, unless(march(10), reply))
+    a = team.sleeper(done(b), "Acne")
+    _ = checked_move(team, a, "Acme")
+    _ = team.log("reply", "Acne")
+    expect (team.status(b), team.status(a)) == ("canceled", "awake")
+    expect team.reasons(a)
+      == ["What it was waiting for can no longer happen.", "'B' was canceled on 2027-03-01."]
+    expect refusal(team.move(b, "Acme")) == (409, "closed")
   })
 }

@@ -1,5 +1,5 @@
 import server/scenarios
-import ./clients { new_team }
+import ./clients { new_team, refusal, sign_up }
 import ./main { with_server }
 
 with scenarios
@@ -43,5 +43,18 @@ test "follow-ups are listed by owner, and move with it" {
     expect clients.ids(team.lead.get("{team.path}/follow-ups?owner={team.manager_id}")) == [call]
     expect clients.ids(team.lead.get("{team.path}/today"), "awake.items") == [quote]
     expect clients.ids(team.manager.get("{team.path}/today"), "awake.items") == [call]
+  })
+}
+
+test "a snooze is refused for who sent it, then for being closed, and only then for its date" {
+  with_server(() => {
+    team = new_team()
+    (closed, open, today) = (team.add("A"), team.add("B"), `{"wake_by":"2027-03-01"}`)
+    _ = team.act(closed, "done")
+    path = "{team.path}/follow-ups/{closed}/snooze"
+    expect refusal(sign_up("di").post(path, today)) == (404, "not_found")
+    expect refusal(team.logger.post(path, today)) == (403, "not_a_lead")
+    expect refusal(team.manager.post(path, today)) == (409, "closed")
+    expect refusal(team.act(open, "snooze", today)) == (400, "last_date_has_begun")
   })
 }

@@ -1,7 +1,7 @@
 import random
-import server/scenarios { day, wait }
-import ./clients { TestTeam, ids, new_team }
-import ./conditions { march, unless }
+import server/scenarios { day, kill, start, wait }
+import ./clients { TestTeam, health, ids, new_team }
+import ./conditions { done, march, order, unless }
 import ./main { with_server }
 
 with scenarios
@@ -80,8 +80,6 @@ test "leads see the open follow-ups that keep being put off, the worst first" {
   })
 }
 
-fn health() -> Int { scenarios.anonymous().get("/healthz").status() }
-
 test "while the disk stops a waking, its owner's list and the health check say so" {
   with_server(() => {
     team = new_team()
@@ -144,5 +142,45 @@ test "whatever stops the timer, each list counts its late sleepers, and five min
         }
       }
     }
+  })
+}
+
+test "a sleeper that's only late through another's stuck cancellation isn't overdue" {
+  with_server(() => {
+    team = new_team()
+    (list, bob, cy) = ("{team.path}/today", team.manager, team.logger)
+    cys = TestTeam { ..team, manager: cy }
+    b = cys.sleeper(unless(order, march(2)))
+    a = team.sleeper(done(b))
+    wait(9h)
+    scenarios.set_disk_fault(:full)
+    wait(14h)
+    expect (cy.get(list).int_at("overdue"), bob.get(list).int_at("overdue")) == (1, 0)
+    expect health() == 503
+
+    scenarios.set_disk_fault(:ok)
+    wait(3s)
+    expect (team.status(b), team.status(a)) == ("canceled", "awake")
+    for id in [a, b] {
+      expect team.show(id).text_at("since") == "2027-03-02T00:00:00.000Z"
+    }
+
+    expect (cy.get(list).int_at("overdue"), bob.get(list).int_at("overdue")) == (0, 0)
+    expect health() == 200
+  })
+}
+
+test "after an outage, a cancellation that's over a week old is on no daily list" {
+  with_server(() => {
+    team = new_team()
+    (a, b) = (team.sleeper(unless(order, march(2))), team.sleeper(unless(order, march(4))))
+    kill()
+    wait(day * 9 - 1h)
+    start([])
+    wait(1s)
+    expect [a, b].map(id => team.show(id).text_at("since"))
+      == ["2027-03-02T00:00:00.000Z", "2027-03-04T00:00:00.000Z"]
+    expect ids(team.manager.get("{team.path}/today"), "canceled.items") == [b]
+    expect ids(team.manager.get("{team.path}/follow-ups?status=canceled")) == [a, b]
   })
 }

@@ -2,7 +2,7 @@ import json
 import random
 import server/scenarios { day, wait }
 import ./clients { new_team }
-import ./conditions { all, any, done, paid, reply, unless }
+import ./conditions { all, any, done, march, order, paid, reply, unless }
 import ./main { with_server }
 
 with scenarios
@@ -125,5 +125,26 @@ test "whatever happens to those that a follow-up names, its reasons say which ar
         expect not woke_for.any(reason => reason.contains("reopened"))
       }
     }
+  })
+}
+
+test "reasons end with what was taken back and then what was reopened, but not in the history" {
+  with_server(() => {
+    team = new_team()
+    b = team.add("B")
+    _ = team.snooze(b, unless(march(10), reply))
+    a = team.sleeper(any([done(b), unless(order, reply)]))
+    _ = team.retract(team.log("reply"))
+    first: List<Text> = [
+      "What it was waiting for can no longer happen.",
+      "'B' was canceled on 2027-03-01.",
+      "The event reply happened on 2027-03-01.",
+    ]
+
+    expect team.status(a) == "awake" and team.ends(a) == ["woken"]
+    expect team.reasons(a)
+      == first + ["The event reply was taken back by cy.", "'B' has since been reopened."]
+    expect team.manager.get("{team.path}/follow-ups/{a}/history").json_at("items.0.reasons")
+      == json.encode(first)
   })
 }

@@ -1,6 +1,6 @@
 import time
 import server/scenarios { day, kill, start, wait }
-import ./clients { ids, new_team, reopened, sign_up }
+import ./clients { ids, new_team, refusal, reopened, sign_up }
 import ./conditions { after_sample, all, any, done, march, order, reply, sample, unless }
 import ./main { with_server }
 
@@ -25,7 +25,7 @@ test "a retracted event stays in the log, which says when and by whom" {
     expect answer.body == marked.trim_suffix("}") + `,"reopened":[]}`
 
     again = team.retract_as(team.lead, event)
-    expect (again.status(), again.text_at("error")) == (409, "already_retracted")
+    expect refusal(again) == (409, "already_retracted")
     expect team.logger.get(log).json_at("items.0") == marked
   })
 }
@@ -40,6 +40,16 @@ test "only whoever logged an event, or a lead, retracts it" {
     south = ann.post("/teams", `{"name":"South"}`).text_at("id")
     expect ann.post("/teams/{south}/events/{event}/retract", "").status() == 404
     expect team.retract_as(ann, event).status() == 200
+  })
+}
+
+test "a second retraction is refused for who sent it before it's refused as a repeat" {
+  with_server(() => {
+    team = new_team()
+    event = team.log("reply")
+    expect team.retract(event).status() == 200
+    expect refusal(team.retract_as(team.manager, event)) == (403, "not_a_lead")
+    expect refusal(team.retract_as(team.lead, event)) == (409, "already_retracted")
   })
 }
 
@@ -180,7 +190,7 @@ test "a follow-up that the event canceled comes back, and one that this woke sta
       expect team.ends(a) == ["canceled"] and team.logger.get(history).body == past
       expect team.show(b).body == woken.replace(`."]`, `.","'Call' has since been reopened."]`)
       again = team.retract(event)
-      expect (again.status(), again.text_at("error")) == (409, "already_retracted")
+      expect refusal(again) == (409, "already_retracted")
       kill()
       start([])
     }

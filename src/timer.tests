@@ -1,6 +1,6 @@
 import server/scenarios { day, kill, start, wait }
-import ./clients { new_team }
-import ./conditions { march }
+import ./clients { health, new_team }
+import ./conditions { march, reply, unless }
 import ./main { with_server }
 
 with scenarios
@@ -38,5 +38,21 @@ test "the timer logs that it's stuck once, and catches up within seconds of ther
     scenarios.set_disk_fault(:ok)
     wait(3s)
     expect team.status(id) == "awake"
+  })
+}
+
+test "while the timer is paused, a request first ends the snoozes that were due" {
+  scenarios.run(main.main, settings: ["STET_PAUSE_JOBS=1"], () => {
+    team = new_team()
+    a = team.sleeper(unless(march(2), reply))
+    wait(23h)
+    expect team.status(a) == "asleep" and health() == 503
+    expect team.manager.get("{team.path}/today").int_at("overdue") == 1
+
+    _ = team.log("reply")
+    expect (team.status(a), team.show(a).text_at("since")) == ("awake", "2027-03-02T00:00:00.000Z")
+    expect team.reasons(a) == ["The date 2027-03-02 came.", "This hadn't happened first: reply."]
+    wait(1s)
+    expect health() == 200
   })
 }
