@@ -2,18 +2,16 @@
 // would notice if a rule were weakened or removed.
 import random
 import time
+import ./bare_state { add_north, add_seat, add_team, created, happened, put_follow_up }
 import ./condition { Condition, Unless }
 import ./follow_up { Change, Sleep, Status }
 import ./snooze { Ending, Snooze, Why }
 import ./forecast
 
-const created = Change { at: Moment.epoch(), reason: :created }
-
-// A State in which Ann leads Bo.
+// North, with follow-ups in each state and one event.
 fn north() -> State {
   var state = State {}
-  add_team(edit state, "north")
-  add_seat(edit state, "north", "bo", :manager)
+  _ = add_north(edit state)
   put_follow_up(edit state, "open", :awake(created))
   put_follow_up(edit state, "closed", :done(created))
   put_follow_up(edit state, "asleep", asleep(ends_at: Moment.epoch() + 48h), times_snoozed: 1)
@@ -38,31 +36,13 @@ fn is_allowed_in(before: State, user_id: Str, make_edit: fn(edit State)) -> Bool
   tx.broken_rule is none
 }
 
-fn add_team(edit state: State, id: Str, time_zone: ZoneName = "UTC") {
-  team = Team { name: "Sales", time_zone, longest_snooze_days: 365, founder: "ann" }
-  state.teams.put(id, Private(id, team))
-  add_seat(edit state, id, "ann", :lead)
-}
-
-fn add_seat(edit state: State, team: Str, name: Str, role: Role) {
-  state.seats.put((team, name), Private(team, Seat { name, role }))
-}
-
 fn remove_seat(edit state: State, name: Str) {
   state.seats.remove(("north", name))
   state.rounds.put("north", state.round("north") + 1)
 }
 
 fn put_event(edit state: State, id: Str, kind: Kind) {
-  event = Event {
-    account: "Acme",
-    kind,
-    note: "",
-    happened_at: Moment.epoch(),
-    logged_by: "bo",
-    number: state.log_size("north") + 1,
-  }
-
+  event = Event { ..happened(kind, Moment.epoch()), number: state.log_size("north") + 1 }
   state.events.put(("north", id), Private("north", event))
 }
 
@@ -147,25 +127,6 @@ test "joining a team uses up an invitation from its current round" {
   hash = each("current", "ended", "to south", "unknown")
   expect (hash == "current")
     == is_allowed_in(after_a_removal(), "di", state => join(edit state, "di", hash))
-}
-
-fn put_follow_up(
-  edit state: State,
-  id: Str,
-  take status: Status,
-  owner: Str = "bo",
-  times_snoozed: Int = 0,
-) {
-  item = FollowUp {
-    title: "Call",
-    account: "Acme",
-    owner,
-    created_at: Moment.epoch(),
-    status,
-    times_snoozed,
-  }
-
-  state.follow_ups.put(("north", id), Private("north", item))
 }
 
 test "a follow-up is never removed, or reopened once it's done" {

@@ -3,14 +3,13 @@ import random
 import tasks
 import time { Date }
 import server/scenarios { day, hour, kill, start, wait }
+import ./bare_state {
+  add_awake, add_north, add_sleeper, happened, heard, log, move_to, take_back, unless_day,
+}
 import ./clients { new_team }
 import ./conditions { all, any, done, unless }
-import ./condition { Condition, Kind, Unless }
+import ./condition { Condition, Unless }
 import ./model { Instant, ModelSnooze, ModelTeam, draw_account }
-import ./calendar { TeamTime }
-import ./correction
-import ./retraction
-import ./state { Retraction, Seat, Team }
 import ./main { with_server }
 
 with scenarios
@@ -210,9 +209,9 @@ test "a sleeper hears that a follow-up has closed, even if the clock was set bac
 test "news counts in the order that it comes, however the clock jumps within a day" {
   for seed in 0..2_000 {
     var rng = random.new(u64(seed)), state = State {}, watcher = model.Watcher {}
-    scope = add_team(edit state)
+    scope = add_north(edit state)
     until = model.draw_condition(edit rng, 3, 0, model.kinds)
-    for id in model.kinds { add_awake(edit state, scope, id) }
+    for id in model.kinds { add_awake(edit state, id) }
     add_sleeper(edit state, scope, "call", until, Moment.epoch() + 12h)
 
     var expected = model.Standing.waiting
@@ -381,7 +380,7 @@ test "a change never gets ahead of a backlog of due snoozes" {
 
 test "the timer first ends what was due sooner" {
   var state = State {}, tx = saved_state.fake_tx("", Moment.epoch() + day * 9)
-  scope = add_team(edit state)
+  scope = add_north(edit state)
   add_sleeper(edit state, scope, "quote", unless_day(:event("reply"), 3))
   add_sleeper(edit state, scope, "call", unless_day(:done("quote"), 4))
 
@@ -391,81 +390,12 @@ test "the timer first ends what was due sooner" {
     and change.at == Moment.epoch() + day * 3
 }
 
-fn unless_day(wait_for: Condition, number: Int) -> Condition {
-  :unless(Unless { wait_for, cancel_if: :date(Date.from_day_number(number)) })
-}
-
-fn add_team(edit state: State) -> Scope {
-  team = Team { name: "Sales", time_zone: "UTC", longest_snooze_days: 365, founder: "ann" }
-  state.teams.put("north", Private("north", team))
-  access.scope_for_timer(state, "north")
-}
-
-const created = Change { at: Moment.epoch(), reason: :created }
-
-fn add_awake(edit state: State, scope: Scope, id: Str) {
-  item = FollowUp {
-    title: "Call",
-    account: "Acme",
-    owner: "ann",
-    created_at: created.at,
-    status: :awake(created),
-  }
-
-  scope.add(edit state, id, item)
-}
-
-// Its last waking date is day 9.
-fn add_sleeper(
-  edit state: State,
-  scope: Scope,
-  id: Str,
-  until: Condition,
-  set_at: Moment = Moment.epoch(),
-) {
-  add_awake(edit state, scope, id)
-  log_size = state.log_size("north")
-  snooze = Snooze(until, Date.from_day_number(9), scope.calendar.time(set_at), 365, log_size)
-  put_to_sleep(edit state, scope, id, snooze, created)
-}
-
-// Logs an event without ending the snoozes that it makes due, and returns it with its number.
-fn log(edit state: State, scope: Scope, id: Str, event: Event, now: Moment) -> Event {
-  numbered = Event {
-    ..event,
-    number: state.log_size("north") + 1,
-    is_backdated: event.happened_at < now,
-  }
-
-  state.events.insert(scope.key(id), Private("north", numbered))
-  announce_event(edit state, scope, numbered, now)
-  numbered
-}
-
-fn happened(kind: Kind, at: Moment) -> Event {
-  Event { account: "Acme", kind, note: "", happened_at: at, logged_by: "ann" }
-}
-
-fn take_back(edit state: State, scope: Scope, id: Str, event: Event, now: Moment) -> List<Text> {
-  retraction.retract(edit state, scope, id, event, Retraction {
-    at: now,
-    by: "ann",
-    by_name: "ann",
-  })
-}
-
-// What a sleeper has heard, and when it holds that each thing happened.
-fn heard(state: State, scope: Scope, id: Str) -> List<(Text, TeamTime)> {
-  :asleep(sleep) = scope.follow_up(state, id).status else panic("nothing has ended it")
-  sleep.snooze.facts.map(fact => ("{fact.what}", fact.at)).sorted()
-}
-
 test "a sleeper is left just as if the retracted events had never been logged" {
   // Either the clock jumps about, or events are logged late. Times often tie.
   does_clock_jump = each(true, false)
   for seed in 0..1_000 {
     var rng = random.new(u64(seed)), mistaken = State {}, clean = State {}
-    (scope, _) = (add_team(edit mistaken), add_team(edit clean))
+    (scope, _) = (add_north(edit mistaken), add_north(edit clean))
     until = Condition.all(model.kinds.map(kind => Condition.event(kind)))
     var now = Moment.epoch() + 12h, mistakes = List<(Text, Event)>()
     for step in 0..14 {
@@ -493,7 +423,7 @@ test "a sleeper is left just as if the retracted events had never been logged" {
 
 test "an event from before they were numbered goes on counting, but only for those that heard it" {
   var state = State {}
-  scope = add_team(edit state)
+  scope = add_north(edit state)
   until = Condition.unless(Unless {
     wait_for: :date(Date.from_day_number(8)),
     cancel_if: :all([:event("reply"), :event("order")]),
@@ -515,17 +445,13 @@ test "an event from before they were numbered goes on counting, but only for tho
   expect scope.follow_up(state, "heard").stage() == :canceled
 }
 
-fn move_to(edit state: State, scope: Scope, id: Str, account: Text, now: Moment) {
-  correction.correct(edit state, scope, id, title: none, account: account, now: now)
-}
-
 test "a corrected sleeper is left just as if it had always been on its account" {
   // Either the clock jumps about, or events are logged late. Times often tie.
   does_clock_jump = each(true, false)
   for seed in 0..1_000 {
     var rng = random.new(u64(seed)), state = State {}, now = Moment.epoch() + 12h
-    scope = add_team(edit state)
-    add_awake(edit state, scope, "quote")
+    scope = add_north(edit state)
+    add_awake(edit state, "quote")
     until = Condition.all(model.kinds.map(kind => Condition.event(kind)) + [:done("quote")])
     closing_step = 4 + rng.below(20)
     for step in 0..24 {
@@ -553,7 +479,7 @@ test "a corrected sleeper is left just as if it had always been on its account" 
 
 test "an event from before they were numbered outlasts a new spelling, but not a new account" {
   var state = State {}
-  scope = add_team(edit state)
+  scope = add_north(edit state)
   add_sleeper(edit state, scope, "call", :all([:event("reply"), :event("order")]))
   now = Moment.epoch() + 2h
   old_reply = happened("reply", now)
@@ -572,8 +498,8 @@ test "cancellations are judged again as the model says" {
   var reopenings = 0
   for seed in 0..1_500 {
     var rng = random.new(u64(seed)), state = State {}, expected = ModelTeam { today: 0 }
-    scope = add_team(edit state)
-    add_awake(edit state, scope, "0")
+    scope = add_north(edit state)
+    add_awake(edit state, "0")
     expected.statuses["0"] = "awake"
     for i in 1..6 {
       earlier = expected.statuses.keys()
@@ -684,7 +610,7 @@ fn rows_changed(before: State, after: State) -> Int {
 test "any backlog ends as it would have with no outage, in small changes that all count" {
   set_time_limit(120s)
   var rng = random.new(u64(each(0..4))), state = State {}
-  scope = add_team(edit state)
+  scope = add_north(edit state)
   draw_backlog(edit rng, edit state, scope)
 
   var steady = copy state
@@ -713,8 +639,7 @@ test "any backlog ends as it would have with no outage, in small changes that al
 // An older release took the two spellings for two accounts, and told the sleepers of no such event.
 test "a reply that was missed before an upgrade is listed, but only the next one wakes anything" {
   var state = State {}
-  scope = add_team(edit state)
-  state.seats.put(("north", "ann"), Private("north", Seat { name: "ann", role: :lead }))
+  scope = add_north(edit state)
   now = Moment.epoch() + 1h
   for i in 0..1_500 {
     add_sleeper(edit state, scope, "{i}", :event("reply"))
