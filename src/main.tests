@@ -207,36 +207,19 @@ test "when two events and its owner race to wake a follow-up, it wakes once" wit
   })
 }
 
-fn log_event(team: TestTeam, edit expected: ModelTeam, kind: Str, account: Str = "Acme") {
-  event_id = team.log(kind, account)
-  expected.events.push(event_id)
-  expected.pass(Instant { day: expected.today, events: [kind], account, event_id })
-}
-
-// Logs an event on any account, or moves an open follow-up to one.
-fn use_any_account(edit rng: random.Rng, team: TestTeam, edit expected: ModelTeam) {
-  (account, open) = (model.draw_account(edit rng), expected.open())
-  if open.is_empty() or rng.below(2) == 0 {
-    return log_event(team, edit expected, model.kinds[rng.below(model.kinds.size)], account)
+fn take_step(team: TestTeam, edit expected: ModelTeam, step: model.Step) {
+  match step {
+    :log(kind, account) => expected.log(team.log(kind, account), kind, account)
+    :retract(event) => expect team.reopened_by(event) == expected.retract(event).sorted()
+    :correct(id, account) => {
+      expect team.move(id, account).status() == 200
+      expected.correct(id, account)
+    }
   }
-
-  id = open[rng.below(open.size)]
-  expect team.move(id, account).status() == 200
-  expected.correct(id, account)
 }
 
-// Logs an event, or retracts one of the last few.
-fn make_or_mend_mistake(edit rng: random.Rng, team: TestTeam, edit expected: ModelTeam) {
-  if expected.events.is_empty() or rng.below(2) == 0 {
-    return log_event(team, edit expected, model.kinds[rng.below(model.kinds.size)])
-  }
-
-  recent = expected.events.last_items(6)
-  event = copy recent[rng.below(recent.size)]
-  expect team.reopened_by(event) == expected.retract(event).sorted()
-}
-
-fn take_random_step(edit rng: random.Rng, team: TestTeam, edit expected: ModelTeam) {
+// Adds, snoozes or closes a follow-up, logs an event, or lets a day pass.
+fn do_ordinary_work(edit rng: random.Rng, team: TestTeam, edit expected: ModelTeam) {
   today = expected.today
   open = expected.open()
   if open.size < 6 { return expected.statuses.put(team.add("Call"), "awake") }
@@ -247,10 +230,7 @@ fn take_random_step(edit rng: random.Rng, team: TestTeam, edit expected: ModelTe
       expected.today += 1
       expected.pass(Instant { day: today + 1 })
     }
-    2 | 3 => {
-      kind = model.kinds[rng.below(model.kinds.size)]
-      log_event(team, edit expected, kind)
-    }
+    2 | 3 => take_step(team, edit expected, model.draw_event(edit rng))
     4 => {
       expect team.act(id, "done").status() == 200
       expected.statuses[id] = "done"
@@ -267,12 +247,8 @@ fn take_random_step(edit rng: random.Rng, team: TestTeam, edit expected: ModelTe
       if others.is_empty() { return }
       (until, wake_by) =
         (model.draw_condition(edit rng, 2, today, others), today + 1 + rng.below(9))
-      body = `{"wake_by":"`
-        + "{Date.from_day_number(wake_by)}"
-        + `","until":`
-        + json.encode_deep(until)
-        + "}"
-      expect team.act(id, "snooze", body).status() == 200
+      last_date = "{Date.from_day_number(wake_by)}"
+      expect team.snooze(id, json.encode_deep(until), last_date).status() == 200
       expected.statuses[id] = "asleep"
       expected.snoozes[id] = ModelSnooze { until, wake_by }
     }
@@ -294,19 +270,21 @@ fn work_for_weeks(seed: Int, has_mistakes: Bool, has_corrections: Bool) {
     var team = new_team()
     var rng = random.new(u64(seed))
     var expected = ModelTeam { today: time.date(Clock.now()).day_number() }
-    for step in 0..if has_mistakes { 360 } else { 120 } {
+    for count in 0..if has_mistakes { 360 } else { 120 } {
       // A session only lasts a month.
-      if step % 60 == 59 {
+      if count % 60 == 59 {
         (team.lead, team.manager, team.logger) = (log_in("ann"), log_in("bob"), log_in("cy"))
       }
 
       wait(1s)
       if has_corrections and rng.below(5) < 2 {
-        use_any_account(edit rng, team, edit expected)
+        step = expected.draw_event_or_correction(edit rng)
+        take_step(team, edit expected, step)
       } else if has_mistakes and rng.below(5) < 2 {
-        make_or_mend_mistake(edit rng, team, edit expected)
+        step = expected.draw_event_or_retraction(edit rng, logs: 1, out_of: 2, recent: 6)
+        take_step(team, edit expected, step)
       } else {
-        take_random_step(edit rng, team, edit expected)
+        do_ordinary_work(edit rng, team, edit expected)
       }
 
       shown = team.lead.get("{team.path}/follow-ups?limit=200")

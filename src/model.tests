@@ -94,7 +94,7 @@ pub fn draw_condition(edit rng: random.Rng, depth: Int, today: Int, ids: [Text])
   )
   match shape {
     0 => :date(Date.from_day_number(today + 1 + rng.below(8)))
-    1 => :event(kinds[rng.below(kinds.size)])
+    1 => :event(draw_kind(edit rng))
     2 => :done(ids[rng.below(ids.size)])
     3 => :delay(Delay { days: 1 + rng.below(3), after: parts[0] })
     4 | 5 => :all(parts[..1 + rng.below(3)])
@@ -146,6 +146,11 @@ pub fn ModelTeam.pass(edit self, instant: Instant) {
   }
 }
 
+pub fn ModelTeam.log(edit self, event_id: Str, kind: Str, account: Str) {
+  @events.push(event_id)
+  @pass(Instant { day: @today, events: [kind], account, event_id })
+}
+
 fn ModelSnooze.leave_out(edit self, event: Str) {
   for edit instant in @seen {
     if instant.event_id == event { instant.events.clear() }
@@ -190,4 +195,33 @@ fn ModelTeam.first_to_end(self) -> (Text, Text)? {
   }
 
   none
+}
+
+// A random step, which a test takes in both the model and the real thing.
+pub type Step = log(kind: Text, account: Text) | retract(Text) | correct(id: Text, account: Text)
+
+pub fn draw_kind(edit rng: random.Rng) -> Text { kinds[rng.below(kinds.size)] }
+
+pub fn draw_event(edit rng: random.Rng, account: Str = "Acme") -> Step {
+  :log(kind: draw_kind(edit rng), account: account)
+}
+
+// Logs an event on any account, or moves an open follow-up to one.
+pub fn ModelTeam.draw_event_or_correction(self, edit rng: random.Rng) -> Step {
+  (account, open) = (draw_account(edit rng), @open())
+  if open.is_empty() or rng.below(2) == 0 { return draw_event(edit rng, account) }
+  :correct(id: open[rng.below(open.size)], account: account)
+}
+
+// Logs an event `logs` times in `out_of`, and otherwise retracts one of the last `recent`.
+pub fn ModelTeam.draw_event_or_retraction(
+  self,
+  edit rng: random.Rng,
+  logs: Int,
+  out_of: Int,
+  recent: Size,
+) -> Step {
+  if @events.is_empty() or rng.below(out_of) < logs { return draw_event(edit rng) }
+  choices = @events.last_items(recent)
+  :retract(choices[rng.below(choices.size)])
 }

@@ -233,7 +233,7 @@ test "news counts in the order that it comes, however the clock jumps within a d
 
 // Logs an event as it happens, or closes a follow-up, and returns what the model should see.
 fn bring_news(edit rng: random.Rng, edit state: State, scope: Scope, now: Moment) -> Instant {
-  name = model.kinds[rng.below(model.kinds.size)]
+  name = model.draw_kind(edit rng)
   if rng.below(2) == 0 or not scope.follow_up(state, name).is_open() {
     event = Event { account: "Acme", kind: name, note: "", happened_at: now, logged_by: "ann" }
     announce_event(edit state, scope, event, now)
@@ -406,7 +406,7 @@ test "a sleeper is left just as if the retracted events had never been logged" {
 
       now = now + 1h * if does_clock_jump { rng.below(3) - 1 } else { rng.below(2) }
       lateness = if does_clock_jump { 0h } else { 1h * rng.below(4) }
-      event = happened(model.kinds[rng.below(model.kinds.size)], now - lateness)
+      event = happened(model.draw_kind(edit rng), now - lateness)
       logged = log(edit mistaken, scope, "{step}", event, now)
       if rng.below(2) == 0 {
         mistakes.push(("{step}", logged))
@@ -461,7 +461,7 @@ test "a corrected sleeper is left just as if it had always been on its account" 
 
       now = now + 30m * if does_clock_jump { rng.below(3) - 1 } else { rng.below(2) }
       lateness = if does_clock_jump { 0h } else { 30m * rng.below(4) }
-      event = happened(model.kinds[rng.below(model.kinds.size)], now - lateness)
+      event = happened(model.draw_kind(edit rng), now - lateness)
       _ = log(edit state, scope, "{step}", Event { ..event, account: draw_account(edit rng) }, now)
       if step == closing_step {
         apply(edit state, scope, "quote", :finish, Change { at: now, reason: :by_hand("ann") })
@@ -513,19 +513,21 @@ test "cancellations are judged again as the model says" {
       expected.snoozes["{i}"] = ModelSnooze { until, wake_by: 9 }
     }
 
-    for step in 1..20 {
+    for second in 1..20 {
       if rng.below(5) == 0 {
         expected.today += 1
         expected.pass(Instant { day: expected.today })
       }
 
-      now = Moment.epoch() + day * expected.today + 1s * step
+      now = Moment.epoch() + day * expected.today + 1s * second
+      step = if has_corrections and rng.below(3) == 0 {
+        expected.draw_event_or_correction(edit rng)
+      } else {
+        expected.draw_event_or_retraction(edit rng, logs: 3, out_of: 5, recent: 20)
+      }
+
       with_catch_up(edit state, scope, now, current => {
-        if has_corrections and rng.below(3) == 0 {
-          use_any_account(edit rng, edit current, scope, edit expected, now)
-        } else {
-          reopenings += log_or_take_back(edit rng, edit current, scope, edit expected, now)
-        }
+        reopenings += take_step(edit current, scope, edit expected, step, now)
       })
 
       for id, status in expected.statuses {
@@ -537,48 +539,32 @@ test "cancellations are judged again as the model says" {
   expect reopenings > if has_corrections { 500 } else { 1_000 }
 }
 
-// Logs an event on any account, or moves an open follow-up to one.
-fn use_any_account(
-  edit rng: random.Rng,
-  edit state: State,
-  scope: Scope,
-  edit expected: ModelTeam,
-  now: Moment,
-) {
-  (account, open) = (draw_account(edit rng), expected.open())
-  if rng.below(2) == 0 {
-    (id, kind) = ("{now}", model.kinds[rng.below(model.kinds.size)])
-    _ = log(edit state, scope, id, Event { ..happened(kind, now), account }, now)
-    expected.events.push(id)
-    return expected.pass(Instant { day: expected.today, events: [kind], account, event_id: id })
-  }
-
-  id = open[rng.below(open.size)]
-  move_to(edit state, scope, id, account, now)
-  expected.correct(id, account)
-}
-
 // Returns how many follow-ups that reopened.
-fn log_or_take_back(
-  edit rng: random.Rng,
+fn take_step(
   edit state: State,
   scope: Scope,
   edit expected: ModelTeam,
+  step: model.Step,
   now: Moment,
 ) -> Int {
-  if expected.events.is_empty() or rng.below(5) < 3 {
-    (id, kind) = ("{now}", model.kinds[rng.below(model.kinds.size)])
-    _ = log(edit state, scope, id, happened(kind, now), now)
-    expected.events.push(id)
-    expected.pass(Instant { day: expected.today, events: [kind], event_id: id })
-    return 0
+  match step {
+    :log(kind, account) => {
+      _ = log(edit state, scope, "{now}", Event { ..happened(kind, now), account }, now)
+      expected.log("{now}", kind, account)
+    }
+    :retract(id) => {
+      event = copy scope.open(state.events.get(scope.key(id)) else panic("it was logged"))
+      came_back = take_back(edit state, scope, id, event, now)
+      expect came_back == expected.retract(id).sorted()
+      return came_back.size
+    }
+    :correct(id, account) => {
+      move_to(edit state, scope, id, account, now)
+      expected.correct(id, account)
+    }
   }
 
-  id = copy expected.events[rng.below(expected.events.size)]
-  event = copy scope.open(state.events.get(scope.key(id)) else panic("it was logged"))
-  reopened = take_back(edit state, scope, id, event, now)
-  expect reopened == expected.retract(id).sorted()
-  reopened.size
+  0
 }
 
 // Some follow-ups that are canceled on one of the first days, and many that each name two of them.
