@@ -7,6 +7,7 @@ import ./calendar { TeamTime, ZoneName }
 import ./condition { Condition, Kind, Unless }
 import ./correction
 import ./follow_up { Change, FollowUp, Status }
+import ./news
 import ./retraction
 import ./snooze { Snooze }
 import ./state { Event, Retraction, Role, Seat, State, Team }
@@ -79,7 +80,7 @@ pub fn log(edit state: State, scope: Scope, id: Str, event: Event, now: Moment) 
   }
 
   state.events.insert(scope.key(id), Private("north", numbered))
-  waking.announce_event(edit state, scope, numbered, now)
+  news.announce_event(edit state, scope, numbered, now)
   numbered
 }
 

@@ -7,6 +7,7 @@ import server/private_rows { Private }
 import server/verbs { Verbs }
 import ./access { Scope }
 import ./condition { Kind }
+import ./news
 import ./pages { Page, Wanted }
 import ./retraction
 import ./room
@@ -69,7 +70,7 @@ fn log_event(caller: SignedIn<Text>, request: Request, team: Str, new: NewEvent)
     waking.with_catch_up(edit state, viewer.scope, tx.now, current => {
       // It joins the log only now, since the snoozes that were due ended without hearing it.
       current.events.insert(viewer.scope.key(id), Private(team, event))
-      waking.announce_event(edit current, viewer.scope, event, tx.now)
+      news.announce_event(edit current, viewer.scope, event, tx.now)
     })
 
     Created(event_view(id, event)).respond()

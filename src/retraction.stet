@@ -2,9 +2,9 @@
 import server/private_rows { Private }
 import ./access { Scope }
 import ./follow_up { Change }
-import ./forecast { Fact }
+import ./news
 import ./stand_ins { StandIns }
-import ./state { Event, Retraction, State, account_key }
+import ./state { Event, Retraction, State }
 
 // The event has to be a numbered one that still counts. Snoozes that should have ended by now are
 // left due, so this goes inside `waking.with_catch_up`. Returns the follow-ups that came back.
@@ -47,13 +47,12 @@ fn correct_sleepers(
   claim state.keeps_snoozes_of(old state)
 
   log_size = state.log_size(scope.id())
-  topic: (Text, Text, Text) = (scope.id(), account_key(event.account), event.kind)
-  for (_, id) in state.follow_ups.all_with_key(it => it.awaited_event, topic).keys() {
+  for (_, id) in news.waiting_for(state, scope, event) {
     :asleep(sleep) =
       scope.follow_up(state, id).status else panic("only a sleeper waits for something")
     if not sleep.snooze.event_numbers().has(event.number) { continue }
     others = stand_ins.for_snooze(sleep.snooze, log_size, scope.calendar)
-    forget(edit state, scope, id, fact => fact.event_number() == event.number, others, now)
+    news.forget(edit state, scope, id, fact => fact.event_number() == event.number, others, now)
   }
 }
 
@@ -102,7 +101,7 @@ fn forget_cancellations(edit state: State, scope: Scope, reopened: [Text], now: 
 
   is_back = Set.of(reopened)
   for id in waiters {
-    forget(
+    news.forget(
       edit state,
       scope,
       id,
@@ -111,21 +110,4 @@ fn forget_cancellations(edit state: State, scope: Scope, reopened: [Text], now: 
       now,
     )
   }
-}
-
-// Like `waking.tell`, this only moves the snooze's end.
-fn forget(
-  edit state: State,
-  scope: Scope,
-  id: Str,
-  is_void: pure fn(Fact) -> Bool,
-  stand_ins: [Fact],
-  now: Moment,
-) {
-  claim state.keeps_snoozes_of(old state)
-
-  var item = scope.follow_up(state, id)
-  :asleep(sleep) = edit item.status else panic("only a sleeper waits for something")
-  sleep.forget(is_void, stand_ins, now, scope.calendar)
-  scope.save(edit state, id, item)
 }

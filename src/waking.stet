@@ -6,10 +6,11 @@ import server/private_rows { Private }
 import server/saved_state { Tx }
 import ./access { Scope }
 import ./follow_up { Change, End, FollowUp, Grounds, PastSnooze, Sleep, Status }
+import ./news
 import ./room
 import ./snooze { Snooze }
-import ./forecast { Fact, Happening }
-import ./state { Event, State, account_key }
+import ./forecast { Happening }
+import ./state { State }
 
 // Gives an open follow-up a new snooze, in place of any that it has.
 pub fn put_to_sleep(edit state: State, scope: Scope, id: Str, take snooze: Snooze, change: Change) {
@@ -47,12 +48,7 @@ pub fn apply(edit state: State, scope: Scope, id: Str, move: Move, change: Chang
     :cancel => :canceled(id)
   }
 
-  fact = Fact { what, at: scope.calendar.time(change.at), log_size: state.log_size(scope.id()) }
-  for (_, waiter) in state.follow_ups
-      .all_with_key(it => it.awaited_follow_up, scope.key(id))
-      .keys() {
-    tell(edit state, scope, waiter, fact, change.at)
-  }
+  news.announce_closing(edit state, scope, id, what, change.at)
 }
 
 // Adds the follow-up's snooze, if it has one, to its history.
@@ -60,34 +56,6 @@ fn file_snooze(edit state: State, scope: Scope, id: Str, item: FollowUp, end: En
   :asleep(sleep) = item.status else return
   past = PastSnooze { snooze: sleep.snooze, end, change }
   state.past_snoozes.insert((scope.id(), id, item.times_snoozed), Private(scope.id(), past))
-}
-
-// Tells the account's sleepers. A snooze never looks back through the log, so it can't hear of an
-// event that was logged before it was set, even in the same millisecond.
-pub fn announce_event(edit state: State, scope: Scope, event: Event, now: Moment) {
-  claim state.keeps_snoozes_of(old state)
-
-  fact = Fact {
-    what: :event(event.kind),
-    at: scope.calendar.time(event.happened_at),
-    log_size: event.number,
-  }
-
-  topic: (Text, Text, Text) = (scope.id(), account_key(event.account), event.kind)
-  for (_, id) in state.follow_ups.all_with_key(it => it.awaited_event, topic).keys() {
-    tell(edit state, scope, id, fact, now)
-  }
-}
-
-// This only moves the snooze's end, which `end_snooze` then acts on. So a long chain of endings
-// needs no recursion.
-fn tell(edit state: State, scope: Scope, id: Str, fact: Fact, now: Moment) {
-  claim state.keeps_snoozes_of(old state)
-
-  var item = scope.follow_up(state, id)
-  :asleep(sleep) = edit item.status else panic("only a sleeper waits for something")
-  if not sleep.hear(fact, now, scope.calendar) { return }
-  scope.save(edit state, id, item)
 }
 
 // Ends the team's due snoozes before a request's change, so that its effect doesn't depend on

@@ -10,6 +10,8 @@ import ./clients { new_team }
 import ./conditions { all, any, done, unless }
 import ./condition { Condition, Unless }
 import ./model { Instant, ModelSnooze, ModelTeam, draw_account }
+import ./news
+import ./state { Event, account_key }
 import ./main { with_server }
 
 with scenarios
@@ -236,7 +238,7 @@ fn bring_news(edit rng: random.Rng, edit state: State, scope: Scope, now: Moment
   name = model.draw_kind(edit rng)
   if rng.below(2) == 0 or not scope.follow_up(state, name).is_open() {
     event = Event { account: "Acme", kind: name, note: "", happened_at: now, logged_by: "ann" }
-    announce_event(edit state, scope, event, now)
+    news.announce_event(edit state, scope, event, now)
     return Instant { day: 0, events: [name] }
   }
 
@@ -431,7 +433,7 @@ test "an event from before they were numbered goes on counting, but only for tho
 
   add_sleeper(edit state, scope, "heard", until)
   old_reply = happened("reply", Moment.epoch() + 2h)
-  announce_event(edit state, scope, old_reply, old_reply.happened_at)
+  news.announce_event(edit state, scope, old_reply, old_reply.happened_at)
 
   // Snoozes that were set then don't know where the log stood.
   add_sleeper(edit state, scope, "missed", until)
@@ -484,7 +486,7 @@ test "an event from before they were numbered outlasts a new spelling, but not a
   now = Moment.epoch() + 2h
   old_reply = happened("reply", now)
   state.events.insert(scope.key("old"), Private("north", old_reply))
-  announce_event(edit state, scope, old_reply, now)
+  news.announce_event(edit state, scope, old_reply, now)
   for (account, known) in [("ACME", 1), ("Acne", 0), ("Acme", 0)] {
     move_to(edit state, scope, "call", account, now)
     expect heard(state, scope, "call").size == known
