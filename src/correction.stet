@@ -8,7 +8,7 @@ import ./stand_ins { StandIns }
 import ./state { Name, State, account_key }
 
 // A sleeper that moves to another account swaps the events that it heard for that account's. If it
-// should have ended by now it's left due, so this goes inside `waking.with_catch_up`.
+// should have ended by now it's left due, so this goes inside `catch_up.around`.
 pub fn correct(
   edit state: State,
   scope: Scope,

@@ -6,13 +6,13 @@ import server/http { Created, Reply, Request, Response, SignedIn }
 import server/private_rows { Private }
 import server/verbs { Verbs }
 import ./access { Scope }
+import ./catch_up
 import ./condition { Kind }
 import ./news
 import ./pages { Page, Wanted }
 import ./retraction
 import ./room
 import ./state { database, Event, Name, Note, Retraction, State, account_key }
-import ./waking
 
 pub fn add_routes(edit router: http.Router<Text>) {
   // A retraction may read all of the team's events, and either may rewrite every open follow-up.
@@ -67,7 +67,7 @@ fn log_event(caller: SignedIn<Text>, request: Request, team: Str, new: NewEvent)
       is_backdated: happened_at < tx.now,
     }
 
-    waking.with_catch_up(edit state, viewer.scope, tx.now, current => {
+    catch_up.around(edit state, viewer.scope, tx.now, current => {
       // It joins the log only now, since the snoozes that were due ended without hearing it.
       current.events.insert(viewer.scope.key(id), Private(team, event))
       news.announce_event(edit current, viewer.scope, event, tx.now)
@@ -88,7 +88,7 @@ fn retract(caller: SignedIn<Text>, request: Request, team: Str, id: Str) -> Resp
     check_can_retract(event)
     by_viewer = Retraction { at: tx.now, by: viewer.id, by_name: viewer.name }
     var reopened = List<Text>()
-    waking.with_catch_up(edit state, viewer.scope, tx.now, current => {
+    catch_up.around(edit state, viewer.scope, tx.now, current => {
       reopened = retraction.retract(edit current, viewer.scope, id, event, by_viewer)
     })
 

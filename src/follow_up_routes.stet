@@ -5,6 +5,7 @@ import time { Date }
 import server/http { Created, Reply, Request, Response, SignedIn }
 import server/verbs { Verbs }
 import ./access { Viewer }
+import ./catch_up
 import ./follow_up { Change, FollowUp, Stage, Status }
 import ./condition { Condition }
 import ./correction
@@ -20,7 +21,9 @@ pub fn add_routes(edit router: http.Router<Text>) {
   router.read("GET /teams/:team/follow-ups", list)
   router.read("GET /teams/:team/follow-ups/:id", show)
   router.read("GET /teams/:team/follow-ups/:id/history", history)
-  router.with(waking.route_options, group => {
+
+  // Each of these may first end 1,000 of the largest snoozes, which takes longer than is usual.
+  router.with(http.Options { cpu: 5s }, group => {
     group.write("PUT /teams/:team/follow-ups/:id/owner", reassign)
     group.write("POST /teams/:team/follow-ups/:id/snooze", set_snooze)
     group.write("POST /teams/:team/follow-ups/:id/wake", wake)
@@ -95,7 +98,7 @@ fn change_open(
 ) -> Response {
   room.write(kind, request, caller, (state, tx) => {
     viewer = access.viewer_for(state, caller, team)
-    waking.with_catch_up(edit state, viewer.scope, tx.now, current => {
+    catch_up.around(edit state, viewer.scope, tx.now, current => {
       item = error.found(viewer.scope.find(current, id))
       viewer.must_act_for(item.owner)
       if not item.is_open() {

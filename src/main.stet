@@ -41,12 +41,15 @@ import ./lists
 import ./room
 import ./teams
 import ./timer
-import ./waking
 import ./follow_up_routes
 import ./state { database }
 
 // A team's rows can only be read for one of its members, or by the timer or the rules.
-claim never uses private_rows.read_as except [access.viewer_for, waking.on_due, state.State.rules]
+claim never uses private_rows.read_as except [
+  access.viewer_for,
+  timer.end_for_turn,
+  state.State.rules,
+]
 
 // No request takes the memory that the timer needs. A removal adds nothing, and has to work anyway.
 claim never uses saved_state.Database.write except [room.write, teams.remove_member]

@@ -1,5 +1,5 @@
 // Tells sleepers what has happened, and has them forget what has been undone. That only moves a
-// snooze's end, and the snooze is ended afterwards, so a long chain of endings needs no recursion.
+// snooze's end, which catch_up.stet then acts on, so a long chain of endings needs no recursion.
 import ./access { Scope }
 import ./follow_up { Sleep }
 import ./forecast { Fact, Happening }

@@ -7,7 +7,7 @@ import ./stand_ins { StandIns }
 import ./state { Event, Retraction, State }
 
 // The event has to be a numbered one that still counts. Snoozes that should have ended by now are
-// left due, so this goes inside `waking.with_catch_up`. Returns the follow-ups that came back.
+// left due, so this goes inside `catch_up.around`. Returns the follow-ups that came back.
 pub fn retract(
   edit state: State,
   scope: Scope,

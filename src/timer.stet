@@ -4,9 +4,12 @@
 import runtime
 import tasks
 import server/rules
+import server/saved_state { Tx }
 import server/store
+import ./access
+import ./catch_up
+import ./room
 import ./state { database, State }
-import ./waking
 
 // How soon it notices that the clock has been set, or tries a team again after a failure.
 const pause = 1s
@@ -42,7 +45,25 @@ pub fn is_keeping_up() -> Bool {
 // It's isolated so that a panic only stops this team's snoozes.
 fn take_turn(team: Str) {
   tasks.isolated(count_frozen: false, () => {
-    database.change(rules.no_caller(), (state, tx) => waking.on_due(edit state, edit tx, team))
+    database.change(rules.no_caller(), (state, tx) => end_for_turn(edit state, edit tx, team))
+  })
+}
+
+// Other writers wait for a turn, and the timer takes one after another.
+const rows_per_turn = 200
+
+// A change is held twice while it's saved, which a full server has little room for.
+const bytes_per_turn = 256 << 10
+
+// Ends as many of the team's due snoozes as fit in one turn.
+pub fn end_for_turn(edit state: State, edit tx: Tx, team: Str) {
+  claim state.keeps_snoozes_of(old state)
+
+  tx.allow_when_full()  // room.stet has kept room for this.
+  scope = access.scope_for_timer(state, team)
+  kept = room.kept_for(state)
+  _ = catch_up.end_due(edit state, scope, tx.now, rows_per_turn, current => {
+    kept - room.kept_for(current) >= bytes_per_turn
   })
 }
 

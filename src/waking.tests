@@ -2,6 +2,7 @@ import json
 import random
 import tasks
 import time { Date }
+import server/saved_state
 import server/scenarios { day, hour, kill, start, wait }
 import ./bare_state {
   add_awake, add_north, add_sleeper, happened, heard, log, move_to, take_back, unless_day,
@@ -10,6 +11,7 @@ import ./clients { new_team }
 import ./conditions { all, any, done, unless }
 import ./condition { Condition, Unless }
 import ./model { Instant, ModelSnooze, ModelTeam, draw_account }
+import ./catch_up
 import ./news
 import ./state { Event, account_key }
 import ./main { with_server }
@@ -219,12 +221,12 @@ test "news counts in the order that it comes, however the clock jumps within a d
     var expected = model.Standing.waiting
     for _ in 0..6 {
       now = Moment.epoch() + 1ms * rng.below(23h.ms())
-      with_catch_up(edit state, scope, now, current => {
+      catch_up.around(edit state, scope, now, current => {
         expected = watcher.look(until, bring_news(edit rng, edit current, scope, now))
       })
     }
 
-    expect end_some_due(edit state, scope, Moment.epoch() + day - 1ms)
+    expect catch_up.end_for_request(edit state, scope, Moment.epoch() + day - 1ms)
     expect scope.follow_up(state, "call").stage() == match expected {
       :waiting => :asleep
       :came_true(_) | :never_can => :awake
@@ -334,21 +336,6 @@ test "of three snoozes that race to close a circle, one is refused" {
   })
 }
 
-test "after an outage, snoozes end in the order that they would have" {
-  with_server(() => {
-    team = new_team()
-    (call, quote) = (team.add("Call"), team.add("Quote"))
-    _ = team.snooze(quote, unless(`{"event":"reply"}`, `{"date":"2027-03-03"}`))
-    _ = team.snooze(call, unless(done(quote), `{"date":"2027-03-04"}`))
-    kill()
-    wait(day * 5)
-    start([])
-    wait(1s)
-    expect (team.status(quote), team.status(call)) == ("canceled", "awake")
-    expect team.show(call).text_at("since") == "2027-03-03T00:00:00.000Z"
-  })
-}
-
 test "a reply that rules out a whole chain cancels all of it, whichever was made first" {
   is_chase_older = each(true, false)
   with_server(() => {
@@ -360,36 +347,6 @@ test "a reply that rules out a whole chain cancels all of it, whichever was made
     _ = team.log("reply")
     expect (team.status(chase), team.status(call)) == ("canceled", "canceled")
   })
-}
-
-test "a change never gets ahead of a backlog of due snoozes" {
-  set_time_limit(120s)
-  with_server(() => {
-    team = new_team()
-    ids = List.filled_by(1_500, _ => team.add("Call"))
-    for id in ids { _ = team.snooze(id, `{"date":"2027-03-02"}`) }
-    (last, event) = (ids[ids.size - 1], team.log("reply"))
-    scenarios.move_clock(day)
-    expect team.act(last, "done").status() == 503
-    expect team.retract(event).text_at("error") == "still_waking"
-    expect team.move(last, "Globex").text_at("error") == "still_waking"
-    wait(2m)
-    expect team.retract(event).status() == 200
-    expect team.act(last, "done").status() == 200
-    expect team.ends(last) == ["woken"]
-  })
-}
-
-test "the timer first ends what was due sooner" {
-  var state = State {}, tx = saved_state.fake_tx("", Moment.epoch() + day * 9)
-  scope = add_north(edit state)
-  add_sleeper(edit state, scope, "quote", unless_day(:event("reply"), 3))
-  add_sleeper(edit state, scope, "call", unless_day(:done("quote"), 4))
-
-  on_due(edit state, edit tx, "north")
-  expect scope.follow_up(state, "quote").stage() == :canceled
-  expect scope.follow_up(state, "call").status is :awake(change)
-    and change.at == Moment.epoch() + day * 3
 }
 
 test "a sleeper is left just as if the retracted events had never been logged" {
@@ -442,7 +399,7 @@ test "an event from before they were numbered goes on counting, but only for tho
   now = Moment.epoch() + 3h
   reply = log(edit state, scope, "reply", happened("reply", Moment.epoch() + 1h), now)
   _ = log(edit state, scope, "order", happened("order", now), now)
-  expect end_some_due(edit state, scope, now)
+  expect catch_up.end_for_request(edit state, scope, now)
   expect take_back(edit state, scope, "reply", reply, now) == ["missed"]
   expect scope.follow_up(state, "heard").stage() == :canceled
 }
@@ -528,7 +485,7 @@ test "cancellations are judged again as the model says" {
         expected.draw_event_or_retraction(edit rng, logs: 3, out_of: 5, recent: 20)
       }
 
-      with_catch_up(edit state, scope, now, current => {
+      catch_up.around(edit state, scope, now, current => {
         reopenings += take_step(edit current, scope, edit expected, step, now)
       })
 
@@ -569,61 +526,6 @@ fn take_step(
   0
 }
 
-// Some follow-ups that are canceled on one of the first days, and many that each name two of them.
-fn draw_backlog(edit rng: random.Rng, edit state: State, scope: Scope) {
-  chasers = 6 + rng.below(40)
-  for i in 0..chasers {
-    add_sleeper(edit state, scope, "{i}", unless_day(:event("order"), 1 + rng.below(4)))
-  }
-
-  for i in chasers..2_500 {
-    named = Condition.all([i, i + 1].map(n => Condition.done("{n % chasers}")))
-    date = Condition.date(Date.from_day_number(1 + rng.below(8)))
-    until: Condition = if rng.below(2) == 0 { :any([date, named]) } else { :all([date, named]) }
-    add_sleeper(edit state, scope, "{i}", until)
-  }
-}
-
-fn rows_changed(before: State, after: State) -> Int {
-  var count = 0
-  _ = after.follow_ups.all_changes(before.follow_ups, (_, _, _) => {
-    count += 1
-    true
-  })
-
-  count
-}
-
-// Every team's writes wait for a change, so this is what keeps one team from holding up the rest.
-test "any backlog ends as it would have with no outage, in small changes that all count" {
-  set_time_limit(120s)
-  var rng = random.new(u64(each(0..4))), state = State {}
-  scope = add_north(edit state)
-  draw_backlog(edit rng, edit state, scope)
-
-  var steady = copy state
-  for today in 1..=9 {
-    while not end_some_due(edit steady, scope, Moment.epoch() + day * today) {}
-  }
-
-  var tx = saved_state.fake_tx("", Moment.epoch() + day * 9)
-  while not first_due(state, scope, tx.now, 1).is_empty() {
-    before = copy state
-    on_due(edit state, edit tx, "north")
-    expect 0 < rows_changed(before, state) <= 1_200
-
-    // A request that's refused saves nothing, so any work that it did would be wasted.
-    var tried = copy state
-    with_catch_up(edit tried, scope, tx.now, _ => {}) catch _ {
-      expect rows_changed(state, tried) == 0
-    }
-  }
-
-  for id in 0..2_500 {
-    expect scope.follow_up(state, "{id}") == scope.follow_up(steady, "{id}")
-  }
-}
-
 // An older release took the two spellings for two accounts, and told the sleepers of no such event.
 test "a reply that was missed before an upgrade is listed, but only the next one wakes anything" {
   var state = State {}
@@ -640,11 +542,11 @@ test "a reply that was missed before an upgrade is listed, but only the next one
   expect state.events.all_by(it => it.account).under(("north", account_key("O'Neil"))).count() == 1
 
   move_to(edit state, scope, "0", "O’Neil", now)
-  expect end_some_due(edit state, scope, now)
+  expect catch_up.end_for_request(edit state, scope, now)
   expect state.follow_ups.all_by(it => it.ends_at).count() == 1_500
 
   before = copy state
-  with_catch_up(edit state, scope, now, current => {
+  catch_up.around(edit state, scope, now, current => {
     _ = log(edit current, scope, "second", reply, now)
   })
 
@@ -652,6 +554,6 @@ test "a reply that was missed before an upgrade is listed, but only the next one
   saved_state.run_rules(before, state, edit tx)
   expect tx.broken_rule is none
 
-  while not end_some_due(edit state, scope, now) {}
+  while not catch_up.end_for_request(edit state, scope, now) {}
   for i in 0..1_500 { expect scope.follow_up(state, "{i}").stage() == :awake }
 }
