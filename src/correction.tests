@@ -1,8 +1,15 @@
 import json
+import random
 import server/scenarios { Reply, day, kill, start, wait }
+import ./bare_state { add_awake, add_north, add_sleeper, happened, heard, log, move_to }
 import ./clients { TestTeam, ids, new_team, refusal, sign_up }
+import ./condition { Condition }
 import ./conditions { after_sample, all, any, done, march, order, reply, unless }
+import ./follow_up { Change }
 import ./main { with_server }
+import ./model { draw_account }
+import ./state { Event }
+import ./waking
 
 with scenarios
 
@@ -268,4 +275,39 @@ test "a corrected sleeper still hears of a follow-up that its old account's even
       == ["What it was waiting for can no longer happen.", "'B' was canceled on 2027-03-01."]
     expect refusal(team.move(b, "Acme")) == (409, "closed")
   })
+}
+
+test "a corrected sleeper is left just as if it had always been on its account" {
+  // Either the clock jumps about, or events are logged late. Times often tie.
+  does_clock_jump = each(true, false)
+  for seed in 0..1_000 {
+    var rng = random.new(u64(seed)), state = State {}, now = Moment.epoch() + 12h
+    scope = add_north(edit state)
+    add_awake(edit state, "quote")
+    until = Condition.all(model.kinds.map(kind => Condition.event(kind)) + [:done("quote")])
+    closing_step = 4 + rng.below(20)
+    for step in 0..24 {
+      if step == 3 {
+        for id in ["moved", "steady"] { add_sleeper(edit state, scope, id, until, now) }
+      }
+
+      now = now + 30m * if does_clock_jump { rng.below(3) - 1 } else { rng.below(2) }
+      lateness = if does_clock_jump { 0h } else { 30m * rng.below(4) }
+      event = happened(model.draw_kind(edit rng), now - lateness)
+      _ = log(edit state, scope, "{step}", Event { ..event, account: draw_account(edit rng) }, now)
+      if step == closing_step {
+        waking.apply(edit state, scope, "quote", :finish, Change {
+          at: now,
+          reason: :by_hand("ann"),
+        })
+      }
+
+      if step >= 3 and rng.below(4) == 0 {
+        move_to(edit state, scope, "moved", draw_account(edit rng), now)
+      }
+    }
+
+    move_to(edit state, scope, "moved", "Acme", now)
+    expect heard(state, scope, "moved") == heard(state, scope, "steady")
+  }
 }

@@ -1,16 +1,21 @@
+import random
 import time
 import server/scenarios { day, kill, start, wait }
+import ./bare_state { add_awake, add_north, add_sleeper, happened, heard, log, move_to, take_back }
+import ./catch_up
 import ./clients { ids, new_team, refusal, reopened, sign_up }
+import ./condition { Condition, Unless }
 import ./conditions { after_sample, all, any, done, march, order, reply, sample, unless }
 import ./main { with_server }
+import ./model { Instant, ModelSnooze, ModelTeam }
 
 with scenarios
 
 test "a retracted event stays in the log, which says when and by whom" {
   with_server(() => {
     team = new_team()
-    (event, log) = (team.log("reply"), "{team.path}/events")
-    logged = team.logger.get(log).json_at("items.0")
+    (event, events) = (team.log("reply"), "{team.path}/events")
+    logged = team.logger.get(events).json_at("items.0")
     nulls = `"retracted_at":null,"retracted_by":null`
     expect logged.contains(nulls)
 
@@ -21,12 +26,12 @@ test "a retracted event stays in the log, which says when and by whom" {
     expect time.parse(at) is some(moment) and began - 1ms <= moment <= Clock.now()
     marked =
       logged.replace(nulls, "\"retracted_at\":\"{at}\",\"retracted_by\":\"{team.logger_id}\"")
-    expect team.logger.get(log).json_at("items.0") == marked
+    expect team.logger.get(events).json_at("items.0") == marked
     expect answer.body == marked.trim_suffix("}") + `,"reopened":[]}`
 
     again = team.retract_as(team.lead, event)
     expect refusal(again) == (409, "already_retracted")
-    expect team.logger.get(log).json_at("items.0") == marked
+    expect team.logger.get(events).json_at("items.0") == marked
   })
 }
 
@@ -320,14 +325,121 @@ test "a retraction that would take the team over its quota changes nothing" {
     event = team.log("reply")
     _ = team.log("reply", account: "Globex")
     others = List.filled_by(10_000, _ => team.add("Call"))
-    log = "{team.path}/events?account=%20ACME"
+    events = "{team.path}/events?account=%20ACME"
     expect team.retract(event).status() == 409
     expect team.status(a) == "canceled"
-    expect team.logger.get(log).json_at("items.0.retracted_at") == "null"
+    expect team.logger.get(events).json_at("items.0.retracted_at") == "null"
 
     _ = team.act(others[0], "done")
     expect team.reopened_by(event) == [a]
-    expect ids(team.logger.get(log)) == [event]
-    expect team.logger.get(log).text_at("items.0.retracted_by") == team.logger_id
+    expect ids(team.logger.get(events)) == [event]
+    expect team.logger.get(events).text_at("items.0.retracted_by") == team.logger_id
   })
+}
+
+test "a sleeper is left just as if the retracted events had never been logged" {
+  // Either the clock jumps about, or events are logged late. Times often tie.
+  does_clock_jump = each(true, false)
+  for seed in 0..1_000 {
+    var rng = random.new(u64(seed)), mistaken = State {}, clean = State {}
+    (scope, _) = (add_north(edit mistaken), add_north(edit clean))
+    until = Condition.all(model.kinds.map(kind => Condition.event(kind)))
+    var now = Moment.epoch() + 12h, mistakes = List<(Text, Event)>()
+    for step in 0..14 {
+      if step == 3 {
+        add_sleeper(edit mistaken, scope, "call", until, now)
+        add_sleeper(edit clean, scope, "call", until, now)
+      }
+
+      now = now + 1h * if does_clock_jump { rng.below(3) - 1 } else { rng.below(2) }
+      lateness = if does_clock_jump { 0h } else { 1h * rng.below(4) }
+      event = happened(model.draw_kind(edit rng), now - lateness)
+      logged = log(edit mistaken, scope, "{step}", event, now)
+      if rng.below(2) == 0 {
+        mistakes.push(("{step}", logged))
+      } else {
+        _ = log(edit clean, scope, "{step}", event, now)
+      }
+    }
+
+    rng.shuffle(edit mistakes)
+    for (id, event) in mistakes { _ = take_back(edit mistaken, scope, id, event, now) }
+    expect heard(mistaken, scope, "call") == heard(clean, scope, "call")
+  }
+}
+
+// The model test in main.tests seldom reopens anything, so here every snooze has an `unless`.
+test "cancellations are judged again as the model says" {
+  set_time_limit(240s)
+  has_corrections = each(false, true)
+  var reopenings = 0
+  for seed in 0..1_500 {
+    var rng = random.new(u64(seed)), state = State {}, expected = ModelTeam { today: 0 }
+    scope = add_north(edit state)
+    add_awake(edit state, "0")
+    expected.statuses["0"] = "awake"
+    for i in 1..6 {
+      earlier = expected.statuses.keys()
+      until = Condition.unless(Unless {
+        wait_for: model.draw_condition(edit rng, 2, 0, earlier),
+        cancel_if: model.draw_condition(edit rng, 2, 0, earlier),
+      })
+
+      add_sleeper(edit state, scope, "{i}", until)
+      expected.statuses["{i}"] = "asleep"
+      expected.snoozes["{i}"] = ModelSnooze { until, wake_by: 9 }
+    }
+
+    for second in 1..20 {
+      if rng.below(5) == 0 {
+        expected.today += 1
+        expected.pass(Instant { day: expected.today })
+      }
+
+      now = Moment.epoch() + day * expected.today + 1s * second
+      step = if has_corrections and rng.below(3) == 0 {
+        expected.draw_event_or_correction(edit rng)
+      } else {
+        expected.draw_event_or_retraction(edit rng, logs: 3, out_of: 5, recent: 20)
+      }
+
+      catch_up.around(edit state, scope, now, current => {
+        reopenings += take_step(edit current, scope, edit expected, step, now)
+      })
+
+      for id, status in expected.statuses {
+        expect scope.follow_up(state, id).stage().name == status
+      }
+    }
+  }
+
+  expect reopenings > if has_corrections { 500 } else { 1_000 }
+}
+
+// Returns how many follow-ups that reopened.
+fn take_step(
+  edit state: State,
+  scope: Scope,
+  edit expected: ModelTeam,
+  step: model.Step,
+  now: Moment,
+) -> Int {
+  match step {
+    :log(kind, account) => {
+      _ = log(edit state, scope, "{now}", Event { ..happened(kind, now), account }, now)
+      expected.log("{now}", kind, account)
+    }
+    :retract(id) => {
+      event = copy scope.open(state.events.get(scope.key(id)) else panic("it was logged"))
+      came_back = take_back(edit state, scope, id, event, now)
+      expect came_back == expected.retract(id).sorted()
+      return came_back.size
+    }
+    :correct(id, account) => {
+      move_to(edit state, scope, id, account, now)
+      expected.correct(id, account)
+    }
+  }
+
+  0
 }
