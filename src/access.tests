@@ -3,7 +3,7 @@
 import server/scenarios { anonymous }
 import server/two_worlds
 import ./clients { new_team }
-import ./conditions { all, any, done, reply, unless }
+import ./conditions { all, any, done, march, reply, unless }
 import ./main { with_server }
 
 with scenarios
@@ -11,7 +11,7 @@ with scenarios
 // Each case of a condition. Those that can name a follow-up name this one.
 fn each_case(id: Str) -> List<Text> {
   [
-    `{"date":"2027-03-05"}`,
+    march(5),
     reply,
     done(id),
     `{"delay":{"days":1,"after":` + done(id) + "}}",

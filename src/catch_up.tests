@@ -5,7 +5,7 @@ import server/scenarios { day, kill, start, wait }
 import ./bare_state { add_north, add_sleeper, unless_day }
 import ./clients { new_team }
 import ./condition { Condition }
-import ./conditions { done, unless }
+import ./conditions { done, march, reply, unless }
 import ./main { with_server }
 import ./timer
 
@@ -15,8 +15,8 @@ test "after an outage, snoozes end in the order that they would have" {
   with_server(() => {
     team = new_team()
     (call, quote) = (team.add("Call"), team.add("Quote"))
-    _ = team.snooze(quote, unless(`{"event":"reply"}`, `{"date":"2027-03-03"}`))
-    _ = team.snooze(call, unless(done(quote), `{"date":"2027-03-04"}`))
+    _ = team.snooze(quote, unless(reply, march(3)))
+    _ = team.snooze(call, unless(done(quote), march(4)))
     kill()
     wait(day * 5)
     start([])
@@ -31,7 +31,7 @@ test "a change never gets ahead of a backlog of due snoozes" {
   with_server(() => {
     team = new_team()
     ids = List.filled_by(1_500, _ => team.add("Call"))
-    for id in ids { _ = team.snooze(id, `{"date":"2027-03-02"}`) }
+    for id in ids { _ = team.snooze(id, march(2)) }
     (last, event) = (ids[ids.size - 1], team.log("reply"))
     scenarios.move_clock(day)
     expect team.act(last, "done").status() == 503

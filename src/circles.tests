@@ -1,7 +1,7 @@
 import tasks
 import server/scenarios
 import ./clients { new_team }
-import ./conditions { done, unless }
+import ./conditions { done, reply, unless }
 import ./main { with_server }
 
 test "the search agrees with the transitive closure, for every graph of four follow-ups" {
@@ -32,7 +32,7 @@ test "a snooze that would close a circle is refused, until the chain is broken" 
     expect team.snooze(a, done(a)).text_at("message")
       == "Follow-ups can't wait on one another in a circle."
     _ = team.snooze(a, done(b))
-    _ = team.snooze(b, unless(`{"event":"reply"}`, done(c)))
+    _ = team.snooze(b, unless(reply, done(c)))
     expect team.snooze(c, done(a)).status() == 409
     expect team.status(c) == "awake"
     _ = team.act(b, "wake")

@@ -1,11 +1,11 @@
 import server/scenarios { day, wait }
 import ./clients { ids, new_team }
-import ./conditions { after_sample, done, reply }
+import ./conditions { after_sample, done, march, reply, unless }
 import ./main { with_server }
 
 with scenarios
 
-const quiet_friday = `{"unless":{"wait_for":{"date":"2027-03-05"},"cancel_if":{"event":"reply"}}}`
+const quiet_friday = unless(march(5), reply)
 
 test "call three days after the sample arrives" {
   with_server(() => {
@@ -55,7 +55,7 @@ test "an event from before the snooze doesn't count, whenever it's logged" {
     team = new_team()
     id = team.add("Call")
     _ = team.log("reply")
-    _ = team.snooze(id, `{"event":"reply"}`)
+    _ = team.snooze(id, reply)
     _ = team.log("reply", happened_at: "2027-03-01T09:00:00Z")
     expect team.status(id) == "asleep"
     _ = team.log("reply")
@@ -100,7 +100,7 @@ test "a delay counts from when the event happened, which can't be in the future"
 }
 
 test "an event that's logged late ends a snooze when it's logged, and not before" {
-  (until, kind) = each((after_sample, "sample_arrived"), (`{"event":"reply"}`, "reply"))
+  (until, kind) = each((after_sample, "sample_arrived"), (reply, "reply"))
   with_server(() => {
     team = new_team()
     id = team.add("Call")

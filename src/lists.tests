@@ -1,7 +1,7 @@
 import random
 import server/scenarios { day, kill, start, wait }
 import ./clients { TestTeam, health, ids, new_team }
-import ./conditions { done, march, order, unless }
+import ./conditions { done, march, order, paid, reply, unless }
 import ./main { with_server }
 
 with scenarios
@@ -12,8 +12,8 @@ test "the daily list has what's awake, oldest first, and a week of what was canc
     list = "{team.path}/today"
     (call, chase, quote, visit) =
       (team.add("Call"), team.add("Chase"), team.add("Quote"), team.add("Visit"))
-    _ = team.snooze(call, `{"date":"2027-03-02"}`)
-    _ = team.snooze(chase, unless(`{"date":"2027-03-05"}`, `{"event":"reply"}`))
+    _ = team.snooze(call, march(2))
+    _ = team.snooze(chase, unless(march(5), reply))
     _ = team.act(visit, "cancel")
     expect ids(team.manager.get(list), "awake.items") == [quote]
 
@@ -37,8 +37,8 @@ test "what was canceled for me stays on my list for a week, the latest first" {
   with_server(() => {
     team = new_team()
     (list, chase, remind) = ("{team.path}/today", team.add("Chase"), team.add("Remind"))
-    _ = team.snooze(chase, unless(`{"event":"paid"}`, `{"date":"2027-03-02"}`))
-    _ = team.snooze(remind, unless(`{"event":"paid"}`, `{"date":"2027-03-03"}`))
+    _ = team.snooze(chase, unless(paid, march(2)))
+    _ = team.snooze(remind, unless(paid, march(3)))
     wait(day * 2)
     wait(team.since(chase) + day * 7 - 1s - Clock.now())
     first = team.manager.get("{list}?limit=1")
@@ -68,7 +68,7 @@ test "leads see the open follow-ups that keep being put off, the worst first" {
     list = "{team.path}/put-off"
     added = [2, 4, 3, 5].map(times => {
       id = team.add("Call")
-      for _ in 0..times { _ = team.snooze(id, `{"event":"reply"}`) }
+      for _ in 0..times { _ = team.snooze(id, reply) }
       id
     })
 

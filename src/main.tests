@@ -9,26 +9,26 @@ import server/request_search
 import server/scenarios { day, wait }
 import ./model { Instant, ModelSnooze, ModelTeam }
 import ./clients { TestTeam, log_in, new_team, sign_up }
-import ./conditions { all, done, reply, unless }
+import ./conditions { all, done, march, paid, reply, unless }
 
 pub fn with_server(scenario: fn()) { scenarios.run(main, scenario) }
 
 fn set_up_customer(name: Str) -> Customer {
   team = new_team(name)
   (call, quote) = (team.add("Call {name}"), team.add("Quote {name}"))
-  _ = team.snooze(call, `{"date":"2027-03-02"}`)
+  _ = team.snooze(call, march(2))
   _ = team.act(call, "wake")
   _ = team.snooze(call, `{"any":[{"event":"reply"},{"event":"paid"}]}`)
   _ = team.snooze(call, `{"all":[{"event":"reply"},{"event":"paid"}]}`)
   _ = team.snooze(call, `{"delay":{"days":1,"after":{"event":"reply"}}}`)
   _ = team.snooze(call, done(quote))
-  _ = team.snooze(quote, unless(`{"date":"2027-03-05"}`, `{"event":"reply"}`))
+  _ = team.snooze(quote, unless(march(5), reply))
   _ = team.add("Visit {name}")
   _ = team.lead.post(
     "{team.path}/follow-ups",
     json.object().put("title", name).put("account", name).finish(),
   )
-  _ = team.snooze(call, `{"event":"reply"}`)
+  _ = team.snooze(call, reply)
   _ = team.log("sample_arrived")
   _ = team.retract(team.log("paid"))
   spare = log_in(clients.name_in(name, "ann"))
@@ -65,7 +65,7 @@ test "whatever fails, an event and all that it wakes are saved together, and onc
   with_server(() => {
     team = new_team()
     (chase, visit) = (team.add("Chase"), team.add("Visit"))
-    _ = team.snooze(chase, unless(`{"date":"2027-03-05"}`, `{"event":"reply"}`))
+    _ = team.snooze(chase, unless(march(5), reply))
     _ = team.snooze(visit, done(chase))
     (lead, log) = (team.lead.with_header("idempotency-key", "k"), "{team.path}/events")
     call = lead.new_request("POST", log, `{"account":"Acme","kind":"reply"}`)
@@ -85,7 +85,7 @@ test "whatever fails, a retraction happens whole or not at all, and once" with s
   with_server(() => {
     team = new_team()
     (chase, visit) = (team.add("Chase"), team.add("Visit"))
-    _ = team.snooze(chase, unless(`{"date":"2027-03-05"}`, `{"event":"reply"}`))
+    _ = team.snooze(chase, unless(march(5), reply))
     _ = team.snooze(visit, `{"delay":{"days":2,"after":{"event":"reply"}}}`)
     (lead, log) = (team.lead.with_header("idempotency-key", "k"), "{team.path}/events")
     call = lead.new_request("POST", "{log}/{team.log("reply")}/retract", "")
@@ -105,8 +105,8 @@ test "of retractions that race, one takes each event back, and one reopens the f
   with_server(() => {
     team = new_team()
     id = team.add("Chase")
-    both = all([`{"event":"reply"}`, `{"event":"paid"}`])
-    _ = team.snooze(id, unless(`{"date":"2027-03-05"}`, both))
+    both = all([reply, paid])
+    _ = team.snooze(id, unless(march(5), both))
     events = ["reply", "reply", "paid"].map(kind => team.log(kind))
     replies = simulate(only: [], () => tasks.map_index(3, i => team.retract(events[i % 2])))
     expect replies.map(it => it.status()).sorted() == [200, 200, 409]
@@ -119,7 +119,7 @@ test "whatever fails, a correction happens whole or not at all" with scenarios {
   with_server(() => {
     team = new_team()
     (chase, visit) = (team.add("Chase", "Acne"), team.add("Visit"))
-    _ = team.snooze(chase, unless(`{"date":"2027-03-05"}`, `{"event":"reply"}`))
+    _ = team.snooze(chase, unless(march(5), reply))
     _ = team.snooze(visit, done(chase))
     _ = team.log("reply")
     (lead, path) = (team.lead.with_header("idempotency-key", "k"), "{team.path}/follow-ups/{chase}")
@@ -140,7 +140,7 @@ test "when corrections race with events, a sleeper hears just its new account's"
   with_server(() => {
     team = new_team()
     id = team.add("Call", "Acne")
-    _ = team.snooze(id, all([`{"event":"reply"}`, `{"event":"paid"}`]))
+    _ = team.snooze(id, all([reply, paid]))
     _ = simulate(only: [], () => tasks.map_index(4, i => match i {
       0 => team.try_log("reply")
       1 => team.try_log("paid", "Acne")
@@ -173,7 +173,7 @@ test "whatever fails around midnight, each snooze wakes once" with scenarios {
   with_server(() => {
     team = new_team()
     ids = [team.add("Call"), team.add("Quote")]
-    for id in ids { _ = team.snooze(id, `{"date":"2027-03-02"}`) }
+    for id in ids { _ = team.snooze(id, march(2)) }
     pass_midnight_with_faults()
     for id in ids {
       expect team.status(id) == "awake" and team.ends(id) == ["woken"]
@@ -186,7 +186,7 @@ test "whatever fails around midnight, a follow-up wakes when the one it needs is
   with_server(() => {
     team = new_team()
     (chase, visit) = (team.add("Chase"), team.add("Visit"))
-    _ = team.snooze(chase, unless(`{"event":"paid"}`, `{"date":"2027-03-02"}`))
+    _ = team.snooze(chase, unless(paid, march(2)))
     _ = team.snooze(visit, done(chase))
     pass_midnight_with_faults()
     expect team.ends(chase) == ["canceled"] and team.ends(visit) == ["woken"]
@@ -198,7 +198,7 @@ test "when two events and its owner race to wake a follow-up, it wakes once" wit
   with_server(() => {
     team = new_team()
     id = team.add("Call")
-    _ = team.snooze(id, `{"event":"reply"}`)
+    _ = team.snooze(id, reply)
     _ = simulate(only: [], () => {
       tasks.map_index(3, i => if i == 0 { team.act(id, "wake") } else { team.try_log("reply") })
     })

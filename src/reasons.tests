@@ -12,7 +12,7 @@ test "an all gives the reason for each of its parts, whichever came last" {
     team = new_team()
     (call, quote) = (team.add("Call"), team.add("Quote"))
     day_after_quote = `{"delay":{"days":1,"after":` + done(quote) + "}}"
-    _ = team.snooze(call, all([reply, `{"date":"2027-03-03"}`, any([paid, day_after_quote])]))
+    _ = team.snooze(call, all([reply, march(3), any([paid, day_after_quote])]))
     _ = team.log("reply")
     _ = team.act(quote, "done")
     wait(day * 2)
@@ -46,7 +46,7 @@ test "an unless spells out what hadn't happened" {
     team = new_team()
     (call, quote) = (team.add("Call"), team.add("Quote"))
     after_paid = `{"delay":{"days":2,"after":` + paid + "}}"
-    objection = any([all([done(quote), after_paid]), unless(`{"date":"2027-03-09"}`, paid)])
+    objection = any([all([done(quote), after_paid]), unless(march(9), paid)])
     _ = team.snooze(call, unless(reply, objection))
     _ = team.log("reply")
     expect team.reasons(call)[1]
@@ -59,7 +59,7 @@ test "a reason says that a canceled follow-up has been reopened, until it's canc
   with_server(() => {
     team = new_team()
     (a, b) = (team.add("A"), team.add("B"))
-    _ = team.snooze(b, unless(`{"date":"2027-03-10"}`, reply))
+    _ = team.snooze(b, unless(march(10), reply))
     _ = team.snooze(a, done(b))
     mistake = team.log("reply")
     since = team.since(a)

@@ -1,5 +1,6 @@
 import server/scenarios
 import ./clients { new_team }
+import ./conditions { reply }
 import ./main { with_server }
 
 with scenarios
@@ -12,9 +13,9 @@ test "a full server still gives its other refusals first, repeats replies and re
     event = call.send().text_at("id")
 
     runtime.simulate_memory_shortage(true)
-    refused = team.snooze(id, `{"event":"reply"}`)
+    refused = team.snooze(id, reply)
     expect (refused.status(), refused.text_at("error")) == (507, "memory")
-    expect team.snooze("nothing", `{"event":"reply"}`).status() == 404
+    expect team.snooze("nothing", reply).status() == 404
     expect call.send().text_at("id") == event
     expect team.lead.delete("{team.path}/members/{team.manager_id}").status() == 204
   })

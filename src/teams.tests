@@ -1,6 +1,7 @@
 import tasks
 import server/scenarios { day, wait }
 import ./clients { accept, invite, new_team, sign_up }
+import ./conditions { reply }
 import ./main { with_server }
 
 with scenarios
@@ -112,7 +113,7 @@ test "a removed member's follow-ups wake on the list of the lead who removed the
   with_server(() => {
     team = new_team()
     (members, call) = ("{team.path}/members", team.add("Call"))
-    _ = team.snooze(call, `{"event":"reply"}`)
+    _ = team.snooze(call, reply)
     expect team.manager.delete("{members}/{team.lead_id}").status() == 403
     expect team.lead.delete("{members}/{team.lead_id}").status() == 409
     expect team.lead.delete("{members}/{team.manager_id}").status() == 204

@@ -1,7 +1,7 @@
 import time
 import server/scenarios { day, hour, kill, start, wait }
 import ./clients { new_team }
-import ./conditions { done, unless }
+import ./conditions { done, march, reply, unless }
 import ./main { with_server }
 
 with scenarios
@@ -10,7 +10,7 @@ test "a follow-up wakes as its date begins in the team's time zone, and only onc
   with_server(() => {
     team = new_team(time_zone: "Asia/Tokyo")
     id = team.add("Call")
-    expect team.snooze(id, `{"date":"2027-03-02"}`, wake_by: "2027-03-15").text_at("ends_at")
+    expect team.snooze(id, march(2), wake_by: "2027-03-15").text_at("ends_at")
       == "2027-03-01T15:00:00.000Z"
     wait(hour * 5)
     expect team.status(id) == "asleep"
@@ -27,7 +27,7 @@ test "a follow-up wakes on its last date, even if the server was down then" {
   with_server(() => {
     team = new_team()
     id = team.add("Call")
-    expect team.snooze(id, `{"event":"reply"}`, wake_by: "2027-03-15").status() == 200
+    expect team.snooze(id, reply, wake_by: "2027-03-15").status() == 200
     kill()
     wait(day * 20)
     start([])
@@ -42,7 +42,7 @@ test "a follow-up that comes due while the disk is full wakes once there's room"
   with_server(() => {
     team = new_team()
     id = team.add("Call")
-    _ = team.snooze(id, `{"date":"2027-03-02"}`)
+    _ = team.snooze(id, march(2))
     scenarios.set_disk_fault(:full)
     wait(day)
     scenarios.set_disk_fault(:ok)
@@ -56,11 +56,11 @@ test "a snooze that's ended by hand never wakes" {
   with_server(() => {
     team = new_team()
     id = team.add("Call")
-    _ = team.snooze(id, `{"date":"2027-03-02"}`)
+    _ = team.snooze(id, march(2))
     expect team.act(id, "wake").text_at("reasons.0") == "Woken by bob."
     expect team.act(id, "wake").text_at("error") == "not_asleep"
 
-    _ = team.snooze(id, `{"date":"2027-03-02"}`)
+    _ = team.snooze(id, march(2))
     _ = team.act(id, "snooze", `{"wake_by":"2027-03-05"}`)
     wait(day * 2)
     expect team.status(id) == "asleep"
@@ -79,7 +79,7 @@ test "a follow-up's history says what each snooze was, and when and why it ended
     set_at = team.act(id, "snooze", `{"wake_by":"2027-03-02"}`).text_at("snooze.set_at")
     expect time.parse(set_at) is some(moment) and began - 1ms <= moment <= Clock.now()
     wait(day)
-    for _ in 0..2 { _ = team.snooze(id, `{"event":"reply"}`) }
+    for _ in 0..2 { _ = team.snooze(id, reply) }
     _ = team.act(id, "cancel")
 
     history = team.manager.get("{team.path}/follow-ups/{id}/history")
@@ -114,7 +114,7 @@ test "a wait for a follow-up goes on when that one only wakes" {
     team = new_team()
     (call, quote) = (team.add("Call"), team.add("Quote"))
     _ = team.snooze(call, done(quote))
-    _ = team.snooze(quote, `{"date":"2027-03-02"}`)
+    _ = team.snooze(quote, march(2))
     wait(day)
     expect (team.status(quote), team.status(call)) == ("awake", "asleep")
   })
@@ -126,7 +126,7 @@ test "finishing a follow-up wakes those that need it, and cancels those that it 
     (quote, call, chase, visit) =
       (team.add("Quote"), team.add("Call"), team.add("Chase"), team.add("Visit"))
     _ = team.snooze(call, done(quote))
-    _ = team.snooze(chase, unless(`{"date":"2027-03-05"}`, done(quote)))
+    _ = team.snooze(chase, unless(march(5), done(quote)))
     _ = team.snooze(visit, done(chase))
     _ = team.act(quote, "done")
     expect team.reasons(call) == ["'Quote' was done on 2027-03-01."]
@@ -142,8 +142,8 @@ test "a reply that rules out a whole chain cancels all of it, whichever was made
     team = new_team()
     (older, newer) = (team.add("Older"), team.add("Newer"))
     (chase, call) = if is_chase_older { (older, newer) } else { (newer, older) }
-    _ = team.snooze(chase, unless(`{"date":"2027-03-05"}`, `{"event":"reply"}`))
-    _ = team.snooze(call, unless(done(chase), `{"event":"reply"}`))
+    _ = team.snooze(chase, unless(march(5), reply))
+    _ = team.snooze(call, unless(done(chase), reply))
     _ = team.log("reply")
     expect (team.status(chase), team.status(call)) == ("canceled", "canceled")
   })
