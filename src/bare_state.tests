@@ -7,10 +7,11 @@ import ./calendar { TeamTime, ZoneName }
 import ./condition { Condition, Kind, Unless }
 import ./correction
 import ./follow_up { Change, FollowUp, Status }
+import ./happening { Event, Retraction }
 import ./news
 import ./retraction
 import ./snooze { Snooze }
-import ./state { Event, Retraction, Role, Seat, State, Team }
+import ./state { Role, Seat, State, Team }
 import ./waking
 
 pub fn add_team(edit state: State, id: Str, time_zone: ZoneName = "UTC") {
@@ -73,12 +74,8 @@ pub fn add_sleeper(
 
 // Logs an event without ending the snoozes that it makes due, and returns it with its number.
 pub fn log(edit state: State, scope: Scope, id: Str, event: Event, now: Moment) -> Event {
-  numbered = Event {
-    ..event,
-    number: state.log_size("north") + 1,
-    is_backdated: event.happened_at < now,
-  }
-
+  Event { account, kind, note, happened_at, logged_by, .. } = event
+  numbered = Event(account, kind, note, happened_at, logged_by, now, state.log_size("north"))
   state.events.insert(scope.key(id), Private("north", numbered))
   news.announce_event(edit state, scope, numbered, now)
   numbered

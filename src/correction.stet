@@ -3,7 +3,7 @@
 import ./access { Scope }
 import ./calendar { Calendar }
 import ./follow_up { Sleep }
-import ./forecast { Fact }
+import ./happening { Fact }
 import ./stand_ins { StandIns }
 import ./state { Name, State, account_key }
 

@@ -6,9 +6,9 @@ import ./clients { TestTeam, ids, new_team, refusal, sign_up }
 import ./condition { Condition }
 import ./conditions { after_sample, all, any, done, march, order, reply, unless }
 import ./follow_up { Change }
+import ./happening { Event }
 import ./main { with_server }
 import ./model { draw_account }
-import ./state { Event }
 import ./waking
 
 with scenarios

@@ -8,11 +8,12 @@ import server/verbs { Verbs }
 import ./access { Scope }
 import ./catch_up
 import ./condition { Kind }
+import ./happening { Event, Note, Retraction }
 import ./news
 import ./pages { Page, Wanted }
 import ./retraction
 import ./room
-import ./state { database, Event, Name, Note, Retraction, State, account_key }
+import ./state { database, Name, State, account_key }
 
 pub fn add_routes(edit router: http.Router<Text>) {
   // A retraction may read all of the team's events, and either may rewrite every open follow-up.
@@ -56,17 +57,7 @@ fn log_event(caller: SignedIn<Text>, request: Request, team: Str, new: NewEvent)
 
     id = tx.new_id()
     NewEvent { account, kind, note, .. } = new
-    number = state.log_size(team) + 1
-    event = Event {
-      account,
-      kind,
-      note,
-      happened_at,
-      logged_by: viewer.id,
-      number,
-      is_backdated: happened_at < tx.now,
-    }
-
+    event = Event(account, kind, note, happened_at, viewer.id, tx.now, state.log_size(team))
     catch_up.around(edit state, viewer.scope, tx.now, current => {
       // It joins the log only now, since the snoozes that were due ended without hearing it.
       current.events.insert(viewer.scope.key(id), Private(team, event))
@@ -106,7 +97,7 @@ fn check_can_retract(event: Event) {
     fail error.conflict("it has already been taken back", code: "already_retracted")
   }
 
-  if event.number <= 0 {
+  if not event.is_numbered() {
     fail error.conflict("it was logged before events could be taken back", code: "cannot_retract")
   }
 }

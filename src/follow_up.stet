@@ -1,7 +1,7 @@
 // A follow-up: one promise to one account, and where it stands.
 import ./calendar { Calendar, TeamTime, start_of }
 import ./condition { Kind }
-import ./forecast { Fact }
+import ./happening { Fact }
 import ./meaning { has_happened, has_objection }
 import ./snooze { Ending, Snooze }
 import ./state { Name, account_key }
@@ -41,15 +41,16 @@ pub fn Sleep.hear(edit self, fact: Fact, now: Moment, calendar: Calendar) -> Boo
   // No news puts it off past its last waking date.
   claim @ends_at <= max(old @ends_at, calendar.moment(start_of(@snooze.wake_by)))
 
-  // It ignores an event that's backdated to before it was set, and misses no other news.
-  claim if fact.what is :event(_) and fact.at < calendar.time(now) and fact.at < @snooze.set_at {
+  // It ignores an event that's backdated to before it was set, and misses no other news. A
+  // backdated event is one with no `clock`, as `Event.new` and `Event.fact` claim.
+  claim if fact.what is :event(_) and fact.clock is none and fact.at < @snooze.set_at {
     self == old self
   } else {
     any known in @snooze.facts { known.what == fact.what }
   }
 
   // Any other backdated event is known by its own time. So is the rest, unless the clock went back.
-  claim if fact.what is :event(_) and @snooze.set_at <= fact.at < calendar.time(now) {
+  claim if fact.what is :event(_) and fact.clock is none and @snooze.set_at <= fact.at {
     has_happened(fact.what, @snooze.facts, fact.at)
   }
 
@@ -63,10 +64,8 @@ pub fn Sleep.hear(edit self, fact: Fact, now: Moment, calendar: Calendar) -> Boo
     (old @snooze.facts).has(known) or (known.what == fact.what and known.at >= fact.at)
   }
 
-  is_backdated = fact.what is :event(_) and fact.at < calendar.time(now)
-  at = if is_backdated { fact.at } else { @snooze.time_of_news(fact.at) }
-  clock: TeamTime? = if is_backdated { none } else { fact.at }
-  if not @snooze.hear(Fact { ..fact, at, clock }) { return false }
+  at = if fact.is_backdated() { fact.at } else { @snooze.time_of_news(fact.at) }
+  if not @snooze.hear(Fact { ..fact, at }) { return false }
   @ends_at = max(end_time(@snooze, calendar), min(now, @ends_at))
   true
 }
@@ -155,7 +154,7 @@ pub data PastSnooze { snooze: Snooze, end: End, change: Change }
 pub data Grounds {
   snooze: Snooze,
   ended_at: TeamTime,
-  log_size: Int,  // How many events the team had logged by then.
+  log_size: Int,  // Its place in the log by then (happening.stet).
 }
 
 // Whether the snooze would still have canceled its follow-up by the time that it did.

@@ -3,27 +3,9 @@
 // was down reaches the same answer as one that wasn't.
 import time { Date }
 import ./calendar { Days, TeamTime }
-import ./condition { Condition, Kind }
+import ./condition { Condition }
+import ./happening { Fact, Happening }
 import ./meaning { has_come_true, has_objection, is_ruled_out, waits_on_canceled }
-
-pub type Happening = event(Kind) | done(Text) | canceled(Text)
-
-pub data Fact {
-  what: Happening,
-  at: TeamTime,
-
-  // How many events the team had logged when this came, which for an event is its own number. It's
-  // 0 if it came before events were numbered.
-  log_size: Int = 0,
-
-  // What the clock said, if a snooze heard this as it happened. That's `at`, unless the clock had
-  // been set back.
-  clock: TeamTime? = none,
-}
-
-pub fn Fact.event_number(self) -> Int? {
-  if @what is :event(_) and @log_size > 0 { @log_size } else { none }
-}
 
 pub type Verdict =
   | met

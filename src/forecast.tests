@@ -1,4 +1,4 @@
-import ./condition { Delay, Unless }
+import ./condition { Delay, Kind, Unless }
 
 fn dawn(day: Int) -> TeamTime { TeamTime { day, elapsed_ms: 0 } }
 

@@ -2,7 +2,7 @@
 // by a given time, where forecast.stet works out when it will, and the two share no code.
 import ./calendar { TeamTime }
 import ./condition { Condition }
-import ./forecast { Fact, Happening }
+import ./happening { Fact, Happening }
 
 pub spec fn has_happened(what: Happening, facts: [Fact], by: TeamTime) -> Bool {
   any fact in facts { fact.what == what and fact.at <= by }

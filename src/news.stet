@@ -2,8 +2,8 @@
 // snooze's end, which catch_up.stet then acts on, so a long chain of endings needs no recursion.
 import ./access { Scope }
 import ./follow_up { Sleep }
-import ./forecast { Fact, Happening }
-import ./state { Event, State, account_key }
+import ./happening { Event, Fact, Happening }
+import ./state { State, account_key }
 
 // Tells those that are waiting for it now. A snooze that's set later never hears of it, even in the
 // same millisecond: when a retraction or a correction looks back through the log for a snooze, it
@@ -11,12 +11,7 @@ import ./state { Event, State, account_key }
 pub fn announce_event(edit state: State, scope: Scope, event: Event, now: Moment) {
   claim state.keeps_snoozes_of(old state)
 
-  fact = Fact {
-    what: :event(event.kind),
-    at: scope.calendar.time(event.happened_at),
-    log_size: event.number,
-  }
-
+  fact = event.fact(scope.calendar)
   for (_, id) in waiting_for(state, scope, event) { tell(edit state, scope, id, fact, now) }
 }
 
@@ -30,7 +25,7 @@ pub fn waiting_for(state: State, scope: Scope, event: Event) -> List<(Text, Text
 pub fn announce_closing(edit state: State, scope: Scope, id: Str, what: Happening, at: Moment) {
   claim state.keeps_snoozes_of(old state)
 
-  fact = Fact { what, at: scope.calendar.time(at), log_size: state.log_size(scope.id()) }
+  fact = happening.closing(what, scope.calendar.time(at), state.log_size(scope.id()))
   waiters = state.follow_ups.all_with_key(it => it.awaited_follow_up, scope.key(id)).keys()
   for (_, waiter) in waiters { tell(edit state, scope, waiter, fact, at) }
 }

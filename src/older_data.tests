@@ -6,8 +6,9 @@ import ./bare_state { add_north, add_sleeper, happened, heard, log, move_to, tak
 import ./catch_up
 import ./condition { Condition, Unless }
 import ./follow_up { FollowUp }
+import ./happening { Event }
 import ./news
-import ./state { Event, State, account_key }
+import ./state { State, account_key }
 
 test "an event from before they were numbered goes on counting, but only for those that heard it" {
   var state = State {}

@@ -2,9 +2,10 @@
 import server/private_rows { Private }
 import ./access { Scope }
 import ./follow_up { Change }
+import ./happening { Event, Retraction }
 import ./news
 import ./stand_ins { StandIns }
-import ./state { Event, Retraction, State }
+import ./state { State }
 
 // The event has to be a numbered one that still counts. Snoozes that should have ended by now are
 // left due, so this goes inside `catch_up.around`. Returns the follow-ups that came back.

@@ -5,8 +5,9 @@ import server/saved_state { Tx }
 import ./calendar { Calendar, start_of }
 import ./circles
 import ./follow_up { FollowUp, Grounds }
+import ./happening { Event }
 import ./snooze { Snooze }
-import ./state { Event, State, Team, account_key }
+import ./state { State, Team, account_key }
 
 // Snoozes are numbered, so one that has ended can only be followed by another with a higher number.
 // Until then, it keeps the terms that it was set with.

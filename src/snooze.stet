@@ -4,7 +4,8 @@ import time { Date }
 import server/store
 import ./calendar { Days, TeamTime, start_of }
 import ./condition { Condition }
-import ./forecast { Cause, Fact, Outcome, outcome_of }
+import ./forecast { Cause, Outcome, outcome_of }
+import ./happening { Fact }
 import ./meaning { has_come_true, has_objection, is_ruled_out, waits_on_canceled }
 
 pub const max_parts = 50
@@ -14,7 +15,7 @@ pub type Snooze {
   pub readonly wake_by: Date,
   pub readonly set_at: TeamTime,
   pub readonly facts: List<Fact>,
-  pub readonly log_size: Int = 0,  // How many events the team had logged when it was set.
+  pub readonly log_size: Int = 0,  // Its place in the log when it was set (happening.stet).
 }
   // It knows of nothing from before it was set.
   claim every fact in @facts { @set_at <= fact.at }

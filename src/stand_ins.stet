@@ -3,16 +3,14 @@
 import ./access { Scope }
 import ./calendar { Calendar }
 import ./condition { Kind }
-import ./forecast { Fact }
+import ./happening { Fact, LogEntry }
 import ./snooze { Snooze }
 import ./state { State, account_key }
 
-data Entry { happened_at: Moment, number: Int }
-
 // The events of one kind.
 data Entries {
-  live: List<Entry> = [],       // In the order that they were logged.
-  backdated: List<Entry> = [],  // In the order that they happened.
+  live: List<LogEntry> = [],       // In the order that they were logged.
+  backdated: List<LogEntry> = [],  // In the order that they happened.
 }
 
 // The numbered events of some kinds on one account, apart from those that were retracted. They're
@@ -33,7 +31,7 @@ pub fn StandIns.new(
     event = scope.open(row.value())
     if event.retraction is not none { continue }
     edit entries = by_kind.get(event.kind) else continue
-    entry = Entry { happened_at: event.happened_at, number: event.number }
+    entry = event.entry()
     if event.is_backdated { entries.backdated.push(entry) } else { entries.live.push(entry) }
   }
 
@@ -51,19 +49,14 @@ pub fn StandIns.for_snooze(self, snooze: Snooze, log_size: Int, calendar: Calend
     Entries { live, backdated } = entries
     if live.get(live.partition_point(entry => entry.number <= after)) is some(first)
         and first.number <= log_size {
-      fact = first.fact(kind, calendar)
-      facts.push(Fact { ..fact, clock: fact.at })
+      facts.push(first.fact(kind, is_backdated: false, calendar: calendar))
     }
 
     since = backdated[backdated.partition_point(entry => entry.happened_at < set_at)..]
     if since.first_where(entry => after < entry.number <= log_size) is some(first) {
-      facts.push(first.fact(kind, calendar))
+      facts.push(first.fact(kind, is_backdated: true, calendar: calendar))
     }
   }
 
   facts
-}
-
-fn Entry.fact(self, kind: Kind, calendar: Calendar) -> Fact {
-  Fact { what: :event(kind), at: calendar.time(@happened_at), log_size: @number }
 }

@@ -3,8 +3,8 @@ import unicode
 import server/private_rows { Private }
 import server/saved_state { Tx }
 import server/store
-import ./condition { Kind }
 import ./follow_up { FollowUp, Grounds, PastSnooze }
+import ./happening { Event }
 import ./room
 import ./rules
 import ./calendar { Days, ZoneName }
@@ -50,25 +50,6 @@ pub InvitationIndexes is store.Indexes<Text, Invitation> {
     @expiry.add(invitation.expires_at)
   }
 }
-
-pub type Note = Text where it.size <= 2_000
-
-pub data Event {
-  account: Name,
-  kind: Kind,
-  note: Note,
-  happened_at: Moment,
-  logged_by: Text,
-
-  // Its place in the team's log, from 1. It's 0 if it was logged before events were numbered,
-  // and then it can't be retracted, since nothing says which snoozes heard it.
-  number: Int = 0,
-  is_backdated: Bool = false,
-  retraction: Retraction? = none,
-}
-
-// `by` is a member's id. Their name is kept too, since they may leave the team.
-pub data Retraction { at: Moment, by: Text, by_name: Text }
 
 // Each key begins with the team, and ends with the event's number.
 pub data EventIndexes {

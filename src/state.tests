@@ -3,10 +3,10 @@
 import random
 import time
 import ./bare_state { add_north, add_seat, add_team, created, happened, put_follow_up }
-import ./condition { Condition, Unless }
+import ./condition { Condition, Kind, Unless }
 import ./follow_up { Change, Sleep, Status }
+import ./happening { Fact, Retraction }
 import ./snooze { Ending, Snooze, Why }
-import ./forecast
 
 // North, with follow-ups in each state and one event.
 fn north() -> State {
@@ -157,7 +157,7 @@ const reopened = Change { at: Moment.epoch(), reason: :reopened(kind: "reply", b
 // A snooze that the reply with this number has made unnecessary.
 fn ruled_out_by(number: Int) -> Snooze {
   var snooze = some_snooze(:unless(Unless { wait_for: :event("paid"), cancel_if: :event("reply") }))
-  _ = snooze.hear(forecast.Fact { what: :event("reply"), at: snooze.set_at, log_size: number })
+  _ = snooze.hear(Fact { what: :event("reply"), at: snooze.set_at, log_size: number })
   snooze
 }
 
@@ -359,7 +359,7 @@ test "a new snooze can't keep the later timer of the one before it" {
 
 test "a sleeper may hear of an event" {
   var snooze = some_snooze()
-  expect snooze.hear(forecast.Fact { what: :event("reply"), at: snooze.set_at })
+  expect snooze.hear(Fact { what: :event("reply"), at: snooze.set_at })
   expect is_allowed(
     "bo",
     state => put_follow_up(edit state, "asleep", asleep(snooze), times_snoozed: 1),

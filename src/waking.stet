@@ -3,9 +3,9 @@
 import server/private_rows { Private }
 import ./access { Scope }
 import ./follow_up { Change, End, FollowUp, Grounds, PastSnooze, Sleep, Status }
+import ./happening { Happening }
 import ./news
 import ./snooze { Snooze }
-import ./forecast { Happening }
 import ./state { State }
 
 // Gives an open follow-up a new snooze, in place of any that it has.
