@@ -2,10 +2,11 @@
 // account has anything else to put right.
 import ./access { Scope }
 import ./calendar { Calendar }
+import ./customer { account_key }
 import ./follow_up { Sleep }
 import ./happening { Fact }
-import ./stand_ins { StandIns }
-import ./state { Name, State, account_key }
+import ./look_back { LoggedEvents }
+import ./state { Name, State }
 
 // A sleeper that moves to another account swaps the events that it heard for that account's. If it
 // should have ended by now it's left due, so this goes inside `catch_up.around`.
@@ -38,8 +39,8 @@ pub fn correct(
   var item = scope.follow_up(state, id)
   if account is some(right) and not item.is_on(right) and edit item.status is :asleep(sleep) {
     snooze = sleep.snooze
-    logged = StandIns(state, scope, right, snooze.until.kinds(), after: snooze.log_size)
-    missed = logged.for_snooze(snooze, state.log_size(scope.id()), scope.calendar)
+    logged = LoggedEvents(state, scope, right, snooze.until.kinds(), after: snooze.log_size)
+    missed = logged.earliest_for(snooze, state.log_size(scope.id()), scope.calendar)
     swap_events(edit sleep, missed, now, scope.calendar)
   }
 

@@ -8,12 +8,13 @@ import server/verbs { Verbs }
 import ./access { Scope }
 import ./catch_up
 import ./condition { Kind }
+import ./customer { account_key }
 import ./happening { Event, Note, Retraction }
 import ./news
 import ./pages { Page, Wanted }
 import ./retraction
 import ./room
-import ./state { database, Name, State, account_key }
+import ./state { database, Name, State }
 
 pub fn add_routes(edit router: http.Router<Text>) {
   // A retraction may read all of the team's events, and either may rewrite every open follow-up.

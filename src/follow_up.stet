@@ -1,10 +1,11 @@
 // A follow-up: one promise to one account, and where it stands.
 import ./calendar { Calendar, TeamTime, start_of }
 import ./condition { Kind }
+import ./customer { account_key }
 import ./happening { Fact }
 import ./meaning { has_happened, has_objection }
 import ./snooze { Ending, Snooze }
-import ./state { Name, account_key }
+import ./state { Name }
 
 pub type Reason =
   | created
@@ -74,7 +75,7 @@ pub fn Sleep.hear(edit self, fact: Fact, now: Moment, calendar: Calendar) -> Boo
 pub fn Sleep.forget(
   edit self,
   is_void: pure fn(Fact) -> Bool,
-  stand_ins: [Fact],
+  missed: [Fact],
   now: Moment,
   calendar: Calendar,
 ) {
@@ -84,7 +85,7 @@ pub fn Sleep.forget(
   claim if now <= old @ends_at { @ends_at == max(end_time(@snooze, calendar), now) }
   claim @ends_at <= max(old @ends_at, calendar.moment(start_of(@snooze.wake_by)))
 
-  @snooze.forget(is_void, stand_ins)
+  @snooze.forget(is_void, missed)
   @ends_at = max(end_time(@snooze, calendar), min(now, @ends_at))
 }
 

@@ -21,7 +21,7 @@
 // - An outsider sees a team's work. Rows are `Private`, and the claim below says who opens them.
 // - An outsider changes it. rules.stet refuses anyone but its members and the timer.
 // - An invitation outlives a removal from its team. `State.rules` is proved of every route.
-// - Someone gets an account without the sign-up code. `accounts.join` checks it, and the claims
+// - Someone gets an account without the sign-up code. `logins.join` checks it, and the claims
 //   below and package.stet leave no other way.
 
 import cores
@@ -35,9 +35,9 @@ import server/members
 import server/private_rows
 import server/saved_state
 import ./access
-import ./accounts
 import ./events
 import ./lists
+import ./logins
 import ./room
 import ./teams
 import ./timer
@@ -55,11 +55,11 @@ claim never uses private_rows.read_as except [
 claim never uses saved_state.Database.write except [room.write, teams.remove_member]
 
 // Joining is the only way to get an account.
-claim never uses account.sign_up_with_rules except [accounts.join]
-claim never uses members.add_account except [accounts.join]
+claim never uses account.sign_up_with_rules except [logins.join]
+claim never uses members.add_account except [logins.join]
 
 fn add_routes(edit router: http.Router<Text>) {
-  accounts.add_routes(edit router)
+  logins.add_routes(edit router)
   teams.add_routes(edit router)
   follow_up_routes.add_routes(edit router)
   events.add_routes(edit router)
@@ -78,7 +78,7 @@ fn main() {
   system.private_file_modes()  // so that this machine's other users can't read what it saves
   host = settings.host("HOST") else "127.0.0.1"
   port = settings.port("PORT") else 8080
-  sign_up = accounts.read_sign_up_setting()
+  sign_up = logins.read_sign_up_setting()
 
   http_config = http.Config {
     max_body: 65_536,

@@ -1,9 +1,10 @@
 // Tells sleepers what has happened, and has them forget what has been undone. That only moves a
 // snooze's end, which catch_up.stet then acts on, so a long chain of endings needs no recursion.
 import ./access { Scope }
+import ./customer { account_key }
 import ./follow_up { Sleep }
 import ./happening { Event, Fact, Happening }
-import ./state { State, account_key }
+import ./state { State }
 
 // Tells those that are waiting for it now. A snooze that's set later never hears of it, even in the
 // same millisecond: when a retraction or a correction looks back through the log for a snooze, it
@@ -41,13 +42,13 @@ pub fn forget(
   scope: Scope,
   id: Str,
   is_void: pure fn(Fact) -> Bool,
-  stand_ins: [Fact],
+  missed: [Fact],
   now: Moment,
 ) {
   claim state.keeps_snoozes_of(old state)
 
   edit_sleep(edit state, scope, id, sleep => {
-    sleep.forget(is_void, stand_ins, now, scope.calendar)
+    sleep.forget(is_void, missed, now, scope.calendar)
     true
   })
 }

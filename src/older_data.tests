@@ -5,10 +5,11 @@ import server/saved_state
 import ./bare_state { add_north, add_sleeper, happened, heard, log, move_to, take_back }
 import ./catch_up
 import ./condition { Condition, Unless }
+import ./customer { account_key }
 import ./follow_up { FollowUp }
 import ./happening { Event }
 import ./news
-import ./state { State, account_key }
+import ./state { State }
 
 test "an event from before they were numbered goes on counting, but only for those that heard it" {
   var state = State {}

@@ -3,8 +3,8 @@ import server/private_rows { Private }
 import ./access { Scope }
 import ./follow_up { Change }
 import ./happening { Event, Retraction }
+import ./look_back { LoggedEvents }
 import ./news
-import ./stand_ins { StandIns }
 import ./state { State }
 
 // The event has to be a numbered one that still counts. Snoozes that should have ended by now are
@@ -29,22 +29,17 @@ fn undo_effects(
   claim state.keeps_snoozes_of(old state)
 
   now = retraction.at
-  stand_ins = StandIns(state, scope, event.account, [event.kind])
-  correct_sleepers(edit state, scope, event, stand_ins, now)
-  reopened = judge_again(edit state, scope, event, stand_ins)
+  logged = LoggedEvents(state, scope, event.account, [event.kind])
+  forget_event(edit state, scope, event, logged, now)
+  reopened = judge_again(edit state, scope, event, logged)
   change = Change { at: now, reason: :reopened(kind: event.kind, by: retraction.by_name) }
   for item in reopened { reopen(edit state, scope, item, change, heir: retraction.by) }
   forget_cancellations(edit state, scope, reopened, now)
   reopened
 }
 
-fn correct_sleepers(
-  edit state: State,
-  scope: Scope,
-  event: Event,
-  stand_ins: StandIns,
-  now: Moment,
-) {
+// Each sleeper that heard it goes by the next such event instead, if there is one.
+fn forget_event(edit state: State, scope: Scope, event: Event, logged: LoggedEvents, now: Moment) {
   claim state.keeps_snoozes_of(old state)
 
   log_size = state.log_size(scope.id())
@@ -52,13 +47,13 @@ fn correct_sleepers(
     :asleep(sleep) =
       scope.follow_up(state, id).status else panic("only a sleeper waits for something")
     if not sleep.snooze.event_numbers().has(event.number) { continue }
-    others = stand_ins.for_snooze(sleep.snooze, log_size, scope.calendar)
+    others = logged.earliest_for(sleep.snooze, log_size, scope.calendar)
     news.forget(edit state, scope, id, fact => fact.event_number() == event.number, others, now)
   }
 }
 
 // Takes the event out of the grounds for each cancellation, and returns those that no longer hold.
-fn judge_again(edit state: State, scope: Scope, event: Event, stand_ins: StandIns) -> List<Text> {
+fn judge_again(edit state: State, scope: Scope, event: Event, logged: LoggedEvents) -> List<Text> {
   claim identical(state, State { ..old state, grounds: state.grounds })
 
   var overturned = List<Text>()
@@ -66,7 +61,7 @@ fn judge_again(edit state: State, scope: Scope, event: Event, stand_ins: StandIn
       .all_with_key(it => it.event, (scope.id(), event.number))
       .to_list() {
     var grounds = copy scope.open(stored)
-    others = stand_ins.for_snooze(grounds.snooze, grounds.log_size, scope.calendar)
+    others = logged.earliest_for(grounds.snooze, grounds.log_size, scope.calendar)
     grounds.snooze.forget(fact => fact.event_number() == event.number, others)
     if grounds.hold() {
       state.grounds.put(key, Private(scope.id(), grounds))
@@ -89,7 +84,7 @@ fn reopen(edit state: State, scope: Scope, id: Str, change: Change, heir: Str) {
   scope.save(edit state, id, item)
 }
 
-// A sleeper may name many of those that came back, so each is corrected once for all of them.
+// A sleeper may name many of those that came back, so it forgets them all in one step.
 fn forget_cancellations(edit state: State, scope: Scope, reopened: [Text], now: Moment) {
   claim state.keeps_snoozes_of(old state)
 

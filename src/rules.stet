@@ -4,10 +4,11 @@ import server/private_rows { Private }
 import server/saved_state { Tx }
 import ./calendar { Calendar, start_of }
 import ./circles
+import ./customer { account_key }
 import ./follow_up { FollowUp, Grounds }
 import ./happening { Event }
 import ./snooze { Snooze }
-import ./state { State, Team, account_key }
+import ./state { State, Team }
 
 // Snoozes are numbered, so one that has ended can only be followed by another with a higher number.
 // Until then, it keeps the terms that it was set with.

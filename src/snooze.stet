@@ -126,28 +126,28 @@ pub fn Snooze.time_of_news(self, now: TeamTime) -> TeamTime {
   if latest <= now { now } else { TeamTime { ..latest, elapsed_ms: latest.elapsed_ms + 1 } }
 }
 
-// Carries on as if it had never heard the facts that are void. `stand_ins` are the events that it
-// passed over for them. It hears all of the rest again, in the order that they came.
-pub fn Snooze.forget(edit self, is_void: pure fn(Fact) -> Bool, stand_ins: [Fact]) {
+// Carries on as if it had never heard the facts that are void, and had heard the `missed` events,
+// which come from the log. It hears those and the rest again, in the order that they came.
+pub fn Snooze.forget(edit self, is_void: pure fn(Fact) -> Bool, missed: [Fact]) {
   claim @has_terms_of(old self)
 
-  // All that it then knows is a stand-in, or something that it had heard and that isn't void.
+  // All that it then knows is a missed event, or something that it had heard and that isn't void.
   claim every known in @facts {
-    (any fact in stand_ins { is_same_news(known, fact) })
+    (any fact in missed { is_same_news(known, fact) })
       or any fact in old @facts { not is_void(fact) and is_same_news(known, fact) }
   }
 
-  // It misses none of those, apart from a stand-in that's dated before it was set.
+  // It leaves out none of those, apart from a missed event that's dated before it was set.
   claim every fact in old @facts {
     if not is_void(fact) { @knows_of(fact) }
   }
 
-  claim every fact in stand_ins {
+  claim every fact in missed {
     if fact.clock is not none or @set_at <= fact.at { @knows_of(fact) }
   }
 
   // The sort is stable, so an event stays ahead of the closings that came before the next event.
-  news = stand_ins + @facts.filter(known => not is_void(known))
+  news = missed + @facts.filter(known => not is_void(known))
   in_order = news.sorted_by(it => it.log_size)
   @facts.clear()
   for done, fact in in_order {

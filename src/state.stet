@@ -3,6 +3,7 @@ import unicode
 import server/private_rows { Private }
 import server/saved_state { Tx }
 import server/store
+import ./customer { account_key }
 import ./follow_up { FollowUp, Grounds, PastSnooze }
 import ./happening { Event }
 import ./room
@@ -65,27 +66,6 @@ pub EventIndexes is store.Indexes<(Text, Text), Private<Event>> {
   }
 }
 
-// Every spelling of an account has the same key, as "O'Neil Işık" and " o’neil  IŞIK" do. It's
-// never saved, so the indexes of older data follow this rule too.
-pub fn account_key(account: Str) -> Text {
-  folded = unicode.words(unicode.name_key(account)).join(" ")
-  if folded.is_ascii() { return folded }
-
-  // İ has been folded to an i with a dot above, which may come after its other accents.
-  var key = "", is_on_i = false
-  for c in unicode.nfd(folded).chars {
-    if unicode.category(c) is not :nonspacing_mark { is_on_i = c is 'i' | 'ı' }
-    match c {
-      'ı' => key.add("i")
-      '’' => key.add("'")
-      '\u{307}' if is_on_i => {}
-      else => key.push_char(c)
-    }
-  }
-
-  unicode.nfc(key)
-}
-
 // Each key begins with the team, apart from those of `due` and `bytes_to_end`.
 pub data FollowUpIndexes {
   // Of those that are open.
@@ -93,10 +73,13 @@ pub data FollowUpIndexes {
   owner: store.Index<(Text, Text)>,
   times_snoozed: store.Index<(Text, Int)>,
 
-  // Of those that are asleep.
-  ends_at: store.Index<(Text, Moment)>,
-  owner_ends_at: store.Index<(Text, Text, Moment)>,
-  due: store.Index<(Moment, Text)>,
+  // When each sleeper ends. An index is only searched from the start of its key, so each reader
+  // needs that time in an order of its own.
+  ends_at: store.Index<(Text, Moment)>,              // By team, to end its snoozes in order.
+  owner_ends_at: store.Index<(Text, Text, Moment)>,  // By owner, to count a daily list's `overdue`.
+  due: store.Index<(Moment, Text)>,                  // Across teams, for the timer and /healthz.
+
+  // What each sleeper waits for, and the room that it needs.
   awaited_event: store.Index<(Text, Text, Text)>,
   awaited_follow_up: store.Index<(Text, Text)>,
   bytes_to_end: store.Index<Bool>,  // By whether it waits on another follow-up.

@@ -1,11 +1,13 @@
-// Finds the events that take the place of those a snooze forgets. It only keeps the first of each
-// kind, so the rest are looked up in the log.
+// Looks back through the log for the events that a snooze should know of and doesn't. It only keeps
+// the first of each kind, so after a retraction it needs the next, and after a correction it needs
+// those of another account.
 import ./access { Scope }
 import ./calendar { Calendar }
 import ./condition { Kind }
+import ./customer { account_key }
 import ./happening { Fact, LogEntry }
 import ./snooze { Snooze }
-import ./state { State, account_key }
+import ./state { State }
 
 // The events of one kind.
 data Entries {
@@ -15,16 +17,16 @@ data Entries {
 
 // The numbered events of some kinds on one account, apart from those that were retracted. They're
 // read once for all the snoozes that need them.
-pub type StandIns { by_kind: Map<Kind, Entries> }
+pub type LoggedEvents { by_kind: Map<Kind, Entries> }
 
 // Passes over the team's first `after` events.
-pub fn StandIns.new(
+pub fn LoggedEvents.new(
   state: State,
   scope: Scope,
   account: Str,
   kinds: [Kind],
   after: Int = 0,
-) -> StandIns {
+) -> LoggedEvents {
   (team, key) = (scope.id(), account_key(account))
   var by_kind = Map.of(kinds, kind => (kind, Entries {}))
   for row in state.events.all_by(it => it.account).under((team, key)).from((team, key, after + 1)) {
@@ -36,13 +38,18 @@ pub fn StandIns.new(
   }
 
   for _, edit entries in by_kind { entries.backdated.sort_by(entry => entry.happened_at) }
-  StandIns { by_kind }
+  LoggedEvents { by_kind }
 }
 
 // Those that may be the first of their kind for this snooze, among the team's first `log_size`
 // events. A live one counts whatever the clock said, and a backdated one only if it happened since
 // the snooze was set.
-pub fn StandIns.for_snooze(self, snooze: Snooze, log_size: Int, calendar: Calendar) -> List<Fact> {
+pub fn LoggedEvents.earliest_for(
+  self,
+  snooze: Snooze,
+  log_size: Int,
+  calendar: Calendar,
+) -> List<Fact> {
   (after, set_at) = (snooze.log_size, calendar.moment(snooze.set_at))
   var facts = List<Fact>()
   for kind, entries in @by_kind {

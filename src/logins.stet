@@ -1,4 +1,5 @@
-// Signing up, and logging in and out.
+// Signing up, and logging in and out. The library calls a login an account, but elsewhere in this
+// program that's a customer, as in customer.stet.
 import error
 import settings { Secret }
 import sha256
