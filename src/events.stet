@@ -4,6 +4,7 @@ import format
 import json { Json }
 import server/http { Created, Reply, Request, Response, SignedIn }
 import server/private_rows { Private }
+import server/store
 import server/verbs { Verbs }
 import ./access { Scope }
 import ./catch_up
@@ -115,15 +116,23 @@ fn list(
   database.read(request, state => {
     viewer = access.viewer_for(state, caller, team)
     if filter.account is some(account) {
-      rows = state.events.all_by(it => it.account).under((team, account_key(account))).reversed()
-      return pages.of(rows.page(wanted.from, wanted.limit, ((_, id), stored) => {
-        event_view(id, viewer.scope.open(stored))
-      }))
+      rows = state.events.all_by(it => it.account).under((team, account_key(account)))
+      return latest_first(rows, viewer.scope, wanted)
     }
 
-    rows = state.events.all().under(team).reversed()
-    pages.of(rows.page(wanted.from, wanted.limit, ((_, id), stored) => {
-      event_view(id, viewer.scope.open(stored))
-    }))
+    latest_first(state.events.all().under(team), viewer.scope, wanted)
   })
+}
+
+fn latest_first<Order: store.Order<(Text, Text), Private<Event>, store.InMemory>>(
+  take rows: store.Iter<(Text, Text), Private<Event>, store.InMemory, Order>,
+  scope: Scope,
+  wanted: Wanted,
+) -> Page<EventView> {
+  require not rows.has_started
+
+  latest = rows.reversed()
+  pages.of(latest.page(wanted.from, wanted.limit, ((_, id), stored) => {
+    event_view(id, scope.open(stored))
+  }))
 }

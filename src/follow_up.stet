@@ -148,6 +148,16 @@ pub table End | label: Str {
   canceled    | "Canceled"
 }
 
+// How a snooze ends when its follow-up is given this status.
+pub fn Status.end(self) -> End {
+  match self {
+    :awake(_) => :woken
+    :asleep(_) => :replaced
+    :done(_) => :done
+    :canceled(_) => :canceled
+  }
+}
+
 pub data PastSnooze { snooze: Snooze, end: End, change: Change }
 
 // What the service canceled a follow-up on, which a retraction may put in doubt. The snooze starts

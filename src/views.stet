@@ -41,10 +41,8 @@ pub fn follow_up_view(state: State, scope: Scope, id: Str) -> FollowUpView {
   item = scope.follow_up(state, id)
   FollowUp { title, account, owner, created_at, times_snoozed, status } = item
   view = FollowUpView { id, title, account, owner, created_at, times_snoozed, status: item.stage() }
-  (end, latest) = match status {
-    :awake(change) => (End.woken, change)
-    :done(change) => (End.done, change)
-    :canceled(change) => (End.canceled, change)
+  latest = match status {
+    :awake(change) | :done(change) | :canceled(change) => change
     :asleep(sleep) => {
       return FollowUpView {
         ..view,
@@ -59,7 +57,7 @@ pub fn follow_up_view(state: State, scope: Scope, id: Str) -> FollowUpView {
     scope.key(id),
     stored => Reason.snooze_ended(scope.open(stored).snooze.ending()),
   ) else latest.reason
-  reasons = explain(state, scope, end, reason)
+  reasons = explain(state, scope, status.end(), reason)
     + retractions(state, scope, reason)
     + reopenings(state, scope, reason)
   FollowUpView { ..view, since: latest.at, reasons }

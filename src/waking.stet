@@ -13,9 +13,10 @@ pub fn put_to_sleep(edit state: State, scope: Scope, id: Str, take snooze: Snooz
   claim state.keeps_snoozes_of(old state)
 
   var item = scope.follow_up(state, id)
-  file_snooze(edit state, scope, id, item, :replaced, change)
+  status = Status.asleep(Sleep(snooze, scope.calendar))
+  file_snooze(edit state, scope, id, item, status.end(), change)
   item.times_snoozed += 1
-  item.status = :asleep(Sleep(snooze, scope.calendar))
+  item.status = status
   scope.save(edit state, id, item)
 }
 
@@ -28,13 +29,13 @@ pub fn apply(edit state: State, scope: Scope, id: Str, move: Move, change: Chang
   claim state.keeps_history_of(old state)
 
   var item = scope.follow_up(state, id)
-  (end, status) = match move {
-    :wake => (End.woken, Status.awake(change))
-    :finish => (End.done, Status.done(change))
-    :cancel => (End.canceled, Status.canceled(change))
+  status: Status = match move {
+    :wake => :awake(change)
+    :finish => :done(change)
+    :cancel => :canceled(change)
   }
 
-  file_snooze(edit state, scope, id, item, end, change)
+  file_snooze(edit state, scope, id, item, status.end(), change)
   item.status = status
   scope.save(edit state, id, item)
 
