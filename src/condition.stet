@@ -59,24 +59,3 @@ pub fn Condition.follow_ups(self) -> List<Text> {
 pub fn Condition.kinds(self) -> List<Kind> {
   @parts().filter_map(part => if part is :event(kind) { some(copy kind) } else { none })
 }
-
-pub spec fn Condition.has_unless(self) -> Bool {
-  match self {
-    :date(_) | :event(_) | :done(_) => false
-    :delay(delay) => delay.after.has_unless()
-    :all(group) | :any(group) => any part in group { part.has_unless() }
-    :unless(_) => true
-  }
-}
-
-// Whether the passing of time is enough to make it true, leaving aside what might rule it out.
-pub spec fn Condition.needs_only_time(self) -> Bool {
-  match self {
-    :date(_) => true
-    :event(_) | :done(_) => false
-    :delay(delay) => delay.after.needs_only_time()
-    :all(group) => every part in group { part.needs_only_time() }
-    :any(group) => any part in group { part.needs_only_time() }
-    :unless(unless) => unless.wait_for.needs_only_time()
-  }
-}

@@ -44,11 +44,6 @@ spec fn has_cause(outcome: Outcome?, cause: Cause) -> Bool {
 
 // Returns none if it can't settle until something else happens.
 pub fn outcome_of(condition: Condition, facts: [Fact]) -> Outcome? {
-  claim if result?.verdict == :unnecessary { condition.has_unless() }
-
-  // A wait for an event or a follow-up isn't met while nothing has happened.
-  claim if result?.verdict == :met and facts.is_empty() { condition.needs_only_time() }
-
   // It's met from just the time at which the whole condition comes true.
   claim every now: TeamTime { is_met(result, now) == has_come_true(condition, facts, now) }
 

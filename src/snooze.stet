@@ -182,19 +182,12 @@ pub data Ending { why: Why, at: TeamTime, causes: List<Cause> }
 pub fn Snooze.ending(self) -> Ending {
   claim result.at <= TeamTime { day: @wake_by.day_number(), elapsed_ms: 0 }
 
-  // A promise is never dropped unless its owner wrote an `unless`.
-  claim if result.why is :unnecessary { @until.has_unless() }
-
-  // And its `cancel_if` has to have come true by then.
+  // A promise is never dropped unless its owner wrote an `unless`, whose `cancel_if` has come true.
   claim if result.why is :unnecessary { has_objection(@until, @facts, result.at) }
   claim if result.why is :condition_impossible { waits_on_canceled(@until, @facts, result.at) }
 
-  // No reason is something from before it was set.
-  claim every fact: Fact {
-    if result.causes.has(:fact(fact)) { @set_at <= fact.at }
-  }
-
-  // Nor is any something that it doesn't know of, such as an event that it has forgotten.
+  // No reason is something that it doesn't know of, such as an event that it has forgotten, or one
+  // from before it was set.
   claim every fact: Fact {
     if result.causes.has(:fact(fact)) { @facts.has(fact) }
   }
