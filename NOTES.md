@@ -26,7 +26,6 @@
 - In a tie, coming true beats being unnecessary, which beats being impossible. On its last waking date, a follow-up wakes and isn't canceled.
 - An `any` whose branches have all failed is only unnecessary if each of them was.
 - What was canceled for a member who has since been removed is on nobody's daily list.
-- If over about 1,000 follow-ups come due at once, the rest end in the seconds that follow, or a minute or two for the largest team, with or without an outage. Meanwhile a change to the team's own follow-ups or events may get 503 `still_waking`, and those yet to end count as open.
 
 ### Events
 - An event can't be dated in the future. A delay counts from the first time that its event happened since the snooze was set.
@@ -45,8 +44,3 @@
 - An invitation that has ended gets the same 404 as one that never existed, and doesn't count toward its sender's quota.
 - A lead can't remove themselves.
 - The sign-up code is checked before the name and password, and one that isn't text counts as missing. It never appears in a reply, the log or the stored data.
-
-### Limits
-- Counting the room that's kept to end snoozes, memory is full at 70% for a new account, team, invitation, follow-up, snooze or event, and at 75% for other writes. Removing a member and logging in or out aren't refused for that room.
-- Sizes: a name, title or account is 200 bytes, a note 2,000, a condition 50 parts, and a number of days 36,500. A kind of event is up to 64 lower-case letters, digits and underscores.
-- Quotas, past which a request gets 409: 20 teams for a founder, and 1,000 unused invitations for a lead. A team has 1,000 members, 10,000 open follow-ups, 1,000 of them waiting for the same thing, 500,000 in all, and a million each of events and snoozes.
